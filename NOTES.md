@@ -1,0 +1,16 @@
+# Notes
+## Open questions
+SPEC.md leaves these open. Each has the answer that the library gives today.
+- **Which pixel formats does the controller take?** RGB565, RGB888 and XRGB8888, each a little-endian word with blue in its lowest bits.
+- **What is "exactly its start color" in RGB565,** which lacks most 8-bit colors? The nearest color that the format has. Black, white and the bars' colors are exact in every format.
+- **What if the spacing doesn't put a grid line on the last row or column?** One is added there, at its full width. So the last cell may be smaller than the others, and the last two lines may touch.
+- **Which bars?** The usual eight, at full intensity. A line of fewer than eight pixels leaves some out.
+
+## Rules that must always hold
+1. Nothing is ever written past the buffer length that I gave.
+2. A ramp's first pixel is exactly its start color and its last is exactly its end color, for any length of two or more.
+3. No channel of a ramp ever steps backward.
+4. Color bars cover the line, and their widths differ by at most one pixel.
+5. Grid lines always fall on the first and last row and column.
+6. Filling a line never allocates or frees memory, and always returns.
+7. A line is either filled completely, or refused and left as it was.
