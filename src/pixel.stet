@@ -1,0 +1,60 @@
+// Colors, and how the controller's pixel formats store them in a line.
+
+// A color, with each channel from 0 to 255 whatever the pixel format is.
+pub data Color { red: u8, green: u8, blue: u8 }
+
+pub const black = Color { red: 0, green: 0, blue: 0 }
+pub const white = Color { red: 255, green: 255, blue: 255 }
+
+// A pixel is a little-endian word with blue in its lowest bits, then green, then red. Any bits
+// above those are zero.
+pub table Format | pixel_size: Size | max_red: u8 | max_green: u8 | max_blue: u8 {
+  rgb565         | 2                | 31          | 63            | 31
+  rgb888         | 3                | 255         | 255           | 255
+  xrgb8888       | 4                | 255         | 255           | 255
+}
+
+// A color on a format's own scale, where a channel may stop short of 255.
+pub data Levels { red: u8, green: u8, blue: u8 }
+
+pub type Pixel = u32
+
+// Returns the color nearest to this one that the format has.
+pub fn Format.levels(self, color: Color) -> Levels {
+  Levels {
+    red: nearest_level(color.red, @max_red),
+    green: nearest_level(color.green, @max_green),
+    blue: nearest_level(color.blue, @max_blue),
+  }
+}
+
+fn nearest_level(channel: u8, max_level: u8) -> u8 {
+  claim result <= max_level
+  claim -127 <= result * 255 - channel * max_level <= 127
+
+  u8((Int(channel) * max_level + 127) / 255)
+}
+
+pub inline fn Format.pack(self, levels: Levels) -> Pixel {
+  (red, green, blue) = (u32(levels.red), u32(levels.green), u32(levels.blue))
+  match self {
+    :rgb565 => red * 0x800 + green * 0x20 + blue
+    :rgb888 | :xrgb8888 => red * 0x1_0000 + green * 0x100 + blue
+  }
+}
+
+pub fn Format.encode(self, color: Color) -> Pixel { @pack(@levels(color)) }
+
+// Writes the pixel in column x.
+pub inline fn Format.store(self, edit line: [u8], x: Size, pixel: Pixel) {
+  require (x + 1) * @pixel_size <= line.size
+
+  match self {
+    :rgb565 => line.store_le16(x * 2, u16.wrap(pixel))
+    :rgb888 => {
+      line.store_le16(x * 3, u16.wrap(pixel))
+      line[x * 3 + 2] = u8.wrap(pixel >> 16)
+    }
+    :xrgb8888 => line.store_le32(x * 4, pixel)
+  }
+}
