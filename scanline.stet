@@ -1,1 +1,52 @@
 // Fills a display's scanlines with test patterns, one line at a time.
+
+// A panic would abort the C program.
+must not panic
+
+import ./src/bars
+import ./src/pixel { Format }
+
+// A frame's size in pixels.
+pub data Resolution { width: i32, height: i32 }
+
+pub type Pattern =
+  // Eight vertical bars: white, yellow, cyan, green, magenta, red, blue and black.
+  | bars
+
+// Why a line was refused.
+pub type Problem = bad_resolution | bad_row | short_buffer
+
+// Returns a message for a person to read. It has no zero byte after it.
+export table describe(problem: Problem) -> Str {
+  :bad_resolution => "the width and the height must be at least 1"
+  :bad_row        => "the row is outside the frame"
+  :short_buffer   => "the buffer is too short for one line"
+}
+
+// Returns how many bytes a pixel takes. A line takes the width times that.
+export fn pixel_size(format: Format) -> Size { format.pixel_size }
+
+// Writes one row of a pattern at the start of the buffer, and leaves the rest of the buffer alone.
+// Row 0 is the top. A call that fails writes nothing.
+export fn fill(
+  edit buffer: [u8],
+  row: i32,
+  resolution: Resolution,
+  format: Format,
+  pattern: Pattern,
+) fails Problem {
+  claim never allocates
+  claim never frees
+  claim terminates
+
+  Resolution { width, height } = resolution
+  if width < 1 or height < 1 { fail :bad_resolution }
+  if not 0 <= row < height { fail :bad_row }
+  line_size = Int(width) * format.pixel_size
+  if buffer.size < line_size { fail :short_buffer }
+
+  edit line = buffer[..line_size]
+  match pattern {
+    :bars => bars.fill(edit line, format, width)
+  }
+}

@@ -19,6 +19,10 @@ pub data Levels { red: u8, green: u8, blue: u8 }
 
 pub type Pixel = u32
 
+// A number of pixels, and a row or a column. C gives them as int32_t.
+pub type Length = Int where 1 <= it <= 0x7fff_ffff
+pub type Position = Int where 0 <= it <= 0x7fff_ffff
+
 // Returns the color nearest to this one that the format has.
 pub fn Format.levels(self, color: Color) -> Levels {
   Levels {
@@ -46,7 +50,7 @@ pub inline fn Format.pack(self, levels: Levels) -> Pixel {
 pub fn Format.encode(self, color: Color) -> Pixel { @pack(@levels(color)) }
 
 // Writes the pixel in column x.
-pub inline fn Format.store(self, edit line: [u8], x: Size, pixel: Pixel) {
+pub inline fn Format.store(self, edit line: [u8], x: Position, pixel: Pixel) {
   require (x + 1) * @pixel_size <= line.size
 
   match self {

@@ -1,0 +1,66 @@
+// Small enough that a generated test can fill whole lines.
+type Width = i32 where 1 <= it <= 300
+
+// Fills a row, and reads it back as a number for each pixel.
+fn row_of(pattern: Pattern, format: Format, width: i32, height: i32, row: i32) -> List<Int> {
+  size = pixel_size(format)
+  var line = List.filled(Int(width) * size, u8(0xa5))
+  fill(edit line, row, Resolution { width, height }, format, pattern)
+  line.chunks(size).map(word)
+}
+
+fn word(bytes: [u8]) -> Int {
+  var value = 0
+  for byte in reverse bytes { value = value * 256 + byte }
+  value
+}
+
+// What any pattern does with the buffer
+
+test "a line is refused, and the buffer is left alone" (format: Format, pattern: Pattern) {
+  size = 4 * pixel_size(format)
+  (width, height, row, buffer_size, problem) = each(
+    (0, 3, 0, size, Problem.bad_resolution),
+    (-4, 3, 0, size, Problem.bad_resolution),
+    (4, 0, 0, size, Problem.bad_resolution),
+    (4, -3, -4, size, Problem.bad_resolution),
+    (4, 3, -1, size, Problem.bad_row),
+    (4, 3, 3, size, Problem.bad_row),
+    (4, 3, 2, size - 1, Problem.short_buffer),
+    (4, 3, 2, 0, Problem.short_buffer),
+    (0x7fff_ffff, 3, 2, size, Problem.short_buffer),
+  )
+
+  var buffer = List.filled(buffer_size, u8(0xa5))
+  resolution = Resolution { width: i32(width), height: i32(height) }
+  expect fill(edit buffer, i32(row), resolution, format, pattern) fails (problem)
+  expect buffer.all(byte => byte == 0xa5)
+}
+
+test "a whole line is written, and no more" (format: Format, pattern: Pattern, width: Width) {
+  size = Int(width) * pixel_size(format)
+  var zeros = List.filled(size + 70, u8(0)), ones = List.filled(size + 70, u8(0xff))
+  fill(edit zeros, 4, Resolution { width, height: 9 }, format, pattern)
+  fill(edit ones, 4, Resolution { width, height: 9 }, format, pattern)
+
+  expect zeros[..size] == ones[..size]
+  expect zeros[size..].all(byte => byte == 0)
+  expect ones[size..].all(byte => byte == 0xff)
+}
+
+// Bars
+
+const bar_pixels: List<Int> = [0xffffff, 0xffff00, 0xffff, 0xff00, 0xff00ff, 0xff0000, 0xff, 0]
+
+expect row_of(:bars, :xrgb8888, 8, 1, 0) == bar_pixels
+expect row_of(:bars, :rgb565, 8, 1, 0) == [0xffff, 0xffe0, 0x7ff, 0x7e0, 0xf81f, 0xf800, 0x1f, 0]
+expect row_of(:bars, :rgb888, 3, 1, 0) == [0xffffff, 0xffff, 0xff0000]
+expect row_of(:bars, :rgb888, 1, 1, 0) == [0xffffff]
+
+test "the bars come in order, and their widths differ by at most a pixel" (width: Width) {
+  line = row_of(:bars, each(Format.rgb888, Format.xrgb8888), width, 2, 1)
+  widths = bar_pixels.map(bar => line.count(pixel => pixel == bar))
+
+  expect line == bar_pixels.flat_map(bar => line.filter(pixel => pixel == bar))
+  expect widths.all(a => widths.all(b => a - b <= 1))
+}
