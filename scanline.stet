@@ -4,6 +4,7 @@
 must not panic
 
 import ./src/bars
+import ./src/grid { Grid }
 import ./src/pixel { Format }
 
 // A frame's size in pixels.
@@ -12,14 +13,17 @@ pub data Resolution { width: i32, height: i32 }
 pub type Pattern =
   // Eight vertical bars: white, yellow, cyan, green, magenta, red, blue and black.
   | bars
+  // White lines on black, with one along each edge of the frame.
+  | grid(Grid)
 
 // Why a line was refused.
-pub type Problem = bad_resolution | bad_row | short_buffer
+pub type Problem = bad_resolution | bad_row | bad_grid | short_buffer
 
 // Returns a message for a person to read. It has no zero byte after it.
 export table describe(problem: Problem) -> Str {
   :bad_resolution => "the width and the height must be at least 1"
   :bad_row        => "the row is outside the frame"
+  :bad_grid       => "a grid's spacing and line width must be at least 1"
   :short_buffer   => "the buffer is too short for one line"
 }
 
@@ -42,11 +46,13 @@ export fn fill(
   Resolution { width, height } = resolution
   if width < 1 or height < 1 { fail :bad_resolution }
   if not 0 <= row < height { fail :bad_row }
+  if pattern is :grid(grid) and not grid.is_valid() { fail :bad_grid }
   line_size = Int(width) * format.pixel_size
   if buffer.size < line_size { fail :short_buffer }
 
   edit line = buffer[..line_size]
   match pattern {
     :bars => bars.fill(edit line, format, width)
+    :grid(grid) => grid.fill(edit line, format, width, height, row)
   }
 }

@@ -1,6 +1,8 @@
 // Small enough that a generated test can fill whole lines.
 type Width = i32 where 1 <= it <= 300
 
+type ValidPattern = Pattern where not (it is :grid(grid) and not grid.is_valid())
+
 // Fills a row, and reads it back as a number for each pixel.
 fn row_of(pattern: Pattern, format: Format, width: i32, height: i32, row: i32) -> List<Int> {
   size = pixel_size(format)
@@ -17,7 +19,7 @@ fn word(bytes: [u8]) -> Int {
 
 // What any pattern does with the buffer
 
-test "a line is refused, and the buffer is left alone" (format: Format, pattern: Pattern) {
+test "a line is refused, and the buffer is left alone" (format: Format, pattern: ValidPattern) {
   size = 4 * pixel_size(format)
   (width, height, row, buffer_size, problem) = each(
     (0, 3, 0, size, Problem.bad_resolution),
@@ -37,7 +39,7 @@ test "a line is refused, and the buffer is left alone" (format: Format, pattern:
   expect buffer.all(byte => byte == 0xa5)
 }
 
-test "a whole line is written, and no more" (format: Format, pattern: Pattern, width: Width) {
+test "a whole line is written, and no more" (format: Format, pattern: ValidPattern, width: Width) {
   size = Int(width) * pixel_size(format)
   var zeros = List.filled(size + 70, u8(0)), ones = List.filled(size + 70, u8(0xff))
   fill(edit zeros, 4, Resolution { width, height: 9 }, format, pattern)
@@ -63,4 +65,67 @@ test "the bars come in order, and their widths differ by at most a pixel" (width
 
   expect line == bar_pixels.flat_map(bar => line.filter(pixel => pixel == bar))
   expect widths.all(a => widths.all(b => a - b <= 1))
+}
+
+// Grids
+
+// Draws a frame with # for white and . for black.
+fn picture(grid: Grid, width: i32, height: i32) -> List<Text> {
+  List.filled_by(Int(height), row => {
+    pixels = row_of(:grid(grid), :rgb888, width, height, i32(row))
+    pixels
+      .map(pixel => match pixel {
+        0xffffff => "#"
+        0 => "."
+        else => "?"
+      })
+      .join("")
+  })
+}
+
+test "a spacing that lands on the last row and column gives even cells" {
+  expect picture(Grid { spacing: 3, line_width: 1 }, 10, 7) == [
+    "##########",
+    "#..#..#..#",
+    "#..#..#..#",
+    "##########",
+    "#..#..#..#",
+    "#..#..#..#",
+    "##########",
+  ]
+}
+
+test "any other spacing gets a whole line at the far edges" {
+  expect picture(Grid { spacing: 5, line_width: 2 }, 15, 8) == [
+    "###############",
+    "###############",
+    "##...##...##.##",
+    "##...##...##.##",
+    "##...##...##.##",
+    "###############",
+    "###############",
+    "###############",
+  ]
+}
+
+expect picture(Grid { spacing: 0x7fff_ffff, line_width: 1 }, 4, 3) == ["####", "#..#", "####"]
+expect picture(Grid { spacing: 2, line_width: 2 }, 5, 5).all(row => row == "#####")
+expect picture(Grid { spacing: 9, line_width: 0x7fff_ffff }, 2, 3) == ["##", "##", "##"]
+expect picture(Grid { spacing: 9, line_width: 1 }, 1, 1) == ["#"]
+
+test "the edges of the frame are lines" (spacing: Width, line_width: Width, width: Width) {
+  rows = picture(Grid { spacing, line_width }, width, 7)
+
+  expect rows[0] == "#".repeat(Int(width)) and rows[6] == rows[0]
+  expect rows.all(row => row.starts_with("#") and row.ends_with("#"))
+}
+
+test "a grid with no spacing or no line width is refused" {
+  grid =
+    each(Grid { spacing: each(0, -1), line_width: 1 }, Grid { spacing: 4, line_width: each(0, -1) })
+  var buffer = [u8(0xa5); 8]
+  resolution = Resolution { width: 4, height: 3 }
+
+  expect fill(edit buffer, 0, resolution, :rgb565, :grid(grid)) fails :bad_grid
+  expect buffer == [0xa5; 8]
 }

@@ -1,0 +1,45 @@
+// White lines on black, across and down.
+
+import ./pixel { Format, Length, Pixel, Position, black, white }
+
+// The spacing is from the start of one line to the start of the next. Both numbers are in pixels,
+// and are the same across and down.
+pub data Grid { spacing: i32, line_width: i32 }
+
+pub fn Grid.is_valid(self) -> Bool { @spacing >= 1 and @line_width >= 1 }
+
+// Whether a row or a column is on a line. The spacing seldom divides the length, so the far edge
+// gets a line of its own.
+fn Grid.is_on_line(self, length: Length, at: Position) -> Bool {
+  require @is_valid()
+
+  at % @spacing < @line_width or at >= length - @line_width
+}
+
+pub fn Grid.pixel_for(
+  self,
+  format: Format,
+  width: Length,
+  height: Length,
+  x: Position,
+  row: Position,
+) -> Pixel {
+  require @is_valid()
+
+  format.encode(if @is_on_line(height, row) or @is_on_line(width, x) { white } else { black })
+}
+
+pub fn Grid.fill(
+  self,
+  edit line: [u8],
+  format: Format,
+  width: Length,
+  height: Length,
+  row: Position,
+) {
+  require @is_valid(), line.size == width * format.pixel_size
+
+  for x in 0..width {
+    format.store(edit line, x, @pixel_for(format, width, height, x, row))
+  }
+}
