@@ -6,6 +6,7 @@ must not panic
 import ./src/bars
 import ./src/grid { Grid }
 import ./src/pixel { Format }
+import ./src/ramp { Ramp }
 
 // A frame's size in pixels.
 pub data Resolution { width: i32, height: i32 }
@@ -15,6 +16,10 @@ pub type Pattern =
   | bars
   // White lines on black, with one along each edge of the frame.
   | grid(Grid)
+  // From the first column to the last.
+  | horizontal_ramp(Ramp)
+  // From the first row to the last.
+  | vertical_ramp(Ramp)
 
 // Why a line was refused.
 pub type Problem = bad_resolution | bad_row | bad_grid | short_buffer
@@ -54,5 +59,7 @@ export fn fill(
   match pattern {
     :bars => bars.fill(edit line, format, width)
     :grid(grid) => grid.fill(edit line, format, width, height, row)
+    :horizontal_ramp(ramp) => ramp.fill_horizontal(edit line, format, width)
+    :vertical_ramp(ramp) => ramp.fill_vertical(edit line, format, width, height, row)
   }
 }

@@ -1,3 +1,5 @@
+import ./src/pixel { Color, black, white }
+
 // Small enough that a generated test can fill whole lines.
 type Width = i32 where 1 <= it <= 300
 
@@ -128,4 +130,66 @@ test "a grid with no spacing or no line width is refused" {
 
   expect fill(edit buffer, 0, resolution, :rgb565, :grid(grid)) fails :bad_grid
   expect buffer == [0xa5; 8]
+}
+
+// Ramps
+
+const to_white = Ramp { start: black, end: white }
+
+// Takes a pixel apart into red, green and blue.
+fn channels(format: Format, pixel: Int) -> [Int; 3] {
+  if format is :rgb565 {
+    [pixel >> 11, (pixel >> 5) & 63, pixel & 31]
+  } else {
+    [pixel >> 16, (pixel >> 8) & 255, pixel & 255]
+  }
+}
+
+fn across(ramp: Ramp, format: Format, width: i32) -> List<Int> {
+  row_of(:horizontal_ramp(ramp), format, width, 1, 0)
+}
+
+expect across(to_white, :rgb888, 1) == [0]
+expect across(to_white, :rgb888, 2) == [0, 0xffffff]
+expect across(to_white, :rgb565, 2) == [0, 0xffff]
+expect across(to_white, :xrgb8888, 4) == [0, 0x555555, 0xaaaaaa, 0xffffff]
+expect across(to_white, :xrgb8888, 256) == List.filled_by(256, level => level * 0x010101)
+
+test "each channel goes its own way" {
+  start = Color { red: 0x10, green: 0xff, blue: 0x77 }
+  end = Color { red: 0x50, green: 0xfb, blue: 0x77 }
+  expect across(Ramp { start, end }, :rgb888, 5)
+    == [0x10ff77, 0x20fe77, 0x30fd77, 0x40fc77, 0x50fb77]
+}
+
+test "a ramp goes from end to end, and never backward" (ramp: Ramp, format: Format, steps: Width) {
+  line = across(ramp, format, steps + 1)
+  expect line.first() == Int(format.encode(ramp.start))
+  expect line.last() == Int(format.encode(ramp.end))
+
+  for channel in 0..3 {
+    levels = line.map(pixel => channels(format, pixel)[channel])
+    expect levels.is_sorted() or levels.reversed().is_sorted()
+
+    // Each level is a nearest one to the straight line, in exact arithmetic.
+    (start, end) = (levels[0], levels[steps])
+    for x, level in levels {
+      expect 2 * ((level - start) * steps - (end - start) * x).abs() <= steps
+    }
+  }
+}
+
+test "a vertical ramp is a horizontal one on its side" (ramp: Ramp, format: Format, height: Width) {
+  for row, pixel in across(ramp, format, height) {
+    expect row_of(:vertical_ramp(ramp), format, 3, height, i32(row)) == [pixel, pixel, pixel]
+  }
+}
+
+// An F32 can't hold every whole number above 2^24.
+test "the tallest ramps still reach their ends" (ramp: Ramp, format: Format) {
+  height = i32(each(16_777_218, 1_000_000_007, 0x7fff_ffff))
+  pattern = Pattern.vertical_ramp(ramp)
+
+  expect row_of(pattern, format, 1, height, 0) == [Int(format.encode(ramp.start))]
+  expect row_of(pattern, format, 1, height, height - 1) == [Int(format.encode(ramp.end))]
 }

@@ -1,0 +1,62 @@
+// Ramps from one color to another, across or down.
+
+import ./pixel { Color, Format, Length, Levels, Pixel, Position }
+
+// The start is at the left or the top. A ramp of a single pixel has only its start color.
+pub data Ramp { start: Color, end: Color }
+
+// A color that may lie between a format's levels.
+data Shade { red: F32, green: F32, blue: F32 }
+Shade is vector
+
+fn Shade.of(levels: Levels) -> Shade {
+  Shade { red: F32(levels.red), green: F32(levels.green), blue: F32(levels.blue) }
+}
+
+inline fn Shade.rounded_down(self) -> Levels {
+  Levels {
+    red: u8(@red.to_int_clamped(0, 255)),
+    green: u8(@green.to_int_clamped(0, 255)),
+    blue: u8(@blue.to_int_clamped(0, 255)),
+  }
+}
+
+// A ramp that's laid out over some length. The origin is half a level above the start, so that
+// rounding down gives the nearest level.
+data Gradient { origin: Shade, step: Shade }
+
+// The ends are converted to the format's levels first, so that the steps between them are even.
+fn Ramp.gradient(self, format: Format, length: Length) -> Gradient {
+  start = Shade.of(format.levels(@start))
+  end = Shade.of(format.levels(@end))
+  Gradient { origin: start + 0.5, step: (end - start) / F32(i32(max(length - 1, 1))) }
+}
+
+// Each pixel is worked out from the origin, and not from its neighbor, so errors don't add up.
+inline fn Gradient.levels_at(self, at: Position) -> Levels {
+  (@origin + @step * F32(i32(at))).rounded_down()
+}
+
+// The length and the position are along the ramp, whichever way it runs.
+pub fn Ramp.pixel_for(self, format: Format, length: Length, at: Position) -> Pixel {
+  format.pack(@gradient(format, length).levels_at(at))
+}
+
+pub fn Ramp.fill_horizontal(self, edit line: [u8], format: Format, width: Length) {
+  require line.size == width * format.pixel_size
+
+  for x in 0..width { format.store(edit line, x, @pixel_for(format, width, x)) }
+}
+
+pub fn Ramp.fill_vertical(
+  self,
+  edit line: [u8],
+  format: Format,
+  width: Length,
+  height: Length,
+  row: Position,
+) {
+  require line.size == width * format.pixel_size
+
+  for x in 0..width { format.store(edit line, x, @pixel_for(format, height, row)) }
+}
