@@ -1,0 +1,45 @@
+#!/bin/sh
+# Builds the library and the C programs that call it, and tests them. It runs in the package's folder.
+set -eu
+
+stet build --lib c scanline.stet -o dist/c
+
+compile() {
+  cc -O2 -Wall -Wextra -Werror -iquote dist/c "hosts/c/$1.c" dist/c/libscanline.a -o "dist/$1"
+}
+
+compile dump
+
+# Checks a small frame's header, and its pixels as RRGGBB.
+expect_frame() {
+  pixels=$1
+  shift
+  dist/dump "$@" > dist/frame.ppm
+  test "$(head -n 3 dist/frame.ppm | xargs)" = "P6 $1 $2 255"
+  got=$(tail -n +4 dist/frame.ppm | od -An -v -tx1 | tr -d ' \n' | fold -w 6 | xargs)
+  test "$got" = "$pixels" || { echo "dump $*: got $got" >&2; exit 1; }
+}
+
+expect_exit() {
+  expected=$1
+  shift
+  status=0
+  dist/dump "$@" > /dev/null 2>&1 || status=$?
+  test "$status" = "$expected" || { echo "dump $*: exited with $status" >&2; exit 1; }
+}
+
+for format in rgb565 rgb888 xrgb8888; do
+  expect_frame "ffffff ffffff ffff00 00ffff 00ff00 ff00ff ff0000 0000ff 000000" 9 1 $format bars
+  expect_frame "ffffff ffffff ffffff ffffff 000000 ffffff ffffff ffffff ffffff" 3 3 $format grid 7 1
+  expect_frame "ff0000 ff0000 0000ff 0000ff" 2 2 $format vramp ff0000 0000ff
+done
+
+expect_frame "000000 555555 aaaaaa ffffff" 4 1 rgb888 hramp 000000 ffffff
+expect_frame "0000ff 5255ad adaa52 ffff00" 4 1 rgb565 hramp 0000ff ffff00
+
+expect_exit 2
+expect_exit 2 0 4 rgb888 bars
+expect_exit 2 4 2147483648 rgb888 bars
+expect_exit 2 4 4 yuv bars
+expect_exit 2 4 4 rgb888 grid 4
+expect_exit 2 4 4 rgb888 hramp 000000 white
