@@ -9,6 +9,16 @@ compile() {
 }
 
 compile dump
+compile check
+
+dist/check
+
+# The claims cover the library's own code. This covers the runtime that's linked with it.
+nm -u dist/c/libscanline.a > dist/imports
+if grep -E 'alloc|free|memalign|mmap|brk' dist/imports; then
+  echo "the library imports an allocator" >&2
+  exit 1
+fi
 
 # Checks a small frame's header, and its pixels as RRGGBB.
 expect_frame() {

@@ -1,0 +1,187 @@
+// Checks whole frames at awkward resolutions. Each line ends where readable memory does, so
+// touching one byte too many is a crash.
+#include "scanline.h"
+
+#include <stdio.h>
+#include <stdlib.h>
+#include <string.h>
+#include <sys/mman.h>
+#include <unistd.h>
+
+#define COUNT(array) (sizeof(array) / sizeof *(array))
+#define CHECK(condition) ((condition) ? (void)0 : report(#condition, __LINE__))
+
+enum { max_line_size = 1 << 18 };
+
+typedef struct {
+  scanline_Format format;
+  int size;
+  int shift[3], max_level[3];  // These are for red, green and blue.
+} Layout;
+
+static const Layout layouts[] = {
+  {scanline_Format_rgb565, 2, {11, 5, 0}, {31, 63, 31}},
+  {scanline_Format_rgb888, 3, {16, 8, 0}, {255, 255, 255}},
+  {scanline_Format_xrgb8888, 4, {16, 8, 0}, {255, 255, 255}},
+};
+
+static const scanline_Resolution resolutions[] = {
+  {1, 1}, {2, 2}, {1, 257}, {7, 3}, {9, 17}, {15, 16}, {17, 33}, {255, 2}, {257, 255},
+  {853, 481}, {1366, 767}, {1921, 31}, {4097, 5}, {65535, 3},
+};
+
+static const scanline_Color black = {0, 0, 0}, white = {255, 255, 255};
+
+// What's being checked.
+static Layout layout;
+static scanline_Resolution resolution;
+static uint8_t *memory_end;
+
+static void report(const char *condition, int line) {
+  fprintf(stderr, "check.c:%d: %s is false at %dx%d, with %d bytes a pixel\n", line, condition,
+          resolution.width, resolution.height, layout.size);
+  exit(1);
+}
+
+static scanline_MutableBytes dirty_buffer(size_t size) {
+  return (scanline_MutableBytes){.data = memset(memory_end - size, 0xa5, size), .size = size};
+}
+
+// Returns the frame's pixels, row after row. The caller frees them.
+static uint32_t *frame_of(scanline_Pattern pattern) {
+  uint32_t *frame = calloc((size_t)resolution.width * resolution.height, sizeof *frame);
+  CHECK(frame != NULL);
+
+  for (int row = 0; row < resolution.height; row++) {
+    scanline_MutableBytes line = dirty_buffer((size_t)resolution.width * layout.size);
+    scanline_NothingOrProblem result = scanline_fill(line, row, &resolution, layout.format, &pattern);
+    CHECK(result.kind == scanline_NothingOrProblem_ok);
+
+    for (size_t i = 0; i < line.size; i++) {
+      frame[row * resolution.width + i / layout.size] |= (uint32_t)line.data[i] << i % layout.size * 8;
+    }
+  }
+
+  return frame;
+}
+
+static uint32_t encode(scanline_Color color) {
+  int channels[] = {color.red, color.green, color.blue};
+  uint32_t pixel = 0;
+  for (int i = 0; i < 3; i++) {
+    pixel |= (uint32_t)(channels[i] / 255.0 * layout.max_level[i] + 0.5) << layout.shift[i];
+  }
+
+  return pixel;
+}
+
+static void check_bars(void) {
+  const scanline_Color colors[] = {
+    white, {255, 255, 0}, {0, 255, 255}, {0, 255, 0}, {255, 0, 255}, {255, 0, 0}, {0, 0, 255}, black,
+  };
+  uint32_t *frame = frame_of((scanline_Pattern){.kind = scanline_Pattern_bars});
+  int width = resolution.width, x = 0;
+
+  for (int bar = 0; bar < 8; bar++) {
+    int start = x;
+    while (x < width && frame[x] == encode(colors[bar])) x++;
+    CHECK(x - start == width / 8 || x - start == width / 8 + 1);
+  }
+
+  CHECK(x == width);
+  for (int i = 0; i < width * resolution.height; i++) CHECK(frame[i] == frame[i % width]);
+  free(frame);
+}
+
+static void check_grid(int spacing, int line_width) {
+  scanline_Grid grid = {.spacing = spacing, .line_width = line_width};
+  uint32_t *frame = frame_of((scanline_Pattern){.kind = scanline_Pattern_grid, .grid = grid});
+  int width = resolution.width, height = resolution.height;
+
+  for (int y = 0; y < height; y++) {
+    for (int x = 0; x < width; x++) {
+      bool is_edge = x < line_width || y < line_width || width - x <= line_width || height - y <= line_width;
+      bool is_line = is_edge || x % spacing < line_width || y % spacing < line_width;
+      CHECK(frame[y * width + x] == encode(is_line ? white : black));
+    }
+  }
+
+  free(frame);
+}
+
+// Checks a ramp whose pixels are `stride` apart.
+static void check_ramp(const uint32_t *pixels, int count, int stride, scanline_Ramp ramp) {
+  uint32_t first = pixels[0], last = pixels[(count - 1) * stride];
+  CHECK(first == encode(ramp.start));
+  CHECK(count == 1 || last == encode(ramp.end));
+
+  for (int i = 0; i < 3; i++) {
+    uint32_t mask = (uint32_t)layout.max_level[i] << layout.shift[i];
+    for (int at = 1; at < count; at++) {
+      uint32_t before = pixels[(at - 1) * stride] & mask, after = pixels[at * stride] & mask;
+      CHECK((first & mask) <= (last & mask) ? before <= after : before >= after);
+    }
+  }
+}
+
+static void check_ramps(scanline_Color start, scanline_Color end) {
+  scanline_Ramp ramp = {.start = start, .end = end};
+  int width = resolution.width, height = resolution.height;
+
+  uint32_t *frame =
+    frame_of((scanline_Pattern){.kind = scanline_Pattern_horizontal_ramp, .horizontal_ramp = ramp});
+  for (int y = 0; y < height; y++) check_ramp(frame + y * width, width, 1, ramp);
+  free(frame);
+
+  frame = frame_of((scanline_Pattern){.kind = scanline_Pattern_vertical_ramp, .vertical_ramp = ramp});
+  for (int x = 0; x < width; x++) check_ramp(frame + x, height, width, ramp);
+  free(frame);
+}
+
+static void check_refusals(void) {
+  scanline_Pattern bars = {.kind = scanline_Pattern_bars}, unknown = {.kind = 99};
+  size_t size = (size_t)resolution.width * layout.size;
+  scanline_MutableBytes line = dirty_buffer(size), short_line = dirty_buffer(size - 1);
+
+  scanline_NothingOrProblem result = scanline_fill(short_line, 0, &resolution, layout.format, &bars);
+  CHECK(result.kind == scanline_NothingOrProblem_failed && result.failed == scanline_Problem_short_buffer);
+  result = scanline_fill((scanline_MutableBytes){NULL, 0}, 0, &resolution, layout.format, &bars);
+  CHECK(result.kind == scanline_NothingOrProblem_failed && result.failed == scanline_Problem_short_buffer);
+  result = scanline_fill(line, resolution.height, &resolution, layout.format, &bars);
+  CHECK(result.kind == scanline_NothingOrProblem_failed && result.failed == scanline_Problem_bad_row);
+
+  // A code that isn't in the header stops the call.
+  CHECK(scanline_TRY(NULL, scanline_fill(line, 0, &resolution, 99, &bars)) == scanline_PANICKED);
+  CHECK(scanline_TRY(NULL, scanline_fill(line, 0, &resolution, layout.format, &unknown)) == scanline_PANICKED);
+
+  for (size_t i = 0; i < size; i++) CHECK(line.data[i] == 0xa5);
+}
+
+int main(void) {
+  size_t page_size = (size_t)sysconf(_SC_PAGESIZE);
+  uint8_t *memory =
+    mmap(NULL, max_line_size + page_size, PROT_READ | PROT_WRITE, MAP_PRIVATE | MAP_ANONYMOUS, -1, 0);
+  CHECK(memory != MAP_FAILED);
+  memory_end = memory + max_line_size;
+  CHECK(mprotect(memory_end, page_size, PROT_NONE) == 0);
+
+  for (size_t i = 0; i < COUNT(layouts); i++) {
+    for (size_t j = 0; j < COUNT(resolutions); j++) {
+      layout = layouts[i];
+      resolution = resolutions[j];
+
+      check_bars();
+      check_grid(2, 1);
+      check_grid(7, 3);
+      check_grid(64, 1);
+      check_grid(1000, 40);
+      check_grid(3, 5);
+      check_ramps(black, white);
+      check_ramps(white, black);
+      check_ramps((scanline_Color){250, 3, 128}, (scanline_Color){1, 254, 129});
+      check_refusals();
+    }
+  }
+
+  return 0;
+}
