@@ -5,7 +5,7 @@ must not panic
 
 import ./src/bars
 import ./src/grid { Grid }
-import ./src/pixel { Format }
+import ./src/pixel { Format, Length, Position }
 import ./src/ramp { Ramp }
 
 // A frame's size in pixels.
@@ -20,6 +20,29 @@ pub type Pattern =
   | horizontal_ramp(Ramp)
   // From the first row to the last.
   | vertical_ramp(Ramp)
+
+// What a frame of this pattern has at one place. proved.stet has the rules that it keeps.
+pub spec fn Pattern.pixel_for(
+  self,
+  format: Format,
+  width: Length,
+  height: Length,
+  x: Position,
+  row: Position,
+) -> Int {
+  require x < width, row < height, @is_valid()
+
+  match self {
+    :bars => bars.pixel_for(format, width, x)
+    :grid(grid) => grid.pixel_for(format, width, height, x, row)
+    :horizontal_ramp(ramp) => ramp.pixel_for(format, width, x)
+    :vertical_ramp(ramp) => ramp.pixel_for(format, height, row)
+  }
+}
+
+pub spec fn Pattern.is_valid(self) -> Bool {
+  if self is :grid(grid) { grid.spacing >= 1 and grid.line_width >= 1 } else { true }
+}
 
 // Why a line was refused.
 pub type Problem = bad_resolution | bad_row | bad_grid | short_buffer
@@ -47,6 +70,20 @@ export fn fill(
   claim never allocates
   claim never frees
   claim terminates
+
+  spec size = resolution.width * format.pixel_size
+  claim succeeds
+    == (resolution.width >= 1
+      and 0 <= row < resolution.height
+      and pattern.is_valid()
+      and size <= buffer.size)
+  claim if fails { buffer == old buffer } else { buffer[size..] == (old buffer)[size..] }
+  claim if succeeds {
+    every x in 0..Int(resolution.width) {
+      format.pixel_at(buffer, x)
+        == pattern.pixel_for(format, resolution.width, resolution.height, x, row)
+    }
+  }
 
   Resolution { width, height } = resolution
   if width < 1 or height < 1 { fail :bad_resolution }

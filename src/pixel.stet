@@ -23,8 +23,37 @@ pub type Pixel = u32
 pub type Length = Int where 1 <= it <= 0x7fff_ffff
 pub type Position = Int where 0 <= it <= 0x7fff_ffff
 
+pub spec fn Format.has_levels(self, levels: Levels) -> Bool {
+  levels.red <= @max_red and levels.green <= @max_green and levels.blue <= @max_blue
+}
+
+pub spec fn Format.has_pixel(self, pixel: Int) -> Bool {
+  0 <= pixel <= match self {
+    :rgb565 => 0xffff
+    :rgb888 | :xrgb8888 => 0xff_ffff
+  }
+}
+
+// The pixel that the controller reads in column x.
+pub spec fn Format.pixel_at(self, line: [u8], x: Int) -> Int {
+  match self {
+    :rgb565 => byte(line, 2 * x) + 0x100 * byte(line, 2 * x + 1)
+    :rgb888 => byte(line, 3 * x) + 0x100 * byte(line, 3 * x + 1) + 0x1_0000 * byte(line, 3 * x + 2)
+    :xrgb8888 => byte(line, 4 * x)
+      + 0x100 * byte(line, 4 * x + 1)
+      + 0x1_0000 * byte(line, 4 * x + 2)
+      + 0x100_0000 * byte(line, 4 * x + 3)
+  }
+}
+
+spec fn byte(line: [u8], at: Int) -> Int {
+  if 0 <= at < line.size { line[at] } else { 0 }
+}
+
 // Returns the color nearest to this one that the format has.
 pub fn Format.levels(self, color: Color) -> Levels {
+  claim @has_levels(result)
+
   Levels {
     red: nearest_level(color.red, @max_red),
     green: nearest_level(color.green, @max_green),
@@ -40,6 +69,8 @@ fn nearest_level(channel: u8, max_level: u8) -> u8 {
 }
 
 pub inline fn Format.pack(self, levels: Levels) -> Pixel {
+  claim if @has_levels(levels) { @has_pixel(result) }
+
   (red, green, blue) = (u32(levels.red), u32(levels.green), u32(levels.blue))
   match self {
     :rgb565 => red * 0x800 + green * 0x20 + blue
@@ -52,6 +83,11 @@ pub fn Format.encode(self, color: Color) -> Pixel { @pack(@levels(color)) }
 // Writes the pixel in column x.
 pub inline fn Format.store(self, edit line: [u8], x: Position, pixel: Pixel) {
   require (x + 1) * @pixel_size <= line.size
+  proved require @has_pixel(pixel)
+  claim @pixel_at(line, x) == pixel
+  claim every other in 0..0x8000_0000 {
+    other == x or @pixel_at(line, other) == @pixel_at(old line, other)
+  }
 
   match self {
     :rgb565 => line.store_le16(x * 2, u16.wrap(pixel))

@@ -1,5 +1,7 @@
 // Ramps from one color to another, across or down.
 
+part proofs/ramp
+
 import ./pixel { Color, Format, Length, Levels, Pixel, Position }
 
 // The start is at the left or the top. A ramp of a single pixel has only its start color.
@@ -39,13 +41,27 @@ inline fn Gradient.levels_at(self, at: Position) -> Levels {
 
 // The length and the position are along the ramp, whichever way it runs.
 pub fn Ramp.pixel_for(self, format: Format, length: Length, at: Position) -> Pixel {
+  require at < length
+  claim format.has_pixel(result)
+
+  spec (start, end) = (format.levels(@start), format.levels(@end))
+  proof channel_stays_in_range(start.red, end.red, length, at)
+  proof channel_stays_in_range(start.green, end.green, length, at)
+  proof channel_stays_in_range(start.blue, end.blue, length, at)
   format.pack(@gradient(format, length).levels_at(at))
 }
 
 pub fn Ramp.fill_horizontal(self, edit line: [u8], format: Format, width: Length) {
   require line.size == width * format.pixel_size
+  claim every x in 0..width { format.pixel_at(line, x) == @pixel_for(format, width, x) }
 
-  for x in 0..width { format.store(edit line, x, @pixel_for(format, width, x)) }
+  for x in 0..width {
+    invariant every done in 0..x {
+      format.pixel_at(line, done) == @pixel_for(format, width, done)
+    }
+
+    format.store(edit line, x, @pixel_for(format, width, x))
+  }
 }
 
 pub fn Ramp.fill_vertical(
@@ -56,7 +72,14 @@ pub fn Ramp.fill_vertical(
   height: Length,
   row: Position,
 ) {
-  require line.size == width * format.pixel_size
+  require row < height, line.size == width * format.pixel_size
+  claim every x in 0..width { format.pixel_at(line, x) == @pixel_for(format, height, row) }
 
-  for x in 0..width { format.store(edit line, x, @pixel_for(format, height, row)) }
+  for x in 0..width {
+    invariant every done in 0..x {
+      format.pixel_at(line, done) == @pixel_for(format, height, row)
+    }
+
+    format.store(edit line, x, @pixel_for(format, height, row))
+  }
 }
