@@ -1,0 +1,224 @@
+// The rules of NOTES.md for each pattern. `fill` claims that a line holds what `Pattern.pixel_for`
+// gives, and these say what that is. They spell out colors and formats for themselves, so that a
+// slip in the library's own tables can't make them true.
+
+import ./scanline { Pattern }
+import ./src/grid { Grid }
+import ./src/pixel { Color, Format, Length, Position }
+import ./src/ramp as ramps { Ramp }
+
+// Reading a pixel
+
+pub type Channel = red | green | blue
+
+spec fn max_level(format: Format, channel: Channel) -> Int {
+  if format is not :rgb565 { 255 } else if channel is :green { 63 } else { 31 }
+}
+
+spec fn level(format: Format, pixel: Int, channel: Channel) -> Int {
+  match channel {
+    :red => if format is :rgb565 { pixel / 0x800 } else { pixel / 0x1_0000 }
+    :green => if format is :rgb565 { pixel / 0x20 % 64 } else { pixel / 0x100 % 256 }
+    :blue => if format is :rgb565 { pixel % 32 } else { pixel % 256 }
+  }
+}
+
+spec fn part_of(color: Color, channel: Channel) -> Int {
+  match channel {
+    :red => color.red
+    :green => color.green
+    :blue => color.blue
+  }
+}
+
+// The level is under half a step from the color's. With 8 bits, that means that they're equal.
+spec fn shows(format: Format, pixel: Int, color: Color, channel: Channel) -> Bool {
+  error = level(format, pixel, channel) * 255 - part_of(color, channel) * max_level(format, channel)
+  -127 <= error <= 127
+}
+
+// Bars
+
+spec fn bar_start(width: Length, bar: Int) -> Int { (bar * width + 7) / 8 }
+
+spec fn bar_pixel(format: Format, bar: Int) -> Int {
+  require 0 <= bar < 8
+
+  if format is :rgb565 {
+    [0xffff, 0xffe0, 0x07ff, 0x07e0, 0xf81f, 0xf800, 0x001f, 0][bar]
+  } else {
+    [0xffffff, 0xffff00, 0x00ffff, 0x00ff00, 0xff00ff, 0xff0000, 0x0000ff, 0][bar]
+  }
+}
+
+pub proof fn bars_cover_the_line_evenly(
+  format: Format,
+  width: Length,
+  height: Length,
+  row: Position,
+  bar: Int,
+) {
+  require row < height, 0 <= bar < 8
+
+  spec (start, end) = (bar_start(width, bar), bar_start(width, bar + 1))
+  claim bar_start(width, 0) == 0 and bar_start(width, 8) == width
+  claim width / 8 <= end - start <= width / 8 + 1
+  claim every x in start..end {
+    Pattern.bars.pixel_for(format, width, height, x, row) == bar_pixel(format, bar)
+  }
+}
+
+// Grids
+
+spec fn white(format: Format) -> Int {
+  if format is :rgb565 { 0xffff } else { 0xffffff }
+}
+
+pub proof fn grid_lines_fall_on_every_edge(
+  grid: Grid,
+  format: Format,
+  width: Length,
+  height: Length,
+  x: Position,
+  row: Position,
+) {
+  require grid.spacing >= 1, grid.line_width >= 1, x < width, row < height
+
+  claim if x == 0 or x == width - 1 or row == 0 or row == height - 1 {
+    Pattern.grid(grid).pixel_for(format, width, height, x, row) == white(format)
+  }
+}
+
+// Whether the line that starts at `start` covers a row or a column.
+spec fn covers(grid: Grid, start: Int, at: Int) -> Bool { start <= at < start + grid.line_width }
+
+spec fn is_covered(grid: Grid, length: Length, at: Position) -> Bool {
+  require grid.spacing >= 1
+
+  covers(grid, at / grid.spacing * grid.spacing, at) or covers(grid, length - grid.line_width, at)
+}
+
+pub proof fn grid_has_its_lines_and_nothing_else(
+  grid: Grid,
+  format: Format,
+  width: Length,
+  height: Length,
+  x: Position,
+  row: Position,
+) {
+  require grid.spacing >= 1, grid.line_width >= 1, x < width, row < height
+
+  spec is_line = is_covered(grid, width, x) or is_covered(grid, height, row)
+  claim Pattern.grid(grid).pixel_for(format, width, height, x, row)
+    == if is_line { white(format) } else { 0 }
+}
+
+// Ramps
+
+// The pixel at some position along a ramp. The next rule says that this holds for both directions.
+spec fn along(ramp: Ramp, format: Format, length: Length, at: Position) -> Int {
+  require at < length
+
+  Pattern.horizontal_ramp(ramp).pixel_for(format, length, 1, at, 0)
+}
+
+pub proof fn ramps_change_in_one_direction(
+  ramp: Ramp,
+  format: Format,
+  width: Length,
+  height: Length,
+  x: Position,
+  row: Position,
+) {
+  require x < width, row < height
+
+  claim Pattern.horizontal_ramp(ramp).pixel_for(format, width, height, x, row)
+    == along(ramp, format, width, x)
+  claim Pattern.vertical_ramp(ramp).pixel_for(format, width, height, x, row)
+    == along(ramp, format, height, row)
+}
+
+pub proof fn ramps_reach_their_ends(ramp: Ramp, format: Format, length: Length, channel: Channel) {
+  claim shows(format, along(ramp, format, length, 0), ramp.start, channel)
+  claim if length >= 2 {
+    shows(format, along(ramp, format, length, length - 1), ramp.end, channel)
+  }
+
+  is_one_channel(ramp, format, length, 0, channel)
+  is_one_channel(ramp, format, length, length - 1, channel)
+  ramps.channel_reaches_its_ends(
+    nearest(format, ramp.start, channel),
+    nearest(format, ramp.end, channel),
+    length,
+  )
+}
+
+pub proof fn ramps_never_step_backward(
+  ramp: Ramp,
+  format: Format,
+  length: Length,
+  channel: Channel,
+  earlier: Position,
+  later: Position,
+) {
+  require earlier <= later < length
+
+  spec before = level(format, along(ramp, format, length, earlier), channel)
+  spec after = level(format, along(ramp, format, length, later), channel)
+  claim if part_of(ramp.start, channel) <= part_of(ramp.end, channel) { before <= after }
+  claim if part_of(ramp.start, channel) >= part_of(ramp.end, channel) { before >= after }
+
+  is_one_channel(ramp, format, length, earlier, channel)
+  is_one_channel(ramp, format, length, later, channel)
+  ramps.channel_is_monotonic(
+    nearest(format, ramp.start, channel),
+    nearest(format, ramp.end, channel),
+    length,
+    earlier,
+    later,
+  )
+}
+
+// A ramp that jumped from one end to the other would meet the two rules above.
+pub proof fn ramps_are_straight(
+  ramp: Ramp,
+  format: Format,
+  length: Length,
+  channel: Channel,
+  at: Position,
+) {
+  require length >= 2, at < length
+
+  spec (start, end) = (nearest(format, ramp.start, channel), nearest(format, ramp.end, channel))
+  spec ideal = F64(start) + (F64(end) - F64(start)) * F64(at) / F64(length - 1)
+  claim (F64(level(format, along(ramp, format, length, at), channel)) - ideal).abs() <= 0.501
+
+  is_one_channel(ramp, format, length, at, channel)
+  ramps.channel_is_straight(start, end, length, at)
+}
+
+spec fn nearest(format: Format, color: Color, channel: Channel) -> u8 {
+  u8((part_of(color, channel) * max_level(format, channel) + 127) / 255)
+}
+
+proof fn is_one_channel(
+  ramp: Ramp,
+  format: Format,
+  length: Length,
+  at: Position,
+  channel: Channel,
+) {
+  require at < length
+
+  claim level(format, along(ramp, format, length, at), channel) == ramps.channel(
+    nearest(format, ramp.start, channel),
+    nearest(format, ramp.end, channel),
+    length,
+    at,
+  )
+
+  spec (start, end) = (format.levels(ramp.start), format.levels(ramp.end))
+  ramps.channel_stays_in_range(start.red, end.red, length, at)
+  ramps.channel_stays_in_range(start.green, end.green, length, at)
+  ramps.channel_stays_in_range(start.blue, end.blue, length, at)
+}
