@@ -10,6 +10,7 @@ compile() {
 
 compile dump
 compile check
+compile bench  # Times vary by machine, so this one is only run by hand.
 
 dist/check
 
