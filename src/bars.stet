@@ -1,6 +1,7 @@
 // Vertical color bars.
 
 import ./pixel { Color, Format, Length, Pixel, Position, black, white }
+import ./runs
 
 // The usual eight, from brightest to darkest.
 const colors = [
@@ -21,7 +22,8 @@ pub fn pixel_for(format: Format, width: Length, x: Position) -> Pixel {
   format.encode(colors[x * colors.size / width])
 }
 
-pub fn fill(edit line: [u8], format: Format, width: Length) {
+// The version to read. `fill` writes the same bytes, a bar at a time.
+fn plain_fill(edit line: [u8], format: Format, width: Length) {
   require line.size == width * format.pixel_size
   claim every x in 0..width { format.pixel_at(line, x) == pixel_for(format, width, x) }
 
@@ -32,4 +34,25 @@ pub fn fill(edit line: [u8], format: Format, width: Length) {
 
     format.store(edit line, x, pixel_for(format, width, x))
   }
+}
+
+pub fn fill(edit line: [u8], format: Format, width: Length) {
+  require line.size == width * format.pixel_size
+  tested claim same as plain_fill
+
+  for bar, color in colors {
+    runs.paint(
+      edit line,
+      format,
+      first_column(width, bar),
+      first_column(width, bar + 1),
+      format.encode(color),
+    )
+  }
+}
+
+fn first_column(width: Length, bar: Int) -> Position {
+  require 0 <= bar <= colors.size
+
+  (bar * width).ceil_div(colors.size)
 }

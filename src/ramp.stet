@@ -3,6 +3,7 @@
 part proofs/ramp
 
 import ./pixel { Color, Format, Length, Levels, Pixel, Position }
+import ./runs
 
 // The start is at the left or the top. A ramp of a single pixel has only its start color.
 pub data Ramp { start: Color, end: Color }
@@ -75,11 +76,5 @@ pub fn Ramp.fill_vertical(
   require row < height, line.size == width * format.pixel_size
   claim every x in 0..width { format.pixel_at(line, x) == @pixel_for(format, height, row) }
 
-  for x in 0..width {
-    invariant every done in 0..x {
-      format.pixel_at(line, done) == @pixel_for(format, height, row)
-    }
-
-    format.store(edit line, x, @pixel_for(format, height, row))
-  }
+  runs.paint(edit line, format, 0, width, @pixel_for(format, height, row))
 }
