@@ -122,6 +122,22 @@ test "the edges of the frame are lines" (spacing: Width, line_width: Width, widt
   expect rows.all(row => row.starts_with("#") and row.ends_with("#"))
 }
 
+test "a row crosses a line at each multiple of the spacing" (
+  format: Format,
+  spacing: Width,
+  width: Width,
+) {
+  line_width = i32(each(1, 2, 17))
+  var expected = List.filled(Int(width), 0)
+  starts = List.filled_by(Int(width).ceil_div(spacing), n => n * spacing)
+  for start in starts + [Int(width) - line_width] {
+    expected[max(start, 0)..min(start + line_width, Int(width))].fill(Int(format.encode(white)))
+  }
+
+  // If the lines leave any gap, this row is in it.
+  expect row_of(:grid(Grid { spacing, line_width }), format, width, 1000, line_width) == expected
+}
+
 test "a grid with no spacing or no line width is refused" {
   grid =
     each(Grid { spacing: each(0, -1), line_width: 1 }, Grid { spacing: 4, line_width: each(0, -1) })

@@ -1,6 +1,7 @@
 // White lines on black, across and down.
 
 import ./pixel { Format, Length, Pixel, Position, black, white }
+import ./runs
 
 // The spacing is from the start of one line to the start of the next. Both numbers are in pixels,
 // and are the same across and down.
@@ -29,7 +30,8 @@ pub fn Grid.pixel_for(
   format.encode(if @is_on_line(height, row) or @is_on_line(width, x) { white } else { black })
 }
 
-pub fn Grid.fill(
+// The version to read. `fill` writes the same bytes, in runs.
+fn Grid.plain_fill(
   self,
   edit line: [u8],
   format: Format,
@@ -42,4 +44,30 @@ pub fn Grid.fill(
   for x in 0..width {
     format.store(edit line, x, @pixel_for(format, width, height, x, row))
   }
+}
+
+pub fn Grid.fill(
+  self,
+  edit line: [u8],
+  format: Format,
+  width: Length,
+  height: Length,
+  row: Position,
+) {
+  require @is_valid(), line.size == width * format.pixel_size
+  tested claim same as Grid.plain_fill
+
+  (ink, paper) = (format.encode(white), format.encode(black))
+  if @is_on_line(height, row) {
+    runs.paint(edit line, format, 0, width, ink)
+    return
+  }
+
+  // The first line and the gap after it, then copies of those, and then the far edge.
+  period = min(Int(@spacing), width)
+  gap_start = min(Int(@line_width), period)
+  runs.paint(edit line, format, 0, gap_start, ink)
+  runs.paint(edit line, format, gap_start, period, paper)
+  runs.repeat(edit line, format, width, period)
+  runs.paint(edit line, format, max(width - @line_width, 0), width, ink)
 }
