@@ -14,8 +14,10 @@ pub table Format | pixel_size: Size | max_red: u8 | max_green: u8 | max_blue: u8
   xrgb8888       | 4                | 255         | 255           | 255
 }
 
-// A color on a format's own scale, where a channel may stop short of 255.
-pub data Levels { red: u8, green: u8, blue: u8 }
+// A channel on a format's own scale, which may stop short of 255. It's as wide as a Pixel so that
+// vector code needn't narrow it and widen it again.
+pub type Level = u32 where it <= 255
+pub data Levels { red: Level, green: Level, blue: Level }
 
 pub type Pixel = u32
 
@@ -71,7 +73,7 @@ fn nearest_level(channel: u8, max_level: u8) -> u8 {
 pub inline fn Format.pack(self, levels: Levels) -> Pixel {
   claim if @has_levels(levels) { @has_pixel(result) }
 
-  (red, green, blue) = (u32(levels.red), u32(levels.green), u32(levels.blue))
+  Levels { red, green, blue } = levels
   match self {
     :rgb565 => red * 0x800 + green * 0x20 + blue
     :rgb888 | :xrgb8888 => red * 0x1_0000 + green * 0x100 + blue
@@ -96,5 +98,20 @@ pub inline fn Format.store(self, edit line: [u8], x: Position, pixel: Pixel) {
       line[x * 3 + 2] = u8.wrap(pixel >> 16)
     }
     :xrgb8888 => line.store_le32(x * 4, pixel)
+  }
+}
+
+// How many pixels are worked out side by side, in vectors.
+pub const block_size = 16
+
+// Writes a block of pixels, starting in column x.
+pub inline fn Format.store_block(self, edit line: [u8], x: Position, block: [Pixel; block_size]) {
+  require (x + block_size) * @pixel_size <= line.size
+
+  at = x * @pixel_size
+  match self {
+    :rgb565 => for i in 0..block_size { line.store_le16(at + i * 2, u16.wrap(block[i])) }
+    :rgb888 => for i in 0..block_size * 3 { line[at + i] = u8.wrap(block[i / 3] >> (i % 3 * 8)) }
+    :xrgb8888 => for i in 0..block_size { line.store_le32(at + i * 4, block[i]) }
   }
 }

@@ -2,7 +2,7 @@
 
 part proofs/ramp
 
-import ./pixel { Color, Format, Length, Levels, Pixel, Position }
+import ./pixel { Color, Format, Length, Level, Levels, Pixel, Position, block_size }
 import ./runs
 
 // The start is at the left or the top. A ramp of a single pixel has only its start color.
@@ -18,9 +18,9 @@ fn Shade.of(levels: Levels) -> Shade {
 
 inline fn Shade.rounded_down(self) -> Levels {
   Levels {
-    red: u8(@red.to_int_clamped(0, 255)),
-    green: u8(@green.to_int_clamped(0, 255)),
-    blue: u8(@blue.to_int_clamped(0, 255)),
+    red: u32(@red.to_int_clamped(0, 255)),
+    green: u32(@green.to_int_clamped(0, 255)),
+    blue: u32(@blue.to_int_clamped(0, 255)),
   }
 }
 
@@ -52,7 +52,8 @@ pub fn Ramp.pixel_for(self, format: Format, length: Length, at: Position) -> Pix
   format.pack(@gradient(format, length).levels_at(at))
 }
 
-pub fn Ramp.fill_horizontal(self, edit line: [u8], format: Format, width: Length) {
+// The version to read. `fill_horizontal` writes the same bytes, a block at a time.
+fn Ramp.plain_fill_horizontal(self, edit line: [u8], format: Format, width: Length) {
   require line.size == width * format.pixel_size
   claim every x in 0..width { format.pixel_at(line, x) == @pixel_for(format, width, x) }
 
@@ -63,6 +64,34 @@ pub fn Ramp.fill_horizontal(self, edit line: [u8], format: Format, width: Length
 
     format.store(edit line, x, @pixel_for(format, width, x))
   }
+}
+
+pub simd fn Ramp.fill_horizontal(self, edit line: [u8], format: Format, width: Length) {
+  require line.size == width * format.pixel_size
+  tested claim same as Ramp.plain_fill_horizontal
+
+  gradient = @gradient(format, width)
+
+  // With the format fixed in each call, the compiler can vectorize it.
+  match format {
+    :rgb565 => gradient.fill(edit line, :rgb565, width)
+    :rgb888 => gradient.fill(edit line, :rgb888, width)
+    :xrgb8888 => gradient.fill(edit line, :xrgb8888, width)
+  }
+}
+
+inline fn Gradient.fill(self, edit line: [u8], format: Format, width: Length) {
+  require line.size == width * format.pixel_size
+
+  var done: Position = 0
+  while done + block_size <= width {
+    var block = [Pixel(0); block_size]
+    for i in 0..block_size { block[i] = format.pack(@levels_at(done + i)) }
+    format.store_block(edit line, done, block)
+    done += block_size
+  }
+
+  for x in done..width { format.store(edit line, x, format.pack(@levels_at(x))) }
 }
 
 pub fn Ramp.fill_vertical(

@@ -3,15 +3,15 @@
 part of ramp
 
 // What a Gradient works out for one channel, before it rounds down.
-spec fn unrounded(start: u8, end: u8, length: Length, at: Position) -> F32 {
+spec fn unrounded(start: Level, end: Level, length: Length, at: Position) -> F32 {
   (F32(start) + 0.5) + (F32(end) - F32(start)) / F32(i32(max(length - 1, 1))) * F32(i32(at))
 }
 
-pub spec fn channel(start: u8, end: u8, length: Length, at: Position) -> Int {
+pub spec fn channel(start: Level, end: Level, length: Length, at: Position) -> Int {
   unrounded(start, end, length, at).to_int_clamped(0, 255)
 }
 
-pub proof fn channel_stays_in_range(start: u8, end: u8, length: Length, at: Position) {
+pub proof fn channel_stays_in_range(start: Level, end: Level, length: Length, at: Position) {
   require at < length
   claim min(start, end) <= channel(start, end, length, at) <= max(start, end)
 
@@ -22,7 +22,7 @@ pub proof fn channel_stays_in_range(start: u8, end: u8, length: Length, at: Posi
   }
 }
 
-pub proof fn channel_reaches_its_ends(start: u8, end: u8, length: Length) {
+pub proof fn channel_reaches_its_ends(start: Level, end: Level, length: Length) {
   claim channel(start, end, length, 0) == start
   claim if length >= 2 { channel(start, end, length, length - 1) == end }
 
@@ -33,8 +33,8 @@ pub proof fn channel_reaches_its_ends(start: u8, end: u8, length: Length) {
 }
 
 pub proof fn channel_is_monotonic(
-  start: u8,
-  end: u8,
+  start: Level,
+  end: Level,
   length: Length,
   earlier: Position,
   later: Position,
@@ -57,7 +57,7 @@ pub proof fn channel_is_monotonic(
   }
 }
 
-pub proof fn channel_is_straight(start: u8, end: u8, length: Length, at: Position) {
+pub proof fn channel_is_straight(start: Level, end: Level, length: Length, at: Position) {
   require length >= 2, at < length
 
   spec ideal = F64(start) + (F64(end) - F64(start)) * F64(at) / F64(length - 1)
