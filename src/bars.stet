@@ -1,6 +1,6 @@
 // Vertical color bars.
 
-import ./pixel { Color, Format, Length, Pixel, Position, black, white }
+import ./pixel { Color, Format, Length, Pixel, Position, black, same_pixels_same_bytes, white }
 import ./runs
 
 // The usual eight, from brightest to darkest.
@@ -38,16 +38,22 @@ fn plain_fill(edit line: [u8], format: Format, width: Length) {
 
 pub fn fill(edit line: [u8], format: Format, width: Length) {
   require line.size == width * format.pixel_size
-  tested claim same as plain_fill
+  claim same as plain_fill
 
   for bar, color in colors {
-    runs.paint(
-      edit line,
-      format,
-      first_column(width, bar),
-      first_column(width, bar + 1),
-      format.encode(color),
-    )
+    invariant line == plain_fill.after(first_column(width, bar)).line
+
+    (start, end) = (first_column(width, bar), first_column(width, bar + 1))
+    pixel = format.encode(color)
+
+    // The plain loop paints the same run, a pixel at a time.
+    prove every x in start..end { pixel_for(format, width, x) == pixel }
+    prove every x in start..end + 1 {
+      runs.is_painted(format, line, plain_fill.after(x).line, start, x, pixel)
+    }
+
+    runs.paint(edit line, format, start, end, pixel)
+    proof same_pixels_same_bytes(format, width, line, plain_fill.after(end).line)
   }
 }
 

@@ -48,6 +48,18 @@ pub spec fn Format.pixel_at(self, line: [u8], x: Int) -> Int {
   }
 }
 
+// Two lines that show the same pixels have the same bytes.
+pub proof fn same_pixels_same_bytes(format: Format, width: Length, a: [u8], b: [u8]) {
+  require a.size == width * format.pixel_size, b.size == a.size
+  require every x in 0..width { format.pixel_at(a, x) == format.pixel_at(b, x) }
+  claim a == b
+
+  prove every i in 0..a.size { a[i] == b[i] } by {
+    prove format.pixel_at(a, i / format.pixel_size) == format.pixel_at(b, i / format.pixel_size)
+    cases format
+  }
+}
+
 spec fn byte(line: [u8], at: Int) -> Int {
   if 0 <= at < line.size { line[at] } else { 0 }
 }

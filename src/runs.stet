@@ -2,16 +2,43 @@
 
 import ./pixel { Format, Length, Pixel, Position }
 
+// Whether `after` is `before` with one run of columns painted.
+pub spec fn is_painted(
+  format: Format,
+  before: [u8],
+  after: [u8],
+  start: Int,
+  end: Int,
+  pixel: Int,
+) -> Bool {
+  every x in 0..0x8000_0000 {
+    format.pixel_at(after, x) == if start <= x < end { pixel } else { format.pixel_at(before, x) }
+  }
+}
+
 // Gives one color to the columns from `start` up to, but not including, `end`.
 pub simd fn paint(edit line: [u8], format: Format, start: Position, end: Position, pixel: Pixel) {
   require start <= end, end * format.pixel_size <= line.size
   proved require format.has_pixel(pixel)
+  claim is_painted(format, old line, line, start, end, pixel)
 
   // With the format fixed in each loop, the compiler can vectorize it.
   match format {
-    :rgb565 => for x in start..end { Format.rgb565.store(edit line, x, pixel) }
-    :rgb888 => for x in start..end { Format.rgb888.store(edit line, x, pixel) }
-    :xrgb8888 => for x in start..end { Format.xrgb8888.store(edit line, x, pixel) }
+    :rgb565 => for x in start..end {
+      invariant is_painted(format, old line, line, start, x, pixel)
+
+      Format.rgb565.store(edit line, x, pixel)
+    }
+    :rgb888 => for x in start..end {
+      invariant is_painted(format, old line, line, start, x, pixel)
+
+      Format.rgb888.store(edit line, x, pixel)
+    }
+    :xrgb8888 => for x in start..end {
+      invariant is_painted(format, old line, line, start, x, pixel)
+
+      Format.xrgb8888.store(edit line, x, pixel)
+    }
   }
 }
 
