@@ -1,6 +1,6 @@
 // White lines on black, across and down.
 
-import ./pixel { Format, Length, Pixel, Position, black, white }
+import ./pixel { Format, Length, Pixel, Position, black, same_pixels_same_bytes, white }
 import ./runs
 
 // The spacing is from the start of one line to the start of the next. Both numbers are in pixels,
@@ -55,11 +55,20 @@ pub fn Grid.fill(
   row: Position,
 ) {
   require @is_valid(), line.size == width * format.pixel_size
-  tested claim same as Grid.plain_fill
+  claim same as Grid.plain_fill
+
+  // What the plain loop has written after each pass.
+  prove every done in 0..width + 1 {
+    every x in 0..done {
+      format.pixel_at(Grid.plain_fill.after(done).line, x)
+        == @pixel_for(format, width, height, x, row)
+    }
+  }
 
   (ink, paper) = (format.encode(white), format.encode(black))
   if @is_on_line(height, row) {
     runs.paint(edit line, format, 0, width, ink)
+    proof same_pixels_same_bytes(format, width, line, Grid.plain_fill.after(width).line)
     return
   }
 
@@ -69,5 +78,15 @@ pub fn Grid.fill(
   runs.paint(edit line, format, 0, gap_start, ink)
   runs.paint(edit line, format, gap_start, period, paper)
   runs.repeat(edit line, format, width, period)
+  prove every x in 0..width { x % period == x % @spacing }
+  prove every x in 0..width {
+    format.pixel_at(line, x) == if x % @spacing < @line_width { ink } else { paper }
+  }
+
   runs.paint(edit line, format, max(width - @line_width, 0), width, ink)
+  prove every x in 0..width {
+    format.pixel_at(line, x) == @pixel_for(format, width, height, x, row)
+  }
+
+  proof same_pixels_same_bytes(format, width, line, Grid.plain_fill.after(width).line)
 }

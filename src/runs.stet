@@ -46,11 +46,29 @@ pub simd fn paint(edit line: [u8], format: Format, start: Position, end: Positio
 // short period costs little more than a long one.
 pub fn repeat(edit line: [u8], format: Format, width: Length, period: Length) {
   require line.size == width * format.pixel_size
+  claim every x in 0..width {
+    format.pixel_at(line, x) == format.pixel_at(old line, x % period)
+  }
 
   var done: Length = period
   while done < width {
+    invariant done >= width or done % period == 0
+    invariant every x in 0..min(done, width) {
+      format.pixel_at(line, x) == format.pixel_at(old line, x % period)
+    }
+
+    decreases width - done
+
+    spec before = line
     count = min(done, width - done)
     line.copy_items(0, done * format.pixel_size, count * format.pixel_size)
+    prove every x in 0..done + count {
+      format.pixel_at(line, x) == format.pixel_at(before, if x < done { x } else { x - done })
+    } by {
+      cases format
+    }
+
+    prove every x in done..done + count + 1 { (x - done) % period == x % period }
     done += count
   }
 }
