@@ -119,11 +119,33 @@ pub const block_size = 16
 // Writes a block of pixels, starting in column x.
 pub inline fn Format.store_block(self, edit line: [u8], x: Position, block: [Pixel; block_size]) {
   require (x + block_size) * @pixel_size <= line.size
+  proved require every pixel in block { @has_pixel(pixel) }
+  claim every i in 0..block_size { @pixel_at(line, x + i) == block[i] }
+  claim every earlier in 0..x { @pixel_at(line, earlier) == @pixel_at(old line, earlier) }
 
   at = x * @pixel_size
   match self {
-    :rgb565 => for i in 0..block_size { line.store_le16(at + i * 2, u16.wrap(block[i])) }
-    :rgb888 => for i in 0..block_size * 3 { line[at + i] = u8.wrap(block[i / 3] >> (i % 3 * 8)) }
-    :xrgb8888 => for i in 0..block_size { line.store_le32(at + i * 4, block[i]) }
+    :rgb565 => for i in 0..block_size {
+      invariant line[..at] == (old line)[..at]
+      invariant every done in 0..i { @pixel_at(line, x + done) == block[done] }
+
+      line.store_le16(at + i * 2, u16.wrap(block[i]))
+    }
+    :rgb888 => for i in 0..block_size * 3 {
+      invariant line[..at] == (old line)[..at]
+      invariant every done in 0..block_size {
+        (3 * done >= i or line[at + 3 * done] == block[done] % 0x100)
+          and (3 * done + 1 >= i or line[at + 3 * done + 1] == block[done] / 0x100 % 0x100)
+          and (3 * done + 2 >= i or line[at + 3 * done + 2] == block[done] / 0x1_0000 % 0x100)
+      }
+
+      line[at + i] = u8.wrap(block[i / 3] >> (i % 3 * 8))
+    }
+    :xrgb8888 => for i in 0..block_size {
+      invariant line[..at] == (old line)[..at]
+      invariant every done in 0..i { @pixel_at(line, x + done) == block[done] }
+
+      line.store_le32(at + i * 4, block[i])
+    }
   }
 }

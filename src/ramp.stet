@@ -2,7 +2,9 @@
 
 part proofs/ramp
 
-import ./pixel { Color, Format, Length, Level, Levels, Pixel, Position, block_size }
+import ./pixel {
+  Color, Format, Length, Level, Levels, Pixel, Position, block_size, same_pixels_same_bytes,
+}
 import ./runs
 
 // The start is at the left or the top. A ramp of a single pixel has only its start color.
@@ -36,8 +38,8 @@ fn Ramp.gradient(self, format: Format, length: Length) -> Gradient {
 }
 
 // Each pixel is worked out from the origin, and not from its neighbor, so errors don't add up.
-inline fn Gradient.levels_at(self, at: Position) -> Levels {
-  (@origin + @step * F32(i32(at))).rounded_down()
+inline fn Gradient.pixel_for(self, format: Format, at: Position) -> Pixel {
+  format.pack((@origin + @step * F32(i32(at))).rounded_down())
 }
 
 // The length and the position are along the ramp, whichever way it runs.
@@ -49,7 +51,7 @@ pub fn Ramp.pixel_for(self, format: Format, length: Length, at: Position) -> Pix
   proof channel_stays_in_range(start.red, end.red, length, at)
   proof channel_stays_in_range(start.green, end.green, length, at)
   proof channel_stays_in_range(start.blue, end.blue, length, at)
-  format.pack(@gradient(format, length).levels_at(at))
+  @gradient(format, length).pixel_for(format, at)
 }
 
 // The version to read. `fill_horizontal` writes the same bytes, a block at a time.
@@ -68,9 +70,20 @@ fn Ramp.plain_fill_horizontal(self, edit line: [u8], format: Format, width: Leng
 
 pub simd fn Ramp.fill_horizontal(self, edit line: [u8], format: Format, width: Length) {
   require line.size == width * format.pixel_size
-  tested claim same as Ramp.plain_fill_horizontal
+  claim same as Ramp.plain_fill_horizontal
+
+  // What the plain loop has written after each pass.
+  prove every done in 0..width + 1 {
+    every x in 0..done {
+      format.pixel_at(Ramp.plain_fill_horizontal.after(done).line, x)
+        == @pixel_for(format, width, x)
+    }
+  }
 
   gradient = @gradient(format, width)
+  prove every x in 0..width {
+    gradient.pixel_for(format, x) == @pixel_for(format, width, x)
+  }
 
   // With the format fixed in each call, the compiler can vectorize it.
   match format {
@@ -78,20 +91,38 @@ pub simd fn Ramp.fill_horizontal(self, edit line: [u8], format: Format, width: L
     :rgb888 => gradient.fill(edit line, :rgb888, width)
     :xrgb8888 => gradient.fill(edit line, :xrgb8888, width)
   }
+
+  proof same_pixels_same_bytes(format, width, line, Ramp.plain_fill_horizontal.after(width).line)
 }
 
 inline fn Gradient.fill(self, edit line: [u8], format: Format, width: Length) {
   require line.size == width * format.pixel_size
+  proved require every x in 0..width { format.has_pixel(@pixel_for(format, x)) }
+  claim every x in 0..width { format.pixel_at(line, x) == @pixel_for(format, x) }
 
   var done: Position = 0
   while done + block_size <= width {
+    invariant every x in 0..done { format.pixel_at(line, x) == @pixel_for(format, x) }
+
     var block = [Pixel(0); block_size]
-    for i in 0..block_size { block[i] = format.pack(@levels_at(done + i)) }
+    for i in 0..block_size {
+      invariant every lane in 0..i { block[lane] == @pixel_for(format, done + lane) }
+
+      block[i] = @pixel_for(format, done + i)
+    }
+
     format.store_block(edit line, done, block)
+    prove every x in done..done + block_size { format.pixel_at(line, x) == block[x - done] }
     done += block_size
   }
 
-  for x in done..width { format.store(edit line, x, format.pack(@levels_at(x))) }
+  for x in done..width {
+    invariant every earlier in 0..x {
+      format.pixel_at(line, earlier) == @pixel_for(format, earlier)
+    }
+
+    format.store(edit line, x, @pixel_for(format, x))
+  }
 }
 
 pub fn Ramp.fill_vertical(
