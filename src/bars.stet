@@ -27,13 +27,7 @@ fn plain_fill(edit line: [u8], format: Format, width: Length) {
   require line.size == width * format.pixel_size
   claim every x in 0..width { format.pixel_at(line, x) == pixel_for(format, width, x) }
 
-  for x in 0..width {
-    invariant every done in 0..x {
-      format.pixel_at(line, done) == pixel_for(format, width, done)
-    }
-
-    format.store(edit line, x, pixel_for(format, width, x))
-  }
+  for x in 0..width { format.store(edit line, x, pixel_for(format, width, x)) }
 }
 
 pub fn fill(edit line: [u8], format: Format, width: Length) {

@@ -56,7 +56,6 @@ pub proof fn same_pixels_same_bytes(format: Format, width: Length, a: [u8], b: [
 
   prove every i in 0..a.size { a[i] == b[i] } by {
     prove format.pixel_at(a, i / format.pixel_size) == format.pixel_at(b, i / format.pixel_size)
-    cases format
   }
 }
 
@@ -125,14 +124,8 @@ pub inline fn Format.store_block(self, edit line: [u8], x: Position, block: [Pix
 
   at = x * @pixel_size
   match self {
-    :rgb565 => for i in 0..block_size {
-      invariant line[..at] == (old line)[..at]
-      invariant every done in 0..i { @pixel_at(line, x + done) == block[done] }
-
-      line.store_le16(at + i * 2, u16.wrap(block[i]))
-    }
+    :rgb565 => for i in 0..block_size { line.store_le16(at + i * 2, u16.wrap(block[i])) }
     :rgb888 => for i in 0..block_size * 3 {
-      invariant line[..at] == (old line)[..at]
       invariant every done in 0..block_size {
         (3 * done >= i or line[at + 3 * done] == block[done] % 0x100)
           and (3 * done + 1 >= i or line[at + 3 * done + 1] == block[done] / 0x100 % 0x100)
@@ -141,11 +134,6 @@ pub inline fn Format.store_block(self, edit line: [u8], x: Position, block: [Pix
 
       line[at + i] = u8.wrap(block[i / 3] >> (i % 3 * 8))
     }
-    :xrgb8888 => for i in 0..block_size {
-      invariant line[..at] == (old line)[..at]
-      invariant every done in 0..i { @pixel_at(line, x + done) == block[done] }
-
-      line.store_le32(at + i * 4, block[i])
-    }
+    :xrgb8888 => for i in 0..block_size { line.store_le32(at + i * 4, block[i]) }
   }
 }

@@ -59,13 +59,7 @@ fn Ramp.plain_fill_horizontal(self, edit line: [u8], format: Format, width: Leng
   require line.size == width * format.pixel_size
   claim every x in 0..width { format.pixel_at(line, x) == @pixel_for(format, width, x) }
 
-  for x in 0..width {
-    invariant every done in 0..x {
-      format.pixel_at(line, done) == @pixel_for(format, width, done)
-    }
-
-    format.store(edit line, x, @pixel_for(format, width, x))
-  }
+  for x in 0..width { format.store(edit line, x, @pixel_for(format, width, x)) }
 }
 
 pub simd fn Ramp.fill_horizontal(self, edit line: [u8], format: Format, width: Length) {
@@ -102,8 +96,6 @@ inline fn Gradient.fill(self, edit line: [u8], format: Format, width: Length) {
 
   var done: Position = 0
   while done + block_size <= width {
-    invariant every x in 0..done { format.pixel_at(line, x) == @pixel_for(format, x) }
-
     var block = [Pixel(0); block_size]
     for i in 0..block_size {
       invariant every lane in 0..i { block[lane] == @pixel_for(format, done + lane) }
@@ -112,7 +104,6 @@ inline fn Gradient.fill(self, edit line: [u8], format: Format, width: Length) {
     }
 
     format.store_block(edit line, done, block)
-    prove every x in done..done + block_size { format.pixel_at(line, x) == block[x - done] }
     done += block_size
   }
 

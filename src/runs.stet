@@ -24,21 +24,9 @@ pub simd fn paint(edit line: [u8], format: Format, start: Position, end: Positio
 
   // With the format fixed in each loop, the compiler can vectorize it.
   match format {
-    :rgb565 => for x in start..end {
-      invariant is_painted(format, old line, line, start, x, pixel)
-
-      Format.rgb565.store(edit line, x, pixel)
-    }
-    :rgb888 => for x in start..end {
-      invariant is_painted(format, old line, line, start, x, pixel)
-
-      Format.rgb888.store(edit line, x, pixel)
-    }
-    :xrgb8888 => for x in start..end {
-      invariant is_painted(format, old line, line, start, x, pixel)
-
-      Format.xrgb8888.store(edit line, x, pixel)
-    }
+    :rgb565 => for x in start..end { Format.rgb565.store(edit line, x, pixel) }
+    :rgb888 => for x in start..end { Format.rgb888.store(edit line, x, pixel) }
+    :xrgb8888 => for x in start..end { Format.xrgb8888.store(edit line, x, pixel) }
   }
 }
 
@@ -52,6 +40,7 @@ pub fn repeat(edit line: [u8], format: Format, width: Length, period: Length) {
 
   var done: Length = period
   while done < width {
+    // The part that's done is a whole number of periods, so a copy of it carries on in step.
     invariant done >= width or done % period == 0
     invariant every x in 0..min(done, width) {
       format.pixel_at(line, x) == format.pixel_at(old line, x % period)
@@ -64,11 +53,8 @@ pub fn repeat(edit line: [u8], format: Format, width: Length, period: Length) {
     line.copy_items(0, done * format.pixel_size, count * format.pixel_size)
     prove every x in 0..done + count {
       format.pixel_at(line, x) == format.pixel_at(before, if x < done { x } else { x - done })
-    } by {
-      cases format
     }
 
-    prove every x in done..done + count + 1 { (x - done) % period == x % period }
     done += count
   }
 }
