@@ -10,9 +10,11 @@ compile() {
 
 compile dump
 compile check
+compile wide
 compile bench  # Times vary by machine, so this one is only run by hand.
 
 dist/check
+dist/wide 16777259  # An F32 can't hold every column's number. slow/widest.sh goes up to the limit.
 
 # The claims cover the library's own code. This covers the runtime that's linked with it.
 nm -u dist/c/libscanline.a > dist/imports

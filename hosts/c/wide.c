@@ -1,0 +1,76 @@
+// Checks one very wide line of each pattern, in each format. The width is the only argument.
+#include "scanline.h"
+
+#include <stdio.h>
+#include <stdlib.h>
+
+#define CHECK(condition) ((condition) ? (void)0 : report(#condition, __LINE__))
+
+static int32_t width;
+static scanline_Format format;
+static int64_t pixel_size;
+static uint8_t *line;
+
+static void report(const char *condition, int source_line) {
+  fprintf(stderr, "wide.c:%d: %s is false in format %d\n", source_line, condition, format);
+  exit(1);
+}
+
+// Fills the middle row of three.
+static void fill(scanline_Pattern pattern) {
+  scanline_Resolution resolution = {.width = width, .height = 3};
+  scanline_MutableBytes buffer = {.data = line, .size = (size_t)(width * pixel_size)};
+
+  line[buffer.size] = 0xa5;
+  CHECK(scanline_fill(buffer, 1, &resolution, format, &pattern).kind == scanline_NothingOrProblem_ok);
+  CHECK(line[buffer.size] == 0xa5);
+}
+
+static inline uint32_t pixel_at(int64_t x) {
+  const uint8_t *bytes = line + x * pixel_size;
+  uint32_t pixel = bytes[0] | bytes[1] << 8;
+  if (pixel_size >= 3) pixel |= (uint32_t)bytes[2] << 16;
+  if (pixel_size == 4) pixel |= (uint32_t)bytes[3] << 24;
+  return pixel;
+}
+
+static void check_format(void) {
+  uint32_t white = format == scanline_Format_rgb565 ? 0xffff : 0xffffff;
+
+  fill((scanline_Pattern){.kind = scanline_Pattern_bars});
+  int64_t x = 0;
+  for (int bar = 0; bar < 8; bar++) {
+    int64_t start = x;
+    while (x < width && pixel_at(x) == pixel_at(start)) x++;
+    CHECK(x - start == width / 8 || x - start == width / 8 + 1);
+  }
+
+  CHECK(x == width);
+
+  fill((scanline_Pattern){.kind = scanline_Pattern_grid, .grid = {.spacing = 7, .line_width = 1}});
+  for (x = 0; x < width; x++) CHECK(pixel_at(x) == (x % 7 == 0 || x == width - 1 ? white : 0));
+
+  scanline_Ramp ramp = {.start = {0, 0, 0}, .end = {255, 255, 255}};
+  fill((scanline_Pattern){.kind = scanline_Pattern_horizontal_ramp, .horizontal_ramp = ramp});
+  CHECK(pixel_at(0) == 0 && pixel_at(width - 1) == white);
+  for (x = 1; x < width; x++) CHECK(pixel_at(x - 1) <= pixel_at(x));
+
+  fill((scanline_Pattern){.kind = scanline_Pattern_vertical_ramp, .vertical_ramp = ramp});
+  uint32_t gray = format == scanline_Format_rgb565 ? 0x8410 : 0x808080;
+  for (x = 0; x < width; x++) CHECK(pixel_at(x) == gray);
+}
+
+int main(int argc, char **argv) {
+  CHECK(argc == 2);
+  width = atoi(argv[1]);
+  line = malloc((size_t)width * 4 + 1);
+  CHECK(line != NULL);
+
+  for (format = scanline_Format_rgb565; format <= scanline_Format_xrgb8888; format++) {
+    pixel_size = scanline_pixel_size(format);
+    check_format();
+  }
+
+  free(line);
+  return 0;
+}
