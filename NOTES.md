@@ -5,6 +5,7 @@ SPEC.md leaves these open. Each has the answer that the library gives today.
 - **What is "exactly its start color" in RGB565,** which lacks most 8-bit colors? The nearest color that the format has. Black, white and the bars' colors are exact in every format.
 - **What if the spacing doesn't put a grid line on the last row or column?** One is added there, at its full width. So the last cell may be smaller than the others, and the last two lines may touch.
 - **Which bars?** The usual eight, at full intensity. A line of fewer than eight pixels leaves some out.
+- **How long is the blanking interval?** No limit is promised. README.md has measured times, and there a horizontal ramp is too slow for the standard blanking of 3840x2160 at 60 Hz.
 
 ## Rules that must always hold
 1. Nothing is ever written past the buffer length that I gave.
@@ -14,3 +15,10 @@ SPEC.md leaves these open. Each has the answer that the library gives today.
 5. Grid lines always fall on the first and last row and column.
 6. Filling a line never allocates or frees memory, and always returns.
 7. A line is either filled completely, or refused and left as it was.
+
+## Other rules
+- A ramp of one pixel has its start color.
+- A ramp is straight in the format's levels, with no gamma and no dithering. So a gray ramp in RGB565 has slightly tinted bands, since green has twice as many levels.
+- Bar number `n`, counting from 0, starts in column `n * width / 8`, rounded up.
+- A grid whose lines are at least as wide as its spacing is solid white, and isn't refused.
+- A call that has several problems names the first of `bad_resolution`, `bad_row`, `bad_grid` and `short_buffer`.

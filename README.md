@@ -1,2 +1,87 @@
 # Scanline
-A library for C programs that fills a display's scanlines with test patterns, one line at a time.
+A library for C programs that fills a display's scanlines with test patterns, one line at a time: color bars, grids and ramps, at any resolution. It keeps no state and uses no heap.
+
+## Using it
+Save this as example.c.
+
+```c
+#include "scanline.h"
+#include <stdio.h>
+
+int main(void) {
+  static uint8_t buffer[1366 * 4];
+  scanline_MutableBytes line = {.data = buffer, .size = sizeof buffer};
+  scanline_Resolution resolution = {.width = 1366, .height = 768};
+  scanline_Pattern pattern = {
+    .kind = scanline_Pattern_horizontal_ramp,
+    .horizontal_ramp = {.start = {0, 0, 0}, .end = {.red = 255, .green = 255, .blue = 255}},
+  };
+
+  for (int32_t row = 0; row < resolution.height; row++) {
+    scanline_NothingOrProblem result =
+      scanline_fill(line, row, &resolution, scanline_Format_xrgb8888, &pattern);
+    if (result.kind == scanline_NothingOrProblem_failed) {
+      scanline_Str why = scanline_describe(result.failed);
+      fprintf(stderr, "%.*s\n", (int)why.size, why.data);
+      return 1;
+    }
+
+    // Hand the line to the controller here.
+  }
+
+  printf("blue goes from %d to %d\n", buffer[0], buffer[1365 * 4]);  // blue goes from 0 to 255
+}
+```
+
+```sh
+stet release scanline.stet --lib c -o out
+cc -O2 -iquote out example.c out/libscanline.a -o out/example && out/example
+```
+
+| Pattern | What it draws |
+|-|-|
+| `bars` | White, yellow, cyan, green, magenta, red, blue and black, from the left |
+| `grid`, with `spacing` and `line_width` | White lines on black. One starts at each multiple of the spacing, and one more ends at each far edge |
+| `horizontal_ramp`, with `start` and `end` | A ramp from the first column to the last |
+| `vertical_ramp`, with `start` and `end` | A ramp from the first row to the last |
+
+| Format | A pixel's bytes |
+|-|-|
+| `rgb565` | A little-endian 16-bit word, with red in its top 5 bits and blue in its bottom 5 |
+| `rgb888` | Blue, green, red |
+| `xrgb8888` | Blue, green, red, zero |
+
+Colors always have 8 bits a channel, and `rgb565` shows the nearest that it has. A line takes the width times `scanline_pixel_size(format)` bytes.
+
+A call is refused with `bad_resolution` or `bad_grid` for a number below 1, with `bad_row` for a row outside the frame, and with `short_buffer` if the whole line doesn't fit. A format or a pattern kind that isn't in the header aborts the program before anything is written, unless the call is inside `scanline_TRY`. So does a buffer that overlaps the resolution or the pattern.
+
+## Dumping frames
+hosts/c/dump.c is a small caller that writes a frame as a PPM picture.
+
+```sh
+cc -O2 -iquote out hosts/c/dump.c out/libscanline.a -o out/dump
+out/dump 1366 767 rgb888 bars > out/bars.ppm
+out/dump 853 481 xrgb8888 grid 32 2 > out/grid.ppm
+out/dump 1921 1081 rgb565 hramp 000000 ffffff > out/ramp.ppm
+```
+
+## Time for a line
+hosts/c/bench.c measured these medians on a Xeon with AVX-512, in the slowest format and with the buffer in the cache. They aren't guarantees, so build it like dump.c and run it on your own bench.
+
+| Width | Bars, grid or vertical ramp | Horizontal ramp | Standard blanking at 60 Hz |
+|-|-|-|-|
+| 1920 | 0.15 µs | 0.7 µs | 1.9 µs |
+| 3840 | 0.2 µs | 1.4 µs | 0.9 µs |
+
+Where a horizontal ramp doesn't fit the blanking, fill it once and reuse the line, since its rows are all the same. Make one call before scanout starts, since the first is slower.
+
+## What's proved
+For every resolution, format and pattern (the claims are on `fill` in scanline.stet, and in proved.stet):
+- Nothing is written past the line, or past the buffer. A call is refused in just the cases above, and then writes nothing.
+- A ramp of two or more pixels starts on its start color and ends on its end color. No channel steps backward, or strays more than 0.501 of a level from the straight line between those ends.
+- The bars cover the line in the order above, and their widths differ by at most one pixel.
+- A grid is white on the first and last row and column and on its other lines, and black everywhere else.
+- Filling a line never allocates, frees or panics, and always ends.
+- The fast code for bars, grids and horizontal ramps writes the same bytes as a plain loop over the pixels.
+
+Which problem a refusal names is only tested. So are the C interface and dump.c: test/hosts.sh checks frames at awkward resolutions, and slow/widest.sh a line of 2,147,483,647 pixels. The codes for the format and the pattern are checked on every call. The proofs assume that the buffer really has the size that you give.
