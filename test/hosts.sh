@@ -11,7 +11,8 @@ compile() {
 compile dump
 compile check
 compile wide
-compile bench  # Times vary by machine, so this one is only run by hand.
+compile bench  # Times vary by machine, so these two are only run by hand.
+compile soak
 
 dist/check
 dist/wide 16777259  # An F32 can't hold every column's number. slow/widest.sh goes up to the limit.
