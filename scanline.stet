@@ -78,7 +78,7 @@ export fn fill(
       and pattern.is_valid()
       and size <= buffer.size)
   claim if fails { buffer == old buffer } else { buffer[size..] == (old buffer)[size..] }
-  claim if succeeds {
+  tested claim if succeeds {
     every x in 0..Int(resolution.width) {
       format.pixel_at(buffer, x)
         == pattern.pixel_for(format, resolution.width, resolution.height, x, row)

@@ -67,10 +67,12 @@ spec fn byte(line: [u8], at: Int) -> Int {
 pub fn Format.levels(self, color: Color) -> Levels {
   claim @has_levels(result)
 
+  Color { red, green, blue } = color
+  if self is not :rgb565 { return Levels { red, green, blue } }
   Levels {
-    red: nearest_level(color.red, @max_red),
-    green: nearest_level(color.green, @max_green),
-    blue: nearest_level(color.blue, @max_blue),
+    red: nearest_level(red, Format.rgb565.max_red),
+    green: nearest_level(green, Format.rgb565.max_green),
+    blue: nearest_level(blue, Format.rgb565.max_blue),
   }
 }
 
@@ -92,6 +94,25 @@ pub inline fn Format.pack(self, levels: Levels) -> Pixel {
 }
 
 pub fn Format.encode(self, color: Color) -> Pixel { @pack(@levels(color)) }
+
+// Twelve bytes, which are a whole number of pixels in any format, as little-endian words.
+pub data Words { first: u32, second: u32, third: u32 }
+
+// Returns the first bytes of a line that has only this pixel.
+pub inline fn Format.repeated(self, pixel: Pixel) -> Words {
+  match self {
+    :rgb565 => {
+      pair = pixel | (pixel <<% 16)
+      Words { first: pair, second: pair, third: pair }
+    }
+    :rgb888 => Words {
+      first: pixel | (pixel <<% 24),
+      second: (pixel >> 8) | (pixel <<% 16),
+      third: (pixel >> 16) | (pixel <<% 8),
+    }
+    :xrgb8888 => Words { first: pixel, second: pixel, third: pixel }
+  }
+}
 
 // Writes the pixel in column x.
 pub inline fn Format.store(self, edit line: [u8], x: Position, pixel: Pixel) {

@@ -125,7 +125,7 @@ pub fn Ramp.fill_vertical(
   row: Position,
 ) {
   require row < height, line.size == width * format.pixel_size
-  claim every x in 0..width { format.pixel_at(line, x) == @pixel_for(format, height, row) }
+  tested claim every x in 0..width { format.pixel_at(line, x) == @pixel_for(format, height, row) }
 
   runs.paint(edit line, format, 0, width, @pixel_for(format, height, row))
 }

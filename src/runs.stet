@@ -1,6 +1,14 @@
 // Writes many pixels of a line at once.
 
-import ./pixel { Format, Length, Pixel, Position }
+import hint
+import cpu/simd512
+import ./pixel { Format, Length, Pixel, Position, Words }
+
+pub const vector_size = 64
+
+// Two lines of this many bytes crowd the fastest cache, so it pays to fetch ahead of the stores.
+const min_prefetch_size = 20_000
+pub const prefetch_distance = 512
 
 // Whether `after` is `before` with one run of columns painted.
 pub spec fn is_painted(
@@ -16,18 +24,101 @@ pub spec fn is_painted(
   }
 }
 
-// Gives one color to the columns from `start` up to, but not including, `end`.
-pub simd fn paint(edit line: [u8], format: Format, start: Position, end: Position, pixel: Pixel) {
+// The version to read. `paint` writes the same bytes.
+fn plain_paint(edit line: [u8], format: Format, start: Position, end: Position, pixel: Pixel) {
   require start <= end, end * format.pixel_size <= line.size
   proved require format.has_pixel(pixel)
   claim is_painted(format, old line, line, start, end, pixel)
 
-  // With the format fixed in each loop, the compiler can vectorize it.
-  match format {
-    :rgb565 => for x in start..end { Format.rgb565.store(edit line, x, pixel) }
-    :rgb888 => for x in start..end { Format.rgb888.store(edit line, x, pixel) }
-    :xrgb8888 => for x in start..end { Format.xrgb8888.store(edit line, x, pixel) }
+  hint.no_inline()
+  for x in start..end { format.store(edit line, x, pixel) }
+}
+
+// Gives one color to the columns from `start` up to, but not including, `end`.
+pub inline fn paint(edit line: [u8], format: Format, start: Position, end: Position, pixel: Pixel) {
+  require start <= end, end * format.pixel_size <= line.size
+  proved require format.has_pixel(pixel)
+  tested claim same as plain_paint
+
+  size = (end - start) * format.pixel_size
+  if size < vector_size {
+    plain_paint(edit line, format, start, end, pixel)
+  } else if size < min_memset_size {
+    tile(edit line, format, start, end, pixel)
+  } else {
+    paint_long(edit line, format, start, end, pixel)
   }
+}
+
+// These numbers were found by timing, and change no answer.
+const min_memset_size = 2560
+const min_memmove_size = 9216
+const seed_size = 12 * tile_size
+
+// A vector that straddles two cache lines takes twice as long to store, and nothing here can see a
+// buffer's address. The C library's memset and memmove can, so long runs are left to them.
+fn paint_long(edit line: [u8], format: Format, start: Position, end: Position, pixel: Pixel) {
+  require (end - start) * format.pixel_size >= vector_size, end * format.pixel_size <= line.size
+
+  hint.no_inline()
+  (from, to) = (start * format.pixel_size, end * format.pixel_size)
+  word = format.repeated(pixel).first
+  if word == word.rotate_left(8) {
+    line[from..to].fill(u8.wrap(word))
+  } else if to - from < min_memmove_size {
+    tile(edit line, format, start, end, pixel)
+  } else {
+    seed_length = seed_size / format.pixel_size
+    tile(edit line, format, start, start + seed_length, pixel)
+    repeat(edit line[from..to], format, end - start, seed_length)
+  }
+}
+
+// Three vectors hold a whole number of pixels in any format.
+const tile_size = 3 * vector_size
+
+// Paints a run by storing three vectors in turn.
+simd fn tile(edit line: [u8], format: Format, start: Position, end: Position, pixel: Pixel) {
+  require (end - start) * format.pixel_size >= vector_size, end * format.pixel_size <= line.size
+
+  simd512.enable()
+  Words { first: a, second: b, third: c } = format.repeated(pixel)
+  (first, second, third) = (in_turn(a, b, c), in_turn(b, c, a), in_turn(c, a, b))
+  to = end * format.pixel_size
+  is_large = line.size >= min_prefetch_size
+  var at = start * format.pixel_size
+  while at + tile_size <= to {
+    if is_large {
+      for i in 0..3 { line.prefetch(at + prefetch_distance + i * vector_size) }
+    }
+
+    store_vector(edit line, at, first)
+    store_vector(edit line, at + vector_size, second)
+    store_vector(edit line, at + 2 * vector_size, third)
+    at += tile_size
+  }
+
+  // The third vector ends with a pixel's last byte, so it's also right for the end of the run.
+  if at + vector_size < to { store_vector(edit line, at, first) }
+  if at + 2 * vector_size < to { store_vector(edit line, at + vector_size, second) }
+  store_vector(edit line, to - vector_size, third)
+}
+
+type Vector = [u32; vector_size / 4]
+
+inline fn in_turn(a: u32, b: u32, c: u32) -> Vector {
+  var vector: Vector = [0; vector_size / 4]
+  for k in 0..vector.size {
+    vector[k] = if k % 3 == 0 { a } else if k % 3 == 1 { b } else { c }
+  }
+
+  vector
+}
+
+inline fn store_vector(edit line: [u8], at: Size, vector: Vector) {
+  require at + vector_size <= line.size
+
+  for k in 0..vector.size { line.store_le32(at + 4 * k, vector[k]) }
 }
 
 // Repeats the line's first `period` pixels to its end. Each copy doubles the part that's done, so a
