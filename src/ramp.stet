@@ -2,6 +2,7 @@
 
 part proofs/ramp
 
+import ./exact { EvenLength }
 import ./pixel {
   Color, Format, Length, Level, Levels, Pixel, Position, block_size, same_pixels_same_bytes,
 }
@@ -127,5 +128,11 @@ pub fn Ramp.fill_vertical(
   require row < height, line.size == width * format.pixel_size
   tested claim every x in 0..width { format.pixel_at(line, x) == @pixel_for(format, height, row) }
 
-  runs.paint(edit line, format, 0, width, @pixel_for(format, height, row))
+  pixel = if EvenLength.of(height) is some(length) {
+    exact.pixel_for(format, format.levels(@start), format.levels(@end), length, row)
+  } else {
+    @pixel_for(format, height, row)
+  }
+
+  runs.paint(edit line, format, 0, width, pixel)
 }
