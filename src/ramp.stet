@@ -7,6 +7,7 @@ import ./pixel {
   Color, Format, Length, Level, Levels, Pixel, Position, block_size, same_pixels_same_bytes,
 }
 import ./runs
+import ./walk
 
 // The start is at the left or the top. A ramp of a single pixel has only its start color.
 pub data Ramp { start: Color, end: Color }
@@ -55,7 +56,7 @@ pub fn Ramp.pixel_for(self, format: Format, length: Length, at: Position) -> Pix
   @gradient(format, length).pixel_for(format, at)
 }
 
-// The version to read. `fill_horizontal` writes the same bytes, a block at a time.
+// The version to read. `fill_horizontal` writes the same bytes, many pixels at a time.
 fn Ramp.plain_fill_horizontal(self, edit line: [u8], format: Format, width: Length) {
   require line.size == width * format.pixel_size
   claim every x in 0..width { format.pixel_at(line, x) == @pixel_for(format, width, x) }
@@ -63,7 +64,18 @@ fn Ramp.plain_fill_horizontal(self, edit line: [u8], format: Format, width: Leng
   for x in 0..width { format.store(edit line, x, @pixel_for(format, width, x)) }
 }
 
-pub simd fn Ramp.fill_horizontal(self, edit line: [u8], format: Format, width: Length) {
+pub fn Ramp.fill_horizontal(self, edit line: [u8], format: Format, width: Length) {
+  require line.size == width * format.pixel_size
+  tested claim same as Ramp.plain_fill_horizontal
+
+  if line.size >= walk.min_size and EvenLength.of(width) is some(length) {
+    walk.fill(edit line, format, length, format.levels(@start), format.levels(@end))
+  } else {
+    @fill_with_floats(edit line, format, width)
+  }
+}
+
+simd fn Ramp.fill_with_floats(self, edit line: [u8], format: Format, width: Length) {
   require line.size == width * format.pixel_size
   claim same as Ramp.plain_fill_horizontal
 

@@ -3,18 +3,28 @@
 set -eu
 
 stet build --lib c scanline.stet -o dist/c
+stet build --lib c scanline.stet --no-avx512 -o dist/avx2
 
+# The plain loop in ramps.c has to round after each operation, as the library does.
 compile() {
-  cc -O2 -Wall -Wextra -Werror -iquote dist/c "hosts/c/$1.c" dist/c/libscanline.a -o "dist/$1"
+  library=dist/${2:-c}
+  cc -O2 -ffp-contract=off -Wall -Wextra -Werror -iquote "$library" "hosts/c/$1.c" \
+    "$library/libscanline.a" -o "dist/$1"
 }
 
+# Most processors run other instructions than one with AVX-512 does, so try those too.
+for build in avx2 c; do
+  compile check $build
+  compile ramps $build
+  dist/check
+  dist/ramps 1
+done
+
 compile dump
-compile check
 compile wide
 compile bench  # Times vary by machine, so these two are only run by hand.
 compile soak
 
-dist/check
 dist/wide 16777259  # An F32 can't hold every column's number. slow/widest.sh goes up to the limit.
 
 # The claims cover the library's own code. This covers the runtime that's linked with it.

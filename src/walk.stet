@@ -1,0 +1,253 @@
+// Fills a horizontal ramp a vector at a time, by adding and comparing.
+//
+// In column x, a channel is (span * x + steps / 2) / steps levels from its start, where `span` is
+// the distance between its ends and `steps` is the width less one. Each lane keeps track of that
+// division's remainder, as Bresenham's line algorithm does. No pixel is halfway between two levels,
+// so the ramp's right half is its left half reflected, and only the left half is worked out.
+//
+// A lane is one 16-bit word of the line, which is an RGB565 pixel or two bytes of another format.
+// The channels in it are its fields. A field that falls is given a negative step, so the arithmetic
+// on words is meant to wrap. Every field of a finished word is in range.
+
+import arrays
+import cpu/simd512
+import ./exact { EvenLength, max_length }
+import ./pixel { Format, Levels, Pixel }
+import ./runs { prefetch_distance, vector_size }
+
+const lanes = vector_size / 2
+
+// The words of one vector of the line.
+type Row = [u16; lanes]
+const zeros: Row = [0; lanes]
+
+// The remainders are only updated once in this many rows.
+const rows_per_pass = 4
+
+// A pass that starts at the middle of the line has to fit in it.
+pub const min_size = 2 * rows_per_pass * vector_size
+
+// The version to read. `fill` writes the same bytes.
+fn plain_fill(edit line: [u8], format: Format, width: EvenLength, start: Levels, end: Levels) {
+  require line.size == width * format.pixel_size, line.size >= min_size
+  proved require format.has_levels(start), format.has_levels(end)
+
+  for x in 0..width {
+    format.store(edit line, x, exact.pixel_for(format, start, end, width, x))
+  }
+}
+
+pub simd fn fill(edit line: [u8], format: Format, width: EvenLength, start: Levels, end: Levels) {
+  require line.size == width * format.pixel_size, line.size >= min_size
+  proved require format.has_levels(start), format.has_levels(end)
+  tested claim same as plain_fill
+
+  simd512.enable()
+  (first, last) = (row_of(format, format.pack(start)), row_of(format, format.pack(end)))
+  (low, high) = (low_byte_columns[Int(format)], high_byte_columns[Int(format)])
+
+  // With the format fixed in each call of `run`, a row is reflected by one shuffle.
+  if format is :rgb565 {
+    blue = Field.of(first, last, 0, 31, low)
+    green = Field.of(first, last, 5, 63, low)
+    red = Field.of(first, last, 11, 31, low)
+    Walk.new(format, width, first, last, [blue, green, red]).run(edit line, :rgb565)
+  } else {
+    bytes = [Field.of(first, last, 0, 255, low), Field.of(first, last, 8, 255, high)]
+    walk = Walk.new(format, width, first, last, bytes)
+    if format is :rgb888 { walk.run(edit line, :rgb888) } else { walk.run(edit line, :xrgb8888) }
+  }
+}
+
+// Returns a row that has one pixel over and over.
+inline fn row_of(format: Format, pixel: Pixel) -> Row {
+  words = format.repeated(pixel)
+  halves = [u16.wrap(words.first), u16.wrap(words.first >> 16), u16.wrap(words.second)]
+
+  // Those six bytes repeat in every format but XRGB8888, where the first four do.
+  var row = zeros
+  if format is :xrgb8888 {
+    for k in 0..lanes { row[k] = halves[k % 2] }
+  } else {
+    for k in 0..lanes { row[k] = halves[k % 3] }
+  }
+
+  row
+}
+
+// Fields
+
+type Span = u16 where it <= 255
+type Column = u16 where it <= lanes
+
+// For each format, the column that each lane's low or high byte has in the line's first row.
+const low_byte_columns = columns_of(0)
+const high_byte_columns = columns_of(1)
+
+fn columns_of(byte: Int) -> [[Column; lanes]; 3] {
+  require 0 <= byte <= 1
+
+  arrays.filled_by(at => arrays.filled_by(k => Column((2 * k + byte) / Format.all[at].pixel_size)))
+}
+
+// One field of each lane. A unit is what's added to the word to move the field a level toward its
+// end.
+data Field { spans: [Span; lanes], units: Row, columns: [Column; lanes] }
+
+inline fn Field.of(
+  first: Row,
+  last: Row,
+  shift: Int,
+  mask: Span,
+  columns: [Column; lanes],
+) -> Field {
+  require 0 <= shift < 16
+
+  var field = Field { spans: [0; lanes], units: [0; lanes], columns }
+  for k in 0..lanes {
+    (from, to) = ((first[k] >> shift) & mask, (last[k] >> shift) & mask)
+    field.spans[k] = max(from, to) - min(from, to)
+    field.units[k] = if from <= to { u16(1) << shift } else { 0 -% (u16(1) << shift) }
+  }
+
+  field
+}
+
+// Walking
+
+// A fraction of a level is counted in parts, of which a level has `steps`.
+type Parts = u16 where it < max_length
+
+data Walk<n> {
+  steps: Parts,
+  units: [Row; n],
+  // A word and its reflection add up to this.
+  sums: Row,
+  // The first row, and how many more parts each field can take without reaching its next level.
+  words: Row,
+  slack: [Row; n],
+  // How far one row moves a lane, and two rows, and so on: by whole levels, which are given as one
+  // change to its word, and by some parts for each field.
+  wholes: [Row; rows_per_pass],
+  parts: [[Row; n]; rows_per_pass],
+}
+
+// A row begins with a whole pixel. So RGB888's rows overlap by a byte.
+inline fn columns_per_row(format: Format) -> Column {
+  match format {
+    :rgb565 => vector_size / 2
+    :rgb888 => vector_size / 3
+    :xrgb8888 => vector_size / 4
+  }
+}
+
+inline fn Walk.new<n>(
+  format: Format,
+  width: EvenLength,
+  first: Row,
+  last: Row,
+  fields: [Field; n],
+) -> Walk<n> {
+  steps = Parts(width - 1)
+  row_length = columns_per_row(format)
+  var units = [zeros; n], slack = [zeros; n], words = first, sums = first
+  var wholes = [zeros; rows_per_pass], parts = [[zeros; n]; rows_per_pass]
+  for k in 0..lanes { sums[k] +%= last[k] }
+  for f in 0..n {
+    for k in 0..lanes {
+      units[f][k] = fields[f].units[k]
+      (levels, rest) = divide(fields[f].spans[k] * fields[f].columns[k] + steps / 2, steps)
+      words[k] +%= levels *% units[f][k]
+      slack[f][k] = (steps - 1) -% rest
+    }
+
+    for k in 0..lanes {
+      (levels, rest) = divide(fields[f].spans[k] * row_length, steps)
+      wholes[0][k] +%= levels *% units[f][k]
+      parts[0][f][k] = rest
+    }
+  }
+
+  for j in 1..rows_per_pass {
+    for k in 0..lanes { wholes[j][k] = wholes[j - 1][k] +% wholes[0][k] }
+    for f in 0..n {
+      for k in 0..lanes {
+        sum = parts[j - 1][f][k] +% parts[0][f][k]
+        wholes[j][k] = if sum >= steps { wholes[j][k] +% units[f][k] } else { wholes[j][k] }
+        parts[j][f][k] = if sum >= steps { sum - steps } else { sum }
+      }
+    }
+  }
+
+  Walk { steps, units, sums, words, slack, wholes, parts }
+}
+
+// Writes rows from both ends of the line, until they have met.
+inline fn Walk.run<n>(self, edit line: [u8], format: Format) {
+  require line.size >= min_size
+
+  row_size = Int(columns_per_row(format)) * format.pixel_size
+  var words = @words, slack = @slack, at: Size = 0
+  while 2 * at < line.size {
+    base = words
+    for j in 0..rows_per_pass {
+      store_both(edit line, format, at + j * row_size, words, @sums)
+      for k in 0..lanes { words[k] = base[k] +% @wholes[j][k] }
+      for f in 0..n {
+        for k in 0..lanes {
+          is_carried = slack[f][k] < @parts[j][f][k]
+          words[k] = if is_carried { words[k] +% @units[f][k] } else { words[k] }
+        }
+      }
+    }
+
+    // This is subtraction modulo `steps`, in which adding `steps` undoes a wrap.
+    for f in 0..n {
+      for k in 0..lanes {
+        parts = @parts[rows_per_pass - 1][f][k]
+        left = slack[f][k] -% parts
+        slack[f][k] = if slack[f][k] < parts { left +% @steps } else { left }
+      }
+    }
+
+    at += rows_per_pass * row_size
+  }
+
+  // Each reflected row has mended the first byte of the one before. That leaves the last one's.
+  if format is :rgb888 { line[line.size - 1 - at] = u8.wrap(@sums[1]) -% line[at + 2] }
+}
+
+// Writes a row `at` bytes from the start of the line, and its reflection as far from the end.
+inline fn store_both(edit line: [u8], format: Format, at: Size, words: Row, sums: Row) {
+  require at + vector_size <= line.size
+
+  far = line.size - vector_size - at
+  line.prefetch(at + prefetch_distance)
+  line.prefetch(far - prefetch_distance)
+
+  var opposite = sums
+  for k in 0..lanes { opposite[k] -%= words[k] }
+  match format {
+    :rgb565 => for k in 0..lanes { line.store_le16(far + 2 * k, opposite[lanes - 1 - k]) }
+    :xrgb8888 => for k in 0..lanes { line.store_le16(far + 2 * k, opposite[k ^ (lanes - 2)]) }
+
+    // The 21 whole pixels go last. The byte before them is a red that this row doesn't have.
+    :rgb888 => for i in 0..vector_size {
+      from = if i == 0 { 0 } else { (20 - (i - 1) / 3) * 3 + (i - 1) % 3 }
+      line[far + i] = u8.wrap(opposite[from / 2] >> (from % 2 * 8))
+    }
+  }
+
+  for k in 0..lanes { line.store_le16(at + 2 * k, words[k]) }
+}
+
+// Returns the quotient and the remainder. Vectors can't divide, but they can multiply by the
+// inverse, which gives the quotient or one less.
+inline fn divide(parts: u16, steps: Parts) -> (u16, u16) {
+  require steps >= 1
+  claim result.0 == parts / steps, result.1 == parts % steps
+
+  levels = u16((u32(parts) * u32(0xffff / steps)) >> 16)
+  rest = parts -% levels *% steps
+  if rest >= steps { (levels + 1, rest - steps) } else { (levels, rest) }
+}

@@ -1,0 +1,49 @@
+import ./pixel { Color, black, white }
+import ./ramp { Ramp }
+
+// Compares a line with one that's worked out in floats, a pixel at a time.
+fn agrees_with_floats(ramp: Ramp, format: Format, width: EvenLength) -> Bool {
+  var fast = List.filled(width * format.pixel_size, u8(0xa5))
+  var plain = copy fast
+  fill(edit fast, format, width, format.levels(ramp.start), format.levels(ramp.end))
+  for x in 0..width {
+    format.store(edit plain, x, ramp.pixel_for(format, width, x))
+  }
+
+  fast == plain
+}
+
+fn min_width(format: Format) -> Int { min_size.ceil_div(format.pixel_size).round_up(2) }
+
+const mixed = Ramp {
+  start: Color { red: 230, green: 40, blue: 150 },
+  end: Color { red: 20, green: 210, blue: 90 },
+}
+
+test "the two halves meet wherever in a pass the middle falls" {
+  format = each(Format.all)
+  width = min_width(format) + 2 * each(0..130)
+  expect agrees_with_floats(mixed, format, width)
+}
+
+test "the usual ramps at the usual widths" {
+  ramp = each(
+    mixed,
+    Ramp { start: black, end: white },
+    Ramp { start: Color { ..black, red: 255 }, end: black },
+    Ramp { start: Color { ..black, green: 255 }, end: black },
+    Ramp { start: Color { ..black, blue: 255 }, end: black },
+  )
+
+  expect agrees_with_floats(ramp, each(Format.all), each(1366, 1920))
+}
+
+test "the steepest and the widest ramps" {
+  format = each(Format.all)
+  ramp = Ramp { start: Color { ..white, green: 0 }, end: Color { ..black, green: 254 } }
+  expect agrees_with_floats(ramp, format, each(min_width(format), 7680, max_length))
+}
+
+test "any ramp" (ramp: Ramp, format: Format, extra: u8) {
+  expect agrees_with_floats(ramp, format, min_width(format) + 2 * Int(extra))
+}
