@@ -12,7 +12,7 @@
 import arrays
 import cpu/simd512
 import ./exact { EvenLength, max_length }
-import ./pixel { Format, Levels, Pixel }
+import ./pixel { Format, Level, Levels, Pixel }
 import ./runs { prefetch_distance, vector_size }
 
 const lanes = vector_size / 2
@@ -47,7 +47,15 @@ pub simd fn fill(edit line: [u8], format: Format, width: EvenLength, start: Leve
   (low, high) = (low_byte_columns[Int(format)], high_byte_columns[Int(format)])
 
   // With the format fixed in each call of `run`, a row is reflected by one shuffle.
-  if format is :rgb565 {
+  if moves_as_one(format, start, end) is some(span) {
+    next = row_of(format, format.pack(step_toward(start, end)))
+    walk = Walk.new(format, width, first, last, [Field.whole(first, next, span, low, high)])
+    match format {
+      :rgb565 => walk.run(edit line, :rgb565)
+      :rgb888 => walk.run(edit line, :rgb888)
+      :xrgb8888 => walk.run(edit line, :xrgb8888)
+    }
+  } else if format is :rgb565 {
     blue = Field.of(first, last, 0, 31, low)
     green = Field.of(first, last, 5, 63, low)
     red = Field.of(first, last, 11, 31, low)
@@ -57,6 +65,36 @@ pub simd fn fill(edit line: [u8], format: Format, width: EvenLength, start: Leve
     walk = Walk.new(format, width, first, last, bytes)
     if format is :rgb888 { walk.run(edit line, :rgb888) } else { walk.run(edit line, :xrgb8888) }
   }
+}
+
+// If a word's moving channels always change together, they can be one field, and this returns its
+// span. That's so when they move equally far, unless the word has bytes of two pixels.
+inline fn moves_as_one(format: Format, start: Levels, end: Levels) -> Span? {
+  (red, green, blue) =
+    (span_of(start.red, end.red), span_of(start.green, end.green), span_of(start.blue, end.blue))
+  span = max(red, max(green, blue))
+  is_one = if format is :rgb888 {
+    red + green + blue == span
+  } else {
+    (red == 0 or red == span) and (green == 0 or green == span) and (blue == 0 or blue == span)
+  }
+
+  if is_one { span } else { none }
+}
+
+inline fn span_of(start: Level, end: Level) -> Span { Span(max(start, end) - min(start, end)) }
+
+// Moves each channel one level, unless it's at its end.
+inline fn step_toward(start: Levels, end: Levels) -> Levels {
+  Levels {
+    red: level_toward(start.red, end.red),
+    green: level_toward(start.green, end.green),
+    blue: level_toward(start.blue, end.blue),
+  }
+}
+
+inline fn level_toward(start: Level, end: Level) -> Level {
+  if start < end { start + 1 } else if start > end { start - 1 } else { start }
 }
 
 // Returns a row that has one pixel over and over.
@@ -108,6 +146,23 @@ inline fn Field.of(
     (from, to) = ((first[k] >> shift) & mask, (last[k] >> shift) & mask)
     field.spans[k] = max(from, to) - min(from, to)
     field.units[k] = if from <= to { u16(1) << shift } else { 0 -% (u16(1) << shift) }
+  }
+
+  field
+}
+
+// Each word as a single field, given a row of the color that's one level along the ramp.
+inline fn Field.whole(
+  first: Row,
+  next: Row,
+  span: Span,
+  low: [Column; lanes],
+  high: [Column; lanes],
+) -> Field {
+  var field = Field { spans: [span; lanes], units: zeros, columns: low }
+  for k in 0..lanes {
+    field.units[k] = next[k] -% first[k]
+    field.columns[k] = if field.units[k] & 0xff != 0 { low[k] } else { high[k] }
   }
 
   field

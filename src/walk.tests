@@ -44,6 +44,17 @@ test "the steepest and the widest ramps" {
   expect agrees_with_floats(ramp, format, each(min_width(format), 7680, max_length))
 }
 
+test "channels that move equally far, either way, or stay still" {
+  ends = [(u8(8), u8(247)), (247, 8), (100, 100)]
+  (red, green, blue) = (ends[each(0..3)], ends[each(0..3)], ends[each(0..3)])
+  ramp = Ramp {
+    start: Color { red: red.0, green: green.0, blue: blue.0 },
+    end: Color { red: red.1, green: green.1, blue: blue.1 },
+  }
+
+  expect agrees_with_floats(ramp, each(Format.all), 334)
+}
+
 test "any ramp" (ramp: Ramp, format: Format, extra: u8) {
   expect agrees_with_floats(ramp, format, min_width(format) + 2 * Int(extra))
 }
