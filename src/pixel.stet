@@ -95,22 +95,12 @@ pub inline fn Format.pack(self, levels: Levels) -> Pixel {
 
 pub fn Format.encode(self, color: Color) -> Pixel { @pack(@levels(color)) }
 
-// Twelve bytes, which are a whole number of pixels in any format, as little-endian words.
-pub data Words { first: u32, second: u32, third: u32 }
-
-// Returns the first bytes of a line that has only this pixel.
-pub inline fn Format.repeated(self, pixel: Pixel) -> Words {
-  match self {
-    :rgb565 => {
-      pair = pixel | (pixel <<% 16)
-      Words { first: pair, second: pair, third: pair }
-    }
-    :rgb888 => Words {
-      first: pixel | (pixel <<% 24),
-      second: (pixel >> 8) | (pixel <<% 16),
-      third: (pixel >> 16) | (pixel <<% 8),
-    }
-    :xrgb8888 => Words { first: pixel, second: pixel, third: pixel }
+// Returns the pixel whose bytes are all this one.
+pub fn Format.pixel_of_bytes(self, byte: u8) -> Pixel {
+  Pixel(byte) * match self {
+    :rgb565 => 0x0101
+    :rgb888 => 0x01_0101
+    :xrgb8888 => 0x0101_0101
   }
 }
 

@@ -2,13 +2,11 @@
 
 import hint
 import cpu/simd512
-import ./pixel { Format, Length, Pixel, Position, Words }
-
-pub const vector_size = 64
+import ./pixel { Format, Length, Pixel, Position }
+import ./row { prefetch_distance, row_of, store_row, vector_size }
 
 // Two lines of this many bytes crowd the fastest cache, so it pays to fetch ahead of the stores.
 const min_prefetch_size = 20_000
-pub const prefetch_distance = 512
 
 // Whether `after` is `before` with one run of columns painted.
 pub spec fn is_painted(
@@ -62,9 +60,9 @@ fn paint_long(edit line: [u8], format: Format, start: Position, end: Position, p
 
   hint.no_inline()
   (from, to) = (start * format.pixel_size, end * format.pixel_size)
-  word = format.repeated(pixel).first
-  if word == word.rotate_left(8) {
-    line[from..to].fill(u8.wrap(word))
+  byte = u8.wrap(pixel)
+  if pixel == format.pixel_of_bytes(byte) {
+    line[from..to].fill(byte)
   } else if to - from < min_memmove_size {
     tile(edit line, format, start, end, pixel)
   } else {
@@ -82,8 +80,9 @@ simd fn tile(edit line: [u8], format: Format, start: Position, end: Position, pi
   require (end - start) * format.pixel_size >= vector_size, end * format.pixel_size <= line.size
 
   simd512.enable()
-  Words { first: a, second: b, third: c } = format.repeated(pixel)
-  (first, second, third) = (in_turn(a, b, c), in_turn(b, c, a), in_turn(c, a, b))
+  first = row_of(format, pixel, 0)
+  second = row_of(format, pixel, 1)
+  third = row_of(format, pixel, 2)
   to = end * format.pixel_size
   is_large = line.size >= min_prefetch_size
   var at = start * format.pixel_size
@@ -92,33 +91,16 @@ simd fn tile(edit line: [u8], format: Format, start: Position, end: Position, pi
       for i in 0..3 { line.prefetch(at + prefetch_distance + i * vector_size) }
     }
 
-    store_vector(edit line, at, first)
-    store_vector(edit line, at + vector_size, second)
-    store_vector(edit line, at + 2 * vector_size, third)
+    store_row(edit line, at, first)
+    store_row(edit line, at + vector_size, second)
+    store_row(edit line, at + 2 * vector_size, third)
     at += tile_size
   }
 
   // The third vector ends with a pixel's last byte, so it's also right for the end of the run.
-  if at + vector_size < to { store_vector(edit line, at, first) }
-  if at + 2 * vector_size < to { store_vector(edit line, at + vector_size, second) }
-  store_vector(edit line, to - vector_size, third)
-}
-
-type Vector = [u32; vector_size / 4]
-
-inline fn in_turn(a: u32, b: u32, c: u32) -> Vector {
-  var vector: Vector = [0; vector_size / 4]
-  for k in 0..vector.size {
-    vector[k] = if k % 3 == 0 { a } else if k % 3 == 1 { b } else { c }
-  }
-
-  vector
-}
-
-inline fn store_vector(edit line: [u8], at: Size, vector: Vector) {
-  require at + vector_size <= line.size
-
-  for k in 0..vector.size { line.store_le32(at + 4 * k, vector[k]) }
+  if at + vector_size < to { store_row(edit line, at, first) }
+  if at + 2 * vector_size < to { store_row(edit line, at + vector_size, second) }
+  store_row(edit line, to - vector_size, third)
 }
 
 // Repeats the line's first `period` pixels to its end. Each copy doubles the part that's done, so a

@@ -12,13 +12,9 @@
 import arrays
 import cpu/simd512
 import ./exact { EvenLength, max_length }
-import ./pixel { Format, Level, Levels, Pixel }
-import ./runs { prefetch_distance, vector_size }
+import ./pixel { Format, Level, Levels }
+import ./row { Row, lanes, prefetch_distance, row_of, store_row, vector_size }
 
-const lanes = vector_size / 2
-
-// The words of one vector of the line.
-type Row = [u16; lanes]
 const zeros: Row = [0; lanes]
 
 // The remainders are only updated once in this many rows.
@@ -95,22 +91,6 @@ inline fn step_toward(start: Levels, end: Levels) -> Levels {
 
 inline fn level_toward(start: Level, end: Level) -> Level {
   if start < end { start + 1 } else if start > end { start - 1 } else { start }
-}
-
-// Returns a row that has one pixel over and over.
-inline fn row_of(format: Format, pixel: Pixel) -> Row {
-  words = format.repeated(pixel)
-  halves = [u16.wrap(words.first), u16.wrap(words.first >> 16), u16.wrap(words.second)]
-
-  // Those six bytes repeat in every format but XRGB8888, where the first four do.
-  var row = zeros
-  if format is :xrgb8888 {
-    for k in 0..lanes { row[k] = halves[k % 2] }
-  } else {
-    for k in 0..lanes { row[k] = halves[k % 3] }
-  }
-
-  row
 }
 
 // Fields
@@ -293,7 +273,7 @@ inline fn store_both(edit line: [u8], format: Format, at: Size, words: Row, sums
     }
   }
 
-  for k in 0..lanes { line.store_le16(at + 2 * k, words[k]) }
+  store_row(edit line, at, words)
 }
 
 // Returns the quotient and the remainder. Vectors can't divide, but they can multiply by the
