@@ -208,8 +208,8 @@ inline fn Walk.new<n>(
     for f in 0..n {
       for k in 0..lanes {
         sum = parts[j - 1][f][k] +% parts[0][f][k]
-        wholes[j][k] = if sum >= steps { wholes[j][k] +% units[f][k] } else { wholes[j][k] }
-        parts[j][f][k] = if sum >= steps { sum - steps } else { sum }
+        wholes[j][k] +%= if sum >= steps { units[f][k] } else { 0 }
+        parts[j][f][k] = sum - if sum >= steps { steps } else { 0 }
       }
     }
   }
@@ -230,8 +230,7 @@ inline fn Walk.run<n>(self, edit line: [u8], format: Format) {
       for k in 0..lanes { words[k] = base[k] +% @wholes[j][k] }
       for f in 0..n {
         for k in 0..lanes {
-          is_carried = slack[f][k] < @parts[j][f][k]
-          words[k] = if is_carried { words[k] +% @units[f][k] } else { words[k] }
+          words[k] +%= if is_short(slack[f][k], @parts[j][f][k]) { @units[f][k] } else { 0 }
         }
       }
     }
@@ -240,8 +239,7 @@ inline fn Walk.run<n>(self, edit line: [u8], format: Format) {
     for f in 0..n {
       for k in 0..lanes {
         parts = @parts[rows_per_pass - 1][f][k]
-        left = slack[f][k] -% parts
-        slack[f][k] = if slack[f][k] < parts { left +% @steps } else { left }
+        slack[f][k] = slack[f][k] -% parts +% if is_short(slack[f][k], parts) { @steps } else { 0 }
       }
     }
 
@@ -251,6 +249,10 @@ inline fn Walk.run<n>(self, edit line: [u8], format: Format) {
   // Each reflected row has mended the first byte of the one before. That leaves the last one's.
   if format is :rgb888 { line[line.size - 1 - at] = u8.wrap(@sums[1]) -% line[at + 2] }
 }
+
+// Whether a field reaches its next level. Both numbers are under 2^15, and without AVX-512 only a
+// signed comparison is a single instruction.
+inline fn is_short(slack: u16, parts: u16) -> Bool { i16.wrap(slack) < i16.wrap(parts) }
 
 // Writes a row `at` bytes from the start of the line, and its reflection as far from the end.
 inline fn store_both(edit line: [u8], format: Format, at: Size, words: Row, sums: Row) {
@@ -284,5 +286,5 @@ inline fn divide(parts: u16, steps: Parts) -> (u16, u16) {
 
   levels = u16((u32(parts) * u32(0xffff / steps)) >> 16)
   rest = parts -% levels *% steps
-  if rest >= steps { (levels + 1, rest - steps) } else { (levels, rest) }
+  (levels + u16(rest >= steps), rest - if rest >= steps { steps } else { 0 })
 }
