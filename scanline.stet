@@ -4,6 +4,7 @@
 must not panic
 
 import ./src/bars
+import ./src/exact
 import ./src/grid { Grid }
 import ./src/pixel { Format, Length, Position }
 import ./src/ramp { Ramp }
@@ -44,6 +45,24 @@ pub spec fn Pattern.is_valid(self) -> Bool {
   if self is :grid(grid) { grid.spacing >= 1 and grid.line_width >= 1 } else { true }
 }
 
+// Whether a line holds this pattern's row.
+spec fn Pattern.is_in(self, line: [u8], row: i32, resolution: Resolution, format: Format) -> Bool {
+  require resolution.width >= 1, 0 <= row < resolution.height, @is_valid()
+
+  every x in 0..Int(resolution.width) {
+    format.pixel_at(line, x) == @pixel_for(format, resolution.width, resolution.height, x, row)
+  }
+}
+
+// Whether it's a ramp that may be worked out in whole numbers, which is only tested.
+spec fn Pattern.is_even_ramp(self, resolution: Resolution) -> Bool {
+  match self {
+    :bars | :grid(_) => false
+    :horizontal_ramp(_) => exact.covers(resolution.width)
+    :vertical_ramp(_) => exact.covers(resolution.height)
+  }
+}
+
 // Why a line was refused.
 pub type Problem = bad_resolution | bad_row | bad_grid | short_buffer
 
@@ -78,11 +97,9 @@ export fn fill(
       and pattern.is_valid()
       and size <= buffer.size)
   claim if fails { buffer == old buffer } else { buffer[size..] == (old buffer)[size..] }
-  tested claim if succeeds {
-    every x in 0..Int(resolution.width) {
-      format.pixel_at(buffer, x)
-        == pattern.pixel_for(format, resolution.width, resolution.height, x, row)
-    }
+  tested claim if succeeds { pattern.is_in(buffer, row, resolution, format) }
+  claim if succeeds and not pattern.is_even_ramp(resolution) {
+    pattern.is_in(buffer, row, resolution, format)
   }
 
   Resolution { width, height } = resolution

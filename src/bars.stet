@@ -32,7 +32,7 @@ fn plain_fill(edit line: [u8], format: Format, width: Length) {
 
 pub fn fill(edit line: [u8], format: Format, width: Length) {
   require line.size == width * format.pixel_size
-  tested claim same as plain_fill
+  claim same as plain_fill
 
   for bar, color in colors {
     invariant line == plain_fill.after(first_column(width, bar)).line

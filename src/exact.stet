@@ -8,6 +8,8 @@ import ./pixel { Format, Level, Levels, Pixel, Position }
 pub const max_length = 16_384
 pub type EvenLength = Int where 2 <= it <= max_length and it % 2 == 0
 
+pub spec fn covers(length: Int) -> Bool { length <= max_length and length % 2 == 0 }
+
 // The level that's nearest to the straight line.
 pub fn level_for(start: Level, end: Level, length: EvenLength, at: Position) -> Level {
   require at < length

@@ -55,7 +55,7 @@ pub fn Grid.fill(
   row: Position,
 ) {
   require @is_valid(), line.size == width * format.pixel_size
-  tested claim same as Grid.plain_fill
+  claim same as Grid.plain_fill
 
   // What the plain loop has written after each pass.
   prove every done in 0..width + 1 {

@@ -48,6 +48,16 @@ pub spec fn Format.pixel_at(self, line: [u8], x: Int) -> Int {
   }
 }
 
+// Byte number `at` of a line that has only this pixel.
+pub spec fn Format.byte_at(self, pixel: Int, at: Int) -> Int {
+  match at % @pixel_size {
+    0 => pixel % 0x100
+    1 => pixel / 0x100 % 0x100
+    2 => pixel / 0x1_0000 % 0x100
+    else => 0
+  }
+}
+
 // Two lines that show the same pixels have the same bytes.
 pub proof fn same_pixels_same_bytes(format: Format, width: Length, a: [u8], b: [u8]) {
   require a.size == width * format.pixel_size, b.size == a.size

@@ -67,9 +67,12 @@ fn Ramp.plain_fill_horizontal(self, edit line: [u8], format: Format, width: Leng
 pub fn Ramp.fill_horizontal(self, edit line: [u8], format: Format, width: Length) {
   require line.size == width * format.pixel_size
   tested claim same as Ramp.plain_fill_horizontal
+  claim if not exact.covers(width) {
+    every x in 0..width { format.pixel_at(line, x) == @pixel_for(format, width, x) }
+  }
 
   if line.size >= walk.min_size and EvenLength.of(width) is some(length) {
-    walk.fill(edit line, format, length, format.levels(@start), format.levels(@end))
+    walk.fill(edit line, format, length, self)
   } else {
     @fill_with_floats(edit line, format, width)
   }
@@ -139,6 +142,9 @@ pub fn Ramp.fill_vertical(
 ) {
   require row < height, line.size == width * format.pixel_size
   tested claim every x in 0..width { format.pixel_at(line, x) == @pixel_for(format, height, row) }
+  claim if not exact.covers(height) {
+    every x in 0..width { format.pixel_at(line, x) == @pixel_for(format, height, row) }
+  }
 
   pixel = if EvenLength.of(height) is some(length) {
     exact.pixel_for(format, format.levels(@start), format.levels(@end), length, row)

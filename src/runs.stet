@@ -22,7 +22,43 @@ pub spec fn is_painted(
   }
 }
 
-// The version to read. `paint` writes the same bytes.
+// The same, for the bytes from `from` up to `to`.
+spec fn has_bytes(
+  format: Format,
+  before: [u8],
+  after: [u8],
+  from: Int,
+  to: Int,
+  pixel: Int,
+) -> Bool {
+  after.size == before.size and every i in 0..after.size {
+    after[i] == if from <= i < to { format.byte_at(pixel, i) } else { before[i] }
+  }
+}
+
+proof fn bytes_paint_pixels(
+  format: Format,
+  before: [u8],
+  after: [u8],
+  start: Position,
+  end: Position,
+  pixel: Pixel,
+) {
+  require format.has_pixel(pixel), end * format.pixel_size <= after.size
+  require has_bytes(
+    format,
+    before,
+    after,
+    start * format.pixel_size,
+    end * format.pixel_size,
+    pixel,
+  )
+  claim is_painted(format, before, after, start, end, pixel)
+
+  cases format
+}
+
+// The version to read, which also paints the runs that are shorter than a vector.
 fn plain_paint(edit line: [u8], format: Format, start: Position, end: Position, pixel: Pixel) {
   require start <= end, end * format.pixel_size <= line.size
   proved require format.has_pixel(pixel)
@@ -36,7 +72,7 @@ fn plain_paint(edit line: [u8], format: Format, start: Position, end: Position, 
 pub inline fn paint(edit line: [u8], format: Format, start: Position, end: Position, pixel: Pixel) {
   require start <= end, end * format.pixel_size <= line.size
   proved require format.has_pixel(pixel)
-  tested claim same as plain_paint
+  claim is_painted(format, old line, line, start, end, pixel)
 
   size = (end - start) * format.pixel_size
   if size < vector_size {
@@ -57,18 +93,30 @@ const seed_size = 12 * tile_size
 // buffer's address. The C library's memset and memmove can, so long runs are left to them.
 fn paint_long(edit line: [u8], format: Format, start: Position, end: Position, pixel: Pixel) {
   require (end - start) * format.pixel_size >= vector_size, end * format.pixel_size <= line.size
+  proved require format.has_pixel(pixel)
+  claim is_painted(format, old line, line, start, end, pixel)
 
   hint.no_inline()
   (from, to) = (start * format.pixel_size, end * format.pixel_size)
   byte = u8.wrap(pixel)
   if pixel == format.pixel_of_bytes(byte) {
     line[from..to].fill(byte)
+    proof bytes_paint_pixels(format, old line, line, start, end, pixel)
   } else if to - from < min_memmove_size {
     tile(edit line, format, start, end, pixel)
   } else {
     seed_length = seed_size / format.pixel_size
     tile(edit line, format, start, start + seed_length, pixel)
+    spec seeded = line
     repeat(edit line[from..to], format, end - start, seed_length)
+    prove every x in 0..seed_length {
+      format.pixel_at(seeded[from..to], x) == format.pixel_at(seeded, start + x)
+    }
+
+    prove every x in 0..end - start { format.pixel_at(line[from..to], x) == pixel }
+    prove every x in start..end {
+      format.pixel_at(line, x) == format.pixel_at(line[from..to], x - start)
+    }
   }
 }
 
@@ -78,6 +126,8 @@ const tile_size = 3 * vector_size
 // Paints a run by storing three vectors in turn.
 simd fn tile(edit line: [u8], format: Format, start: Position, end: Position, pixel: Pixel) {
   require (end - start) * format.pixel_size >= vector_size, end * format.pixel_size <= line.size
+  proved require format.has_pixel(pixel)
+  claim is_painted(format, old line, line, start, end, pixel)
 
   simd512.enable()
   first = row_of(format, pixel, 0)
@@ -87,6 +137,9 @@ simd fn tile(edit line: [u8], format: Format, start: Position, end: Position, pi
   is_large = line.size >= min_prefetch_size
   var at = start * format.pixel_size
   while at + tile_size <= to {
+    invariant at <= to and at % format.pixel_size == 0
+    invariant has_bytes(format, old line, line, start * format.pixel_size, at, pixel)
+
     if is_large {
       for i in 0..3 { line.prefetch(at + prefetch_distance + i * vector_size) }
     }
@@ -101,6 +154,7 @@ simd fn tile(edit line: [u8], format: Format, start: Position, end: Position, pi
   if at + vector_size < to { store_row(edit line, at, first) }
   if at + 2 * vector_size < to { store_row(edit line, at + vector_size, second) }
   store_row(edit line, to - vector_size, third)
+  proof bytes_paint_pixels(format, old line, line, start, end, pixel)
 }
 
 // Repeats the line's first `period` pixels to its end. Each copy doubles the part that's done, so a

@@ -13,6 +13,7 @@ import arrays
 import cpu/simd512
 import ./exact { EvenLength, max_length }
 import ./pixel { Format, Level, Levels }
+import ./ramp { Ramp }
 import ./row { Row, lanes, prefetch_distance, row_of, store_row, vector_size }
 
 const zeros: Row = [0; lanes]
@@ -24,21 +25,21 @@ const rows_per_pass = 4
 pub const min_size = 2 * rows_per_pass * vector_size
 
 // The version to read. `fill` writes the same bytes.
-fn plain_fill(edit line: [u8], format: Format, width: EvenLength, start: Levels, end: Levels) {
+fn plain_fill(edit line: [u8], format: Format, width: EvenLength, ramp: Ramp) {
   require line.size == width * format.pixel_size, line.size >= min_size
-  proved require format.has_levels(start), format.has_levels(end)
 
+  (start, end) = (format.levels(ramp.start), format.levels(ramp.end))
   for x in 0..width {
     format.store(edit line, x, exact.pixel_for(format, start, end, width, x))
   }
 }
 
-pub simd fn fill(edit line: [u8], format: Format, width: EvenLength, start: Levels, end: Levels) {
+pub simd fn fill(edit line: [u8], format: Format, width: EvenLength, ramp: Ramp) {
   require line.size == width * format.pixel_size, line.size >= min_size
-  proved require format.has_levels(start), format.has_levels(end)
   tested claim same as plain_fill
 
   simd512.enable()
+  (start, end) = (format.levels(ramp.start), format.levels(ramp.end))
   (first, last) = (row_of(format, format.pack(start)), row_of(format, format.pack(end)))
   (low, high) = (low_byte_columns[Int(format)], high_byte_columns[Int(format)])
 
@@ -150,7 +151,8 @@ inline fn Field.whole(
 
 // Walking
 
-// A fraction of a level is counted in parts, of which a level has `steps`.
+// A fraction of a level is counted in parts, of which a level has `steps`. What's left over in a
+// lane is always fewer than that, so a sum of two such counts is under 2^15.
 type Parts = u16 where it < max_length
 
 data Walk<n> {
@@ -235,7 +237,7 @@ inline fn Walk.run<n>(self, edit line: [u8], format: Format) {
       }
     }
 
-    // This is subtraction modulo `steps`, in which adding `steps` undoes a wrap.
+    // A field that reached its next level gets that level's parts, which undo the wrap below zero.
     for f in 0..n {
       for k in 0..lanes {
         parts = @parts[rows_per_pass - 1][f][k]

@@ -1,11 +1,10 @@
 import ./pixel { Color, black, white }
-import ./ramp { Ramp }
 
 // Compares a line with one that's worked out in floats, a pixel at a time.
 fn agrees_with_floats(ramp: Ramp, format: Format, width: EvenLength) -> Bool {
   var fast = List.filled(width * format.pixel_size, u8(0xa5))
   var plain = copy fast
-  fill(edit fast, format, width, format.levels(ramp.start), format.levels(ramp.end))
+  fill(edit fast, format, width, ramp)
   for x in 0..width {
     format.store(edit plain, x, ramp.pixel_for(format, width, x))
   }
