@@ -146,15 +146,7 @@ pub inline fn Format.store_block(self, edit line: [u8], x: Position, block: [Pix
   at = x * @pixel_size
   match self {
     :rgb565 => for i in 0..block_size { line.store_le16(at + i * 2, u16.wrap(block[i])) }
-    :rgb888 => for i in 0..block_size * 3 {
-      invariant every done in 0..block_size {
-        (3 * done >= i or line[at + 3 * done] == block[done] % 0x100)
-          and (3 * done + 1 >= i or line[at + 3 * done + 1] == block[done] / 0x100 % 0x100)
-          and (3 * done + 2 >= i or line[at + 3 * done + 2] == block[done] / 0x1_0000 % 0x100)
-      }
-
-      line[at + i] = u8.wrap(block[i / 3] >> (i % 3 * 8))
-    }
+    :rgb888 => for i in 0..block_size * 3 { line[at + i] = u8.wrap(block[i / 3] >> (i % 3 * 8)) }
     :xrgb8888 => for i in 0..block_size { line.store_le32(at + i * 4, block[i]) }
   }
 }

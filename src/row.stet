@@ -41,11 +41,7 @@ pub inline fn row_of(format: Format, pixel: Pixel, number: Size = 0) -> Row {
           and two_pixels[2] / 0x100 == pixel / 0x1_0000 % 0x100
       } by bits
 
-      for k in 0..lanes {
-        invariant every done in 0..k { row[done] == two_pixels[(number * lanes + done) % 3] }
-
-        row[k] = two_pixels[(number * lanes + k) % 3]
-      }
+      for k in 0..lanes { row[k] = two_pixels[(number * lanes + k) % 3] }
     }
     :xrgb8888 => for k in 0..lanes { row[k] = [low, high][k % 2] }
   }

@@ -54,8 +54,6 @@ proof fn bytes_paint_pixels(
     pixel,
   )
   claim is_painted(format, before, after, start, end, pixel)
-
-  cases format
 }
 
 // The version to read, which also paints the runs that are shorter than a vector.
@@ -101,7 +99,6 @@ fn paint_long(edit line: [u8], format: Format, start: Position, end: Position, p
   byte = u8.wrap(pixel)
   if pixel == format.pixel_of_bytes(byte) {
     line[from..to].fill(byte)
-    proof bytes_paint_pixels(format, old line, line, start, end, pixel)
   } else if to - from < min_memmove_size {
     tile(edit line, format, start, end, pixel)
   } else {
@@ -169,6 +166,8 @@ pub fn repeat(edit line: [u8], format: Format, width: Length, period: Length) {
   while done < width {
     // The part that's done is a whole number of periods, so a copy of it carries on in step.
     invariant done >= width or done % period == 0
+
+    // The prover would find this by itself, but it's the reason that the claim holds.
     invariant every x in 0..min(done, width) {
       format.pixel_at(line, x) == format.pixel_at(old line, x % period)
     }
