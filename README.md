@@ -70,18 +70,25 @@ hosts/c/bench.c measured these medians on a Xeon with AVX-512, in the slowest fo
 
 | Width | Bars, grid or vertical ramp | Horizontal ramp | Standard blanking at 60 Hz |
 |-|-|-|-|
-| 1920 | 0.15 µs | 0.7 µs | 1.9 µs |
-| 3840 | 0.2 µs | 1.4 µs | 0.9 µs |
+| 1920 | 0.08 µs | 0.12 µs | 1.9 µs |
+| 3840 | 0.12 µs | 0.22 µs | 0.9 µs |
 
-Where a horizontal ramp doesn't fit the blanking, fill it once and reuse the line, since its rows are all the same. Make one call before scanout starts, since the first is slower.
+A horizontal ramp takes up to three times as long with only AVX2, or five in RGB888. One whose width is odd or over 16,384 takes a slower method, which needs about 0.25 ns a pixel with AVX-512. Where that doesn't fit the blanking, fill it once and reuse the line, since its rows are all the same.
+
+Make one call before scanout starts, since the first is slower. Buffers that are aligned to 64 bytes are a little faster. A call may read back what it has written, so give it ordinary cached memory if time matters.
+
+hosts/c/soak.c times whole frames of every pattern and format, from 1366x768 to 7680x4320, in two alternating buffers. Its 6.5 million lines take about 1.5 s on that Xeon.
 
 ## What's proved
 For every resolution, format and pattern (the claims are on `fill` in scanline.stet, and in proved.stet):
 - Nothing is written past the line, or past the buffer. A call is refused in just the cases above, and then writes nothing.
-- A ramp of two or more pixels starts on its start color and ends on its end color. No channel steps backward, or strays more than 0.501 of a level from the straight line between those ends.
 - The bars cover the line in the order above, and their widths differ by at most one pixel.
 - A grid is white on the first and last row and column and on its other lines, and black everywhere else.
 - Filling a line never allocates, frees or panics, and always ends.
-- The fast code for bars, grids and horizontal ramps writes the same bytes as a plain loop over the pixels.
+- The fast code for bars and grids writes the same bytes as a plain loop over the pixels.
+
+A ramp is defined by a formula for one pixel. By that formula, a ramp of two or more pixels starts on its start color and ends on its end color. No channel steps backward, or strays more than 0.501 of a level from the straight line between those ends. That's proved for every length, which is the width of a horizontal ramp or the height of a vertical one.
+
+**That a line really has the formula's pixels is only tested if the length is even and at most 16,384,** as nearly every panel's is. Those ramps are worked out in whole numbers, by src/exact.stet and src/walk.stet. It's proved for every other length. test/hosts.sh compares the built library with the formula, on a random ramp at each length up to 16,500, with and without AVX-512.
 
 Which problem a refusal names is only tested. So are the C interface and dump.c: test/hosts.sh checks frames at awkward resolutions, and slow/widest.sh a line of 2,147,483,647 pixels. The codes for the format and the pattern are checked on every call. The proofs assume that the buffer really has the size that you give.
