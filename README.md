@@ -77,6 +77,8 @@ A horizontal ramp takes up to three times as long with only AVX2, or five in RGB
 
 Make one call before scanout starts, since the first is slower. Buffers that are aligned to 64 bytes are a little faster. A call may read back what it has written, so give it ordinary cached memory if time matters.
 
+The library is about 80 KB of code, and a call takes under 2 KB of stack.
+
 hosts/c/soak.c times whole frames of every pattern and format, from 1366x768 to 7680x4320, in two alternating buffers. Its 6.5 million lines take about 1.5 s on that Xeon.
 
 ## What's proved

@@ -1,7 +1,5 @@
 // Writes many pixels of a line at once.
 
-import hint
-import cpu/simd512
 import ./pixel { Format, Length, Pixel, Position }
 import ./row { prefetch_distance, row_of, store_row, vector_size }
 
@@ -56,13 +54,13 @@ proof fn bytes_paint_pixels(
   claim is_painted(format, before, after, start, end, pixel)
 }
 
-// The version to read, which also paints the runs that are shorter than a vector.
-fn plain_paint(edit line: [u8], format: Format, start: Position, end: Position, pixel: Pixel) {
+// The version to read, which also paints the runs that are shorter than a vector. Marking it `simd`
+// keeps it from being inlined at every call.
+simd fn plain_paint(edit line: [u8], format: Format, start: Position, end: Position, pixel: Pixel) {
   require start <= end, end * format.pixel_size <= line.size
   proved require format.has_pixel(pixel)
   claim is_painted(format, old line, line, start, end, pixel)
 
-  hint.no_inline()
   for x in start..end { format.store(edit line, x, pixel) }
 }
 
@@ -94,7 +92,6 @@ fn paint_long(edit line: [u8], format: Format, start: Position, end: Position, p
   proved require format.has_pixel(pixel)
   claim is_painted(format, old line, line, start, end, pixel)
 
-  hint.no_inline()
   (from, to) = (start * format.pixel_size, end * format.pixel_size)
   byte = u8.wrap(pixel)
   if pixel == format.pixel_of_bytes(byte) {
@@ -126,7 +123,6 @@ simd fn tile(edit line: [u8], format: Format, start: Position, end: Position, pi
   proved require format.has_pixel(pixel)
   claim is_painted(format, old line, line, start, end, pixel)
 
-  simd512.enable()
   first = row_of(format, pixel, 0)
   second = row_of(format, pixel, 1)
   third = row_of(format, pixel, 2)

@@ -9,8 +9,6 @@
 // The channels in it are its fields. A field that falls is given a negative step, so the arithmetic
 // on words is meant to wrap. Every field of a finished word is in range.
 
-import arrays
-import cpu/simd512
 import ./exact { EvenLength, max_length }
 import ./pixel { Format, Level, Levels }
 import ./ramp { Ramp }
@@ -38,7 +36,6 @@ pub simd fn fill(edit line: [u8], format: Format, width: EvenLength, ramp: Ramp)
   require line.size == width * format.pixel_size, line.size >= min_size
   tested claim same as plain_fill
 
-  simd512.enable()
   (start, end) = (format.levels(ramp.start), format.levels(ramp.end))
   (first, last) = (row_of(format, format.pack(start)), row_of(format, format.pack(end)))
   (low, high) = (low_byte_columns[Int(format)], high_byte_columns[Int(format)])
@@ -106,7 +103,14 @@ const high_byte_columns = columns_of(1)
 fn columns_of(byte: Int) -> [[Column; lanes]; 3] {
   require 0 <= byte <= 1
 
-  arrays.filled_by(at => arrays.filled_by(k => Column((2 * k + byte) / Format.all[at].pixel_size)))
+  var columns = [[Column(0); lanes]; 3]
+  for format in Format.all {
+    for k in 0..lanes {
+      columns[Int(format)][k] = Column((2 * k + byte) / format.pixel_size)
+    }
+  }
+
+  columns
 }
 
 // One field of each lane. A unit is what's added to the word to move the field a level toward its
