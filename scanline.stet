@@ -54,12 +54,11 @@ spec fn Pattern.is_in(self, line: [u8], row: i32, resolution: Resolution, format
   }
 }
 
-// Whether it's a ramp that may be worked out in whole numbers, which is only tested.
+// Whether it's a ramp that walk.stet may fill, which is only tested.
 spec fn Pattern.is_even_ramp(self, resolution: Resolution) -> Bool {
   match self {
-    :bars | :grid(_) => false
+    :bars | :grid(_) | :vertical_ramp(_) => false
     :horizontal_ramp(_) => exact.covers(resolution.width)
-    :vertical_ramp(_) => exact.covers(resolution.height)
   }
 }
 

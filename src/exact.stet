@@ -5,15 +5,22 @@ import ./pixel { Format, Level, Levels, Pixel, Position }
 // With an even length, a ramp has an odd number of steps, so no pixel lies halfway between two
 // levels. It misses by at least 1 / (2 * steps) of a level. A Gradient's floats are out by less
 // than 2^-15 of a level, which up to this length is too little to round a pixel the other way.
+// proofs/rounding.stet proves that.
 pub const max_length = 16_384
 pub type EvenLength = Int where 2 <= it <= max_length and it % 2 == 0
 
 pub spec fn covers(length: Int) -> Bool { length <= max_length and length % 2 == 0 }
 
-// The level that's nearest to the straight line.
+// Whether a level is under half a level from the straight line.
+pub spec fn is_nearest(level: Int, start: Int, end: Int, length: Int, at: Int) -> Bool {
+  steps = length - 1
+  -steps < 2 * ((end - start) * at - (level - start) * steps) < steps
+}
+
 pub fn level_for(start: Level, end: Level, length: EvenLength, at: Position) -> Level {
   require at < length
   claim min(start, end) <= result <= max(start, end)
+  claim is_nearest(result, start, end, length, at)
 
   (steps, done) = (u32(length - 1), u32(at))
   (start * (steps - done) + end * done + steps / 2) / steps

@@ -1,6 +1,6 @@
 // Ramps from one color to another, across or down.
 
-part proofs/ramp
+part proofs/ramp, proofs/rounding
 
 import ./exact { EvenLength }
 import ./pixel {
@@ -141,12 +141,10 @@ pub fn Ramp.fill_vertical(
   row: Position,
 ) {
   require row < height, line.size == width * format.pixel_size
-  tested claim every x in 0..width { format.pixel_at(line, x) == @pixel_for(format, height, row) }
-  claim if not exact.covers(height) {
-    every x in 0..width { format.pixel_at(line, x) == @pixel_for(format, height, row) }
-  }
+  claim every x in 0..width { format.pixel_at(line, x) == @pixel_for(format, height, row) }
 
   pixel = if EvenLength.of(height) is some(length) {
+    proof pixel_is_exact(self, format, length, row)
     exact.pixel_for(format, format.levels(@start), format.levels(@end), length, row)
   } else {
     @pixel_for(format, height, row)
