@@ -9,10 +9,12 @@
 // The channels in it are its fields. A field that falls is given a negative step, so the arithmetic
 // on words is meant to wrap. Every field of a finished word is in range.
 
+part proofs/target, proofs/fields
+
 import ./exact { EvenLength, max_length }
-import ./pixel { Format, Level, Levels }
+import ./pixel { Format, Level, Levels, Position }
 import ./ramp { Ramp }
-import ./row { Row, lanes, prefetch_distance, row_of, store_row, vector_size }
+import ./row { Row, byte_of, lanes, prefetch_distance, row_of, store_row, vector_size }
 
 const zeros: Row = [0; lanes]
 
@@ -39,10 +41,12 @@ pub simd fn fill(edit line: [u8], format: Format, width: EvenLength, ramp: Ramp)
   (start, end) = (format.levels(ramp.start), format.levels(ramp.end))
   (first, last) = (row_of(format, format.pack(start)), row_of(format, format.pack(end)))
   (low, high) = (low_byte_columns[Int(format)], high_byte_columns[Int(format)])
+  spec target = Target { format, width, start, end }
 
   // With the format fixed in each call of `run`, a row is reflected by one shuffle.
   if moves_as_one(format, start, end) is some(span) {
     next = row_of(format, format.pack(step_toward(start, end)))
+    proof whole_draws(target, span)
     walk = Walk.new(format, width, first, last, [Field.whole(first, next, span, low, high)])
     match format {
       :rgb565 => walk.run(edit line, :rgb565)
@@ -53,9 +57,11 @@ pub simd fn fill(edit line: [u8], format: Format, width: EvenLength, ramp: Ramp)
     blue = Field.of(first, last, 0, 31, low)
     green = Field.of(first, last, 5, 63, low)
     red = Field.of(first, last, 11, 31, low)
+    proof channels_draw(target)
     Walk.new(format, width, first, last, [blue, green, red]).run(edit line, :rgb565)
   } else {
     bytes = [Field.of(first, last, 0, 255, low), Field.of(first, last, 8, 255, high)]
+    proof bytes_draw(target)
     walk = Walk.new(format, width, first, last, bytes)
     if format is :rgb888 { walk.run(edit line, :rgb888) } else { walk.run(edit line, :xrgb8888) }
   }
@@ -125,6 +131,10 @@ inline fn Field.of(
   columns: [Column; lanes],
 ) -> Field {
   require 0 <= shift < 16
+  claim result.columns == columns
+  claim every k in 0..lanes {
+    result.moves(k, (first[k] >> shift) & mask, (last[k] >> shift) & mask, u16(1) << shift)
+  }
 
   var field = Field { spans: [0; lanes], units: [0; lanes], columns }
   for k in 0..lanes {
@@ -144,6 +154,12 @@ inline fn Field.whole(
   low: [Column; lanes],
   high: [Column; lanes],
 ) -> Field {
+  claim every k in 0..lanes {
+    result.spans[k] == span
+      and result.units[k] == next[k] -% first[k]
+      and result.columns[k] == if result.units[k] % 0x100 != 0 { low[k] } else { high[k] }
+  }
+
   var field = Field { spans: [span; lanes], units: zeros, columns: low }
   for k in 0..lanes {
     field.units[k] = next[k] -% first[k]
