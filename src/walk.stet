@@ -9,7 +9,7 @@
 // The channels in it are its fields. A field that falls is given a negative step, so the arithmetic
 // on words is meant to wrap. Every field of a finished word is in range.
 
-part proofs/target, proofs/fields
+part proofs/target, proofs/fields, proofs/strides
 
 import ./exact { EvenLength, max_length }
 import ./pixel { Format, Level, Levels, Position }
@@ -175,18 +175,21 @@ inline fn Field.whole(
 // lane is always fewer than that, so a sum of two such counts is under 2^15.
 type Parts = u16 where it < max_length
 
+// A row, and how many more parts each field can take without reaching its next level.
+data Place<n> { words: Row, slack: [Row; n] }
+
+// How far some number of columns moves a lane: by whole levels, which are given as one change to
+// its word, and by some parts for each field.
+data Stride<n> { wholes: Row, parts: [Row; n] }
+
 data Walk<n> {
   steps: Parts,
-  units: [Row; n],
+  fields: [Field; n],
   // A word and its reflection add up to this.
   sums: Row,
-  // The first row, and how many more parts each field can take without reaching its next level.
-  words: Row,
-  slack: [Row; n],
-  // How far one row moves a lane, and two rows, and so on: by whole levels, which are given as one
-  // change to its word, and by some parts for each field.
-  wholes: [Row; rows_per_pass],
-  parts: [[Row; n]; rows_per_pass],
+  start: Place<n>,
+  // For one row, and two rows, and so on.
+  strides: [Stride<n>; rows_per_pass],
 }
 
 // A row begins with a whole pixel. So RGB888's rows overlap by a byte.
@@ -205,66 +208,170 @@ inline fn Walk.new<n>(
   last: Row,
   fields: [Field; n],
 ) -> Walk<n> {
+  claim result.fields == fields and result.is_ready(format, width, first, last)
+
   steps = Parts(width - 1)
-  row_length = columns_per_row(format)
-  var units = [zeros; n], slack = [zeros; n], words = first, sums = first
-  var wholes = [zeros; rows_per_pass], parts = [[zeros; n]; rows_per_pass]
+  var sums = first
   for k in 0..lanes { sums[k] +%= last[k] }
+
+  row_length = columns_per_row(format)
+  var strides = [Stride.of(fields, width, row_length); rows_per_pass]
+  for j in 1..rows_per_pass {
+    invariant every i in 0..j { strides[i].spans(fields, width, (i + 1) * row_length) }
+
+    proof strides_add(fields, width, strides[j - 1], j * row_length, strides[0], row_length)
+    strides[j] = strides[j - 1].plus(strides[0], fields, steps)
+  }
+
+  Walk { steps, fields, sums, start: Place.first(fields, width, first), strides }
+}
+
+// The line's first row, given a row of the start color.
+inline fn Place.first(fields: [Field; n], width: EvenLength, first: Row) -> Place<n> {
+  claim result.is_at(fields, width, first, 0)
+
+  steps = Parts(width - 1)
+  var words = first, slack = [zeros; n]
   for f in 0..n {
+    invariant every k in 0..lanes { words[k] == wrapped(first[k] + rise(fields, f, width, 0, k)) }
+    invariant every g in 0..f {
+      every k in 0..lanes { slack[g][k] == fields[g].slack(width, 0, k) }
+    }
+
+    spec (before, slack_before) = (words, slack)
     for k in 0..lanes {
-      units[f][k] = fields[f].units[k]
+      invariant every i in 0..lanes {
+        words[i] == if i < k { wrapped(before[i] + fields[f].rise(width, 0, i)) } else { before[i] }
+      }
+
+      invariant every g in 0..f { slack[g] == slack_before[g] }
+      invariant every i in 0..k { slack[f][i] == fields[f].slack(width, 0, i) }
+
       (levels, rest) = divide(fields[f].spans[k] * fields[f].columns[k] + steps / 2, steps)
-      words[k] +%= levels *% units[f][k]
+      proof field_starts(fields[f], width, k, levels, rest)
+      words[k] +%= levels *% fields[f].units[k]
       slack[f][k] = (steps - 1) -% rest
     }
+  }
 
+  Place { words, slack }
+}
+
+inline fn Stride.of(fields: [Field; n], width: EvenLength, length: Column) -> Stride<n> {
+  claim result.spans(fields, width, length)
+
+  steps = Parts(width - 1)
+  var wholes = zeros, parts = [zeros; n]
+  for f in 0..n {
+    invariant every k in 0..lanes { wholes[k] == wrapped(gain(fields, f, width, length, k)) }
+    invariant every g in 0..f {
+      every k in 0..lanes { parts[g][k] == fields[g].parts(width, length, k) }
+    }
+
+    spec (before, parts_before) = (wholes, parts)
     for k in 0..lanes {
-      (levels, rest) = divide(fields[f].spans[k] * row_length, steps)
-      wholes[0][k] +%= levels *% units[f][k]
-      parts[0][f][k] = rest
+      invariant every i in 0..lanes {
+        wholes[i]
+          == if i < k { wrapped(before[i] + fields[f].gain(width, length, i)) } else { before[i] }
+      }
+
+      invariant every g in 0..f { parts[g] == parts_before[g] }
+      invariant every i in 0..k { parts[f][i] == fields[f].parts(width, length, i) }
+
+      (levels, rest) = divide(fields[f].spans[k] * length, steps)
+      proof field_strides(fields[f], width, length, k, levels, rest)
+      wholes[k] +%= levels *% fields[f].units[k]
+      parts[f][k] = rest
     }
   }
 
-  for j in 1..rows_per_pass {
-    for k in 0..lanes { wholes[j][k] = wholes[j - 1][k] +% wholes[0][k] }
-    for f in 0..n {
-      for k in 0..lanes {
-        sum = parts[j - 1][f][k] +% parts[0][f][k]
-        wholes[j][k] +%= if sum >= steps { units[f][k] } else { 0 }
-        parts[j][f][k] = sum - if sum >= steps { steps } else { 0 }
+  Stride { wholes, parts }
+}
+
+// One stride and then another.
+inline fn Stride.plus(self, other: Stride<n>, fields: [Field; n], steps: Parts) -> Stride<n> {
+  claim result.is_sum(self, other, fields, steps)
+
+  var wholes = @wholes, parts = @parts
+  for k in 0..lanes { wholes[k] +%= other.wholes[k] }
+  for f in 0..n {
+    invariant every k in 0..lanes {
+      wholes[k] == wrapped(
+        @wholes[k] + other.wholes[k] + overflow(fields, f, @parts, other.parts, steps, k)
+      )
+    }
+
+    invariant every g in 0..f {
+      every k in 0..lanes {
+        parts[g][k] == parts_left(@parts[g][k], other.parts[g][k], steps)
       }
     }
+
+    for k in 0..lanes {
+      sum = @parts[f][k] +% other.parts[f][k]
+      wholes[k] +%= if sum >= steps { fields[f].units[k] } else { 0 }
+      parts[f][k] = sum - if sum >= steps { steps } else { 0 }
+    }
   }
 
-  Walk { steps, units, sums, words, slack, wholes, parts }
+  Stride { wholes, parts }
+}
+
+// The row that's a stride further on.
+inline fn Place.words_after(self, stride: Stride<n>, fields: [Field; n]) -> Row {
+  claim every k in 0..lanes {
+    result[k] == wrapped(@words[k] + stride.wholes[k] + carries(fields, n, @slack, stride.parts, k))
+  }
+
+  var words = @words
+  for k in 0..lanes { words[k] +%= stride.wholes[k] }
+  for f in 0..n {
+    invariant every k in 0..lanes {
+      words[k]
+        == wrapped(@words[k] + stride.wholes[k] + carries(fields, f, @slack, stride.parts, k))
+    }
+
+    for k in 0..lanes {
+      words[k] +%= if is_short(@slack[f][k], stride.parts[f][k]) { fields[f].units[k] } else { 0 }
+    }
+  }
+
+  words
+}
+
+// A field that reaches its next level gets that level's parts, which undo the wrap below zero.
+inline fn Place.slack_after(self, stride: Stride<n>, steps: Parts) -> [Row; n] {
+  claim every f in 0..n {
+    every k in 0..lanes {
+      result[f][k] == slack_left(@slack[f][k], stride.parts[f][k], steps)
+    }
+  }
+
+  var slack = @slack
+  for f in 0..n {
+    for k in 0..lanes {
+      parts = stride.parts[f][k]
+      slack[f][k] = @slack[f][k] -% parts +% if is_short(@slack[f][k], parts) { steps } else { 0 }
+    }
+  }
+
+  slack
 }
 
 // Writes rows from both ends of the line, until they have met.
-inline fn Walk.run<n>(self, edit line: [u8], format: Format) {
+inline fn Walk.run(self, edit line: [u8], format: Format) {
   require line.size >= min_size
 
   row_size = Int(columns_per_row(format)) * format.pixel_size
-  var words = @words, slack = @slack, at: Size = 0
+  var place = @start, at: Size = 0
   while 2 * at < line.size {
-    base = words
+    var words = place.words
     for j in 0..rows_per_pass {
       store_both(edit line, format, at + j * row_size, words, @sums)
-      for k in 0..lanes { words[k] = base[k] +% @wholes[j][k] }
-      for f in 0..n {
-        for k in 0..lanes {
-          words[k] +%= if is_short(slack[f][k], @parts[j][f][k]) { @units[f][k] } else { 0 }
-        }
-      }
+      words = place.words_after(@strides[j], @fields)
     }
 
-    // A field that reached its next level gets that level's parts, which undo the wrap below zero.
-    for f in 0..n {
-      for k in 0..lanes {
-        parts = @parts[rows_per_pass - 1][f][k]
-        slack[f][k] = slack[f][k] -% parts +% if is_short(slack[f][k], parts) { @steps } else { 0 }
-      }
-    }
-
+    place = Place { words, slack: place.slack_after(@strides[rows_per_pass - 1], @steps) }
     at += rows_per_pass * row_size
   }
 
