@@ -87,10 +87,7 @@ For every resolution, format and pattern (the claims are on `fill` in scanline.s
 - The bars cover the line in the order above, and their widths differ by at most one pixel.
 - A grid is white on the first and last row and column and on its other lines, and black everywhere else.
 - Filling a line never allocates, frees or panics, and always ends.
-- The fast code for bars and grids writes the same bytes as a plain loop over the pixels.
-
-A ramp is defined by a formula for one pixel. By that formula, a ramp of two or more pixels starts on its start color and ends on its end color. No channel steps backward, or strays more than 0.501 of a level from the straight line between those ends. That's proved for every length, which is the width of a horizontal ramp or the height of a vertical one.
-
-**That a line really has the formula's pixels is only tested if the length is even and at most 16,384,** as nearly every panel's is. Those ramps are worked out in whole numbers, by src/exact.stet and src/walk.stet. It's proved for every other length. test/hosts.sh compares the built library with the formula, on a random ramp at each length up to 16,500, with and without AVX-512.
+- A ramp of two or more pixels starts on its start color and ends on its end color. No channel steps backward, or strays more than 0.501 of a level from the straight line between those ends.
+- The fast code for each pattern writes the same bytes as a plain loop over the pixels.
 
 Which problem a refusal names is only tested. So are the C interface and dump.c: test/hosts.sh checks frames at awkward resolutions, and slow/widest.sh a line of 2,147,483,647 pixels. The codes for the format and the pattern are checked on every call. The proofs assume that the buffer really has the size that you give.

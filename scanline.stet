@@ -4,7 +4,6 @@
 must not panic
 
 import ./src/bars
-import ./src/exact
 import ./src/grid { Grid }
 import ./src/pixel { Format, Length, Position }
 import ./src/ramp { Ramp }
@@ -54,14 +53,6 @@ spec fn Pattern.is_in(self, line: [u8], row: i32, resolution: Resolution, format
   }
 }
 
-// Whether it's a ramp that walk.stet may fill, which is only tested.
-spec fn Pattern.is_even_ramp(self, resolution: Resolution) -> Bool {
-  match self {
-    :bars | :grid(_) | :vertical_ramp(_) => false
-    :horizontal_ramp(_) => exact.covers(resolution.width)
-  }
-}
-
 // Why a line was refused.
 pub type Problem = bad_resolution | bad_row | bad_grid | short_buffer
 
@@ -96,10 +87,7 @@ export fn fill(
       and pattern.is_valid()
       and size <= buffer.size)
   claim if fails { buffer == old buffer } else { buffer[size..] == (old buffer)[size..] }
-  tested claim if succeeds { pattern.is_in(buffer, row, resolution, format) }
-  claim if succeeds and not pattern.is_even_ramp(resolution) {
-    pattern.is_in(buffer, row, resolution, format)
-  }
+  claim if succeeds { pattern.is_in(buffer, row, resolution, format) }
 
   Resolution { width, height } = resolution
   if width < 1 or height < 1 { fail :bad_resolution }

@@ -9,8 +9,6 @@ import ./pixel { Format, Level, Levels, Pixel, Position }
 pub const max_length = 16_384
 pub type EvenLength = Int where 2 <= it <= max_length and it % 2 == 0
 
-pub spec fn covers(length: Int) -> Bool { length <= max_length and length % 2 == 0 }
-
 // Whether a level is under half a level from the straight line.
 pub spec fn is_nearest(level: Int, start: Int, end: Int, length: Int, at: Int) -> Bool {
   steps = length - 1

@@ -66,13 +66,23 @@ fn Ramp.plain_fill_horizontal(self, edit line: [u8], format: Format, width: Leng
 
 pub fn Ramp.fill_horizontal(self, edit line: [u8], format: Format, width: Length) {
   require line.size == width * format.pixel_size
-  tested claim same as Ramp.plain_fill_horizontal
-  claim if not exact.covers(width) {
-    every x in 0..width { format.pixel_at(line, x) == @pixel_for(format, width, x) }
+  claim same as Ramp.plain_fill_horizontal
+
+  // What the plain loop has written after each pass.
+  prove every done in 0..width + 1 {
+    every x in 0..done {
+      format.pixel_at(Ramp.plain_fill_horizontal.after(done).line, x)
+        == @pixel_for(format, width, x)
+    }
   }
 
   if line.size >= walk.min_size and EvenLength.of(width) is some(length) {
     walk.fill(edit line, format, length, self)
+    prove every x in 0..width { format.pixel_at(line, x) == @pixel_for(format, width, x) } by {
+      pixel_is_exact(self, format, length, x)
+    }
+
+    proof same_pixels_same_bytes(format, width, line, Ramp.plain_fill_horizontal.after(width).line)
   } else {
     @fill_with_floats(edit line, format, width)
   }

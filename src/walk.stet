@@ -9,10 +9,10 @@
 // The channels in it are its fields. A field that falls is given a negative step, so the arithmetic
 // on words is meant to wrap. Every field of a finished word is in range.
 
-part proofs/target, proofs/fields, proofs/strides
+part proofs/target, proofs/fields, proofs/strides, proofs/reflection
 
 import ./exact { EvenLength, max_length }
-import ./pixel { Format, Level, Levels, Position }
+import ./pixel { Format, Level, Levels, Position, same_pixels_same_bytes }
 import ./ramp { Ramp }
 import ./row { Row, byte_of, lanes, prefetch_distance, row_of, store_row, vector_size }
 
@@ -27,6 +27,10 @@ pub const min_size = 2 * rows_per_pass * vector_size
 // The version to read. `fill` writes the same bytes.
 fn plain_fill(edit line: [u8], format: Format, width: EvenLength, ramp: Ramp) {
   require line.size == width * format.pixel_size, line.size >= min_size
+  claim every x in 0..width {
+    format.pixel_at(line, x)
+      == exact.pixel_for(format, format.levels(ramp.start), format.levels(ramp.end), width, x)
+  }
 
   (start, end) = (format.levels(ramp.start), format.levels(ramp.end))
   for x in 0..width {
@@ -36,12 +40,21 @@ fn plain_fill(edit line: [u8], format: Format, width: EvenLength, ramp: Ramp) {
 
 pub simd fn fill(edit line: [u8], format: Format, width: EvenLength, ramp: Ramp) {
   require line.size == width * format.pixel_size, line.size >= min_size
-  tested claim same as plain_fill
+  claim same as plain_fill
 
   (start, end) = (format.levels(ramp.start), format.levels(ramp.end))
+
+  // What the plain loop has written after each pass.
+  prove every done in 0..width + 1 {
+    every x in 0..done {
+      format.pixel_at(plain_fill.after(done).line, x)
+        == exact.pixel_for(format, start, end, width, x)
+    }
+  }
+
   (first, last) = (row_of(format, format.pack(start)), row_of(format, format.pack(end)))
   (low, high) = (low_byte_columns[Int(format)], high_byte_columns[Int(format)])
-  spec target = Target { format, width, start, end }
+  target: ProofOnly<Target> = proof_only(Target { format, width, start, end })
 
   // With the format fixed in each call of `run`, a row is reflected by one shuffle.
   if moves_as_one(format, start, end) is some(span) {
@@ -49,22 +62,29 @@ pub simd fn fill(edit line: [u8], format: Format, width: EvenLength, ramp: Ramp)
     proof whole_draws(target, span)
     walk = Walk.new(format, width, first, last, [Field.whole(first, next, span, low, high)])
     match format {
-      :rgb565 => walk.run(edit line, :rgb565)
-      :rgb888 => walk.run(edit line, :rgb888)
-      :xrgb8888 => walk.run(edit line, :xrgb8888)
+      :rgb565 => walk.run(edit line, :rgb565, target)
+      :rgb888 => walk.run(edit line, :rgb888, target)
+      :xrgb8888 => walk.run(edit line, :xrgb8888, target)
     }
   } else if format is :rgb565 {
     blue = Field.of(first, last, 0, 31, low)
     green = Field.of(first, last, 5, 63, low)
     red = Field.of(first, last, 11, 31, low)
     proof channels_draw(target)
-    Walk.new(format, width, first, last, [blue, green, red]).run(edit line, :rgb565)
+    Walk.new(format, width, first, last, [blue, green, red]).run(edit line, :rgb565, target)
   } else {
     bytes = [Field.of(first, last, 0, 255, low), Field.of(first, last, 8, 255, high)]
     proof bytes_draw(target)
     walk = Walk.new(format, width, first, last, bytes)
-    if format is :rgb888 { walk.run(edit line, :rgb888) } else { walk.run(edit line, :xrgb8888) }
+    if format is :rgb888 {
+      walk.run(edit line, :rgb888, target)
+    } else {
+      walk.run(edit line, :xrgb8888, target)
+    }
   }
+
+  proof bytes_show_pixels(target, line)
+  proof same_pixels_same_bytes(format, width, line, plain_fill.after(width).line)
 }
 
 // If a word's moving channels always change together, they can be one field, and this returns its
@@ -359,24 +379,53 @@ inline fn Place.slack_after(self, stride: Stride<n>, steps: Parts) -> [Row; n] {
 }
 
 // Writes rows from both ends of the line, until they have met.
-inline fn Walk.run(self, edit line: [u8], format: Format) {
+inline fn Walk.run(self, edit line: [u8], format: Format, target: ProofOnly<Target>) {
+  spec width = target.width
+  spec first = target.row_of(target.start)
   require line.size >= min_size
+  proved require format == target.format, line.size == target.size()
+  proved require @is_ready(format, width, first, target.row_of(target.end)),
+    target.is_drawn_by(@fields)
+  claim every i in 0..line.size { line[i] == target.line_byte(i) }
 
   row_size = Int(columns_per_row(format)) * format.pixel_size
   var place = @start, at: Size = 0
+  spec row_length = Int(columns_per_row(format))
+  spec var column = 0
   while 2 * at < line.size {
+    invariant column >= 0 and at == column * format.pixel_size
+    invariant place.is_at(@fields, width, first, column) and target.is_written(line, at)
+
     var words = place.words
     for j in 0..rows_per_pass {
-      store_both(edit line, format, at + j * row_size, words, @sums)
+      invariant is_row_at(words, @fields, width, first, column + j * row_length)
+      invariant target.is_written(line, at + j * row_size)
+
+      proof row_is_right(target, @fields, words, @sums, column + j * row_length)
+      store_both(edit line, format, at + j * row_size, words, @sums, target)
+      proof place_advances(@fields, width, first, place, column, @strides[j], (j + 1) * row_length)
       words = place.words_after(@strides[j], @fields)
     }
 
+    proof place_advances(
+      @fields,
+      width,
+      first,
+      place,
+      column,
+      @strides[rows_per_pass - 1],
+      rows_per_pass * row_length,
+    )
     place = Place { words, slack: place.slack_after(@strides[rows_per_pass - 1], @steps) }
     at += rows_per_pass * row_size
+    spec column += rows_per_pass * row_length
   }
 
   // Each reflected row has mended the first byte of the one before. That leaves the last one's.
-  if format is :rgb888 { line[line.size - 1 - at] = u8.wrap(@sums[1]) -% line[at + 2] }
+  if format is :rgb888 {
+    proof red_is_reflected(target, @sums[1], column)
+    line[line.size - 1 - at] = u8.wrap(@sums[1]) -% line[at + 2]
+  }
 }
 
 // Whether a field reaches its next level. Both numbers are under 2^15, and without AVX-512 only a
@@ -384,12 +433,37 @@ inline fn Walk.run(self, edit line: [u8], format: Format) {
 inline fn is_short(slack: u16, parts: u16) -> Bool { i16.wrap(slack) < i16.wrap(parts) }
 
 // Writes a row `at` bytes from the start of the line, and its reflection as far from the end.
-inline fn store_both(edit line: [u8], format: Format, at: Size, words: Row, sums: Row) {
+inline fn store_both(
+  edit line: [u8],
+  format: Format,
+  at: Size,
+  words: Row,
+  sums: Row,
+  target: ProofOnly<Target>,
+) {
   require at + vector_size <= line.size
+  proved require format == target.format, line.size == target.size(), target.is_written(line, at)
+  proved require target.has_bytes(words, at), target.has_reflection(words, sums, at)
+  claim target.is_written(line, at + columns_per_row(format) * format.pixel_size)
 
   far = line.size - vector_size - at
   line.prefetch(at + prefetch_distance)
   line.prefetch(far - prefetch_distance)
+
+  store_reflection(edit line, format, far, words, sums)
+  store_row(edit line, at, words)
+}
+
+inline fn store_reflection(edit line: [u8], format: Format, far: Size, words: Row, sums: Row) {
+  require far + vector_size <= line.size
+  claim every i in 0..line.size {
+    line[i]
+      == if far <= i < far + vector_size {
+        reflected_byte(format, words, sums, i - far)
+      } else {
+        (old line)[i]
+      }
+  }
 
   var opposite = sums
   for k in 0..lanes { opposite[k] -%= words[k] }
@@ -403,8 +477,6 @@ inline fn store_both(edit line: [u8], format: Format, at: Size, words: Row, sums
       line[far + i] = u8.wrap(opposite[from / 2] >> (from % 2 * 8))
     }
   }
-
-  store_row(edit line, at, words)
 }
 
 // Returns the quotient and the remainder. Vectors can't divide, but they can multiply by the
