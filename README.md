@@ -83,11 +83,11 @@ hosts/c/soak.c times whole frames of every pattern and format, from 1366x768 to 
 
 ## What's proved
 For every resolution, format and pattern (the claims are on `fill` in scanline.stet, and in proved.stet):
-- Nothing is written past the line, or past the buffer. A call is refused in just the cases above, and then writes nothing.
+- Nothing is written past the line, or past the buffer. A call is refused in just the cases above, and then names the right problem and writes nothing.
 - The bars cover the line in the order above, and their widths differ by at most one pixel.
 - A grid is white on the first and last row and column and on its other lines, and black everywhere else.
 - Filling a line never allocates, frees or panics, and always ends.
 - A ramp of two or more pixels starts on its start color and ends on its end color. No channel steps backward, or strays more than 0.501 of a level from the straight line between those ends.
 - The fast code for each pattern writes the same bytes as a plain loop over the pixels.
 
-Which problem a refusal names is only tested. So are the C interface and dump.c: test/hosts.sh checks frames at awkward resolutions, and slow/widest.sh a line of 2,147,483,647 pixels. The codes for the format and the pattern are checked on every call. The proofs assume that the buffer really has the size that you give.
+The messages of `describe` are only tested. So are the C interface and dump.c: test/hosts.sh checks frames at awkward resolutions, and slow/widest.sh a line of 2,147,483,647 pixels. The codes for the format and the pattern are checked on every call. The proofs assume that the buffer really has the size that you give.

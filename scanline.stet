@@ -81,11 +81,18 @@ export fn fill(
   claim terminates
 
   spec size = resolution.width * format.pixel_size
-  claim succeeds
-    == (resolution.width >= 1
-      and 0 <= row < resolution.height
-      and pattern.is_valid()
-      and size <= buffer.size)
+  claim if resolution.width < 1 or resolution.height < 1 {
+    fails :bad_resolution
+  } else if row < 0 or row >= resolution.height {
+    fails :bad_row
+  } else if not pattern.is_valid() {
+    fails :bad_grid
+  } else if buffer.size < size {
+    fails :short_buffer
+  } else {
+    succeeds
+  }
+
   claim if fails { buffer == old buffer } else { buffer[size..] == (old buffer)[size..] }
   claim if succeeds { pattern.is_in(buffer, row, resolution, format) }
 

@@ -41,6 +41,33 @@ test "a line is refused, and the buffer is left alone" (format: Format, pattern:
   expect buffer.all(byte => byte == 0xa5)
 }
 
+test "a call with several problems names the first" {
+  (width, row, spacing, buffer_size) = (each(4, 0), each(2, 3), each(2, 0), each(8, 7))
+  problems = [
+    (width == 0, Problem.bad_resolution),
+    (row == 3, Problem.bad_row),
+    (spacing == 0, Problem.bad_grid),
+    (buffer_size == 7, Problem.short_buffer),
+  ]
+
+  var buffer = List.filled(buffer_size, u8(0xa5))
+  resolution = Resolution { width: i32(width), height: 3 }
+  pattern = Pattern.grid(Grid { spacing: i32(spacing), line_width: 1 })
+  if problems.first_where(((is_present, _)) => is_present) is some((_, problem)) {
+    expect fill(edit buffer, i32(row), resolution, :rgb565, pattern) fails (problem)
+    expect buffer.all(byte => byte == 0xa5)
+  } else {
+    expect fill(edit buffer, i32(row), resolution, :rgb565, pattern) succeeds
+  }
+}
+
+test describe {
+  :bad_resolution => "the width and the height must be at least 1"
+  :bad_row        => "the row is outside the frame"
+  :bad_grid       => "a grid's spacing and line width must be at least 1"
+  :short_buffer   => "the buffer is too short for one line"
+}
+
 test "a whole line is written, and no more" (format: Format, pattern: ValidPattern, width: Width) {
   size = Int(width) * pixel_size(format)
   var zeros = List.filled(size + 70, u8(0)), ones = List.filled(size + 70, u8(0xff))
