@@ -35,7 +35,7 @@ int main(void) {
 
 ```sh
 stet release scanline.stet --lib c -o out
-cc -O2 -iquote out example.c out/libscanline.a -o out/example && out/example
+cc -O2 -iquote out example.c out/libscanline.a -Wl,-z,now -o out/example && out/example
 ```
 
 | Pattern | What it draws |
@@ -59,7 +59,7 @@ A call is refused with `bad_resolution` or `bad_grid` for a number below 1, with
 hosts/c/dump.c is a small caller that writes a frame as a PPM picture.
 
 ```sh
-cc -O2 -iquote out hosts/c/dump.c out/libscanline.a -o out/dump
+cc -O2 -iquote out hosts/c/dump.c out/libscanline.a -Wl,-z,now -o out/dump
 out/dump 1366 767 rgb888 bars > out/bars.ppm
 out/dump 853 481 xrgb8888 grid 32 2 > out/grid.ppm
 out/dump 1921 1081 rgb565 hramp 000000 ffffff > out/ramp.ppm
@@ -77,7 +77,7 @@ A horizontal ramp takes up to three times as long with only AVX2, or five in RGB
 
 Make one call before scanout starts, since the first is slower. Buffers that are aligned to 64 bytes are a little faster. A call may read back what it has written, so give it ordinary cached memory if time matters.
 
-The library is about 80 KB of code, and a call takes under 2 KB of stack.
+The library is about 80 KB of code, and a call takes under 2 KB of stack if you link with `-Wl,-z,now`, as above. Without that, Linux's dynamic linker looks up `memset` and `memmove` during the first calls that need them. Those calls took about 3.5 KB on the Xeon, and may take more on another processor.
 
 hosts/c/soak.c times whole frames of every pattern and format, from 1366x768 to 7680x4320, in two alternating buffers. Its 6.5 million lines take about 1.5 s on that Xeon.
 

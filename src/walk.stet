@@ -234,6 +234,7 @@ inline fn Walk.new<n>(
   var sums = first
   for k in 0..lanes { sums[k] +%= last[k] }
 
+  start = Place.first(fields, width, first)
   row_length = columns_per_row(format)
   var strides = [Stride.of(fields, width, row_length); rows_per_pass]
   for j in 1..rows_per_pass {
@@ -243,7 +244,7 @@ inline fn Walk.new<n>(
     strides[j] = strides[j - 1].plus(strides[0], fields, steps)
   }
 
-  Walk { steps, fields, sums, start: Place.first(fields, width, first), strides }
+  Walk { steps, fields, sums, start, strides }
 }
 
 // The line's first row, given a row of the start color.

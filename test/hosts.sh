@@ -9,15 +9,17 @@ stet build --lib c scanline.stet --no-avx512 -o dist/avx2
 compile() {
   library=dist/${2:-c}
   cc -O2 -ffp-contract=off -Wall -Wextra -Werror -iquote "$library" "hosts/c/$1.c" \
-    "$library/libscanline.a" -o "dist/$1"
+    "$library/libscanline.a" -Wl,-z,now -o "dist/$1"
 }
 
 # Most processors run other instructions than one with AVX-512 does, so try those too.
 for build in avx2 c; do
   compile check $build
   compile ramps $build
+  compile stack $build
   dist/check
   dist/ramps 1
+  dist/stack
 done
 
 compile dump

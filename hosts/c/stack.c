@@ -1,0 +1,78 @@
+// Checks how much stack a call takes, for each pattern and format at widths that reach each method.
+// Each call runs on a painted stack, and the lowest byte that changed shows how deep it went. Link
+// it as README.md shows, since the first calls count too.
+#include "scanline.h"
+
+#include <stdio.h>
+#include <stdlib.h>
+#include <ucontext.h>
+
+#define COUNT(array) (sizeof(array) / sizeof *(array))
+
+enum { limit = 2048, max_width = 16386 };
+
+static const int32_t widths[] = {3840, 1, 100, 1365, 1366, 7680, max_width};
+
+static const scanline_Pattern patterns[] = {
+  {.kind = scanline_Pattern_bars},
+  {.kind = scanline_Pattern_grid, .grid = {2, 1}},
+  {.kind = scanline_Pattern_grid, .grid = {3000, 2}},
+  {.kind = scanline_Pattern_horizontal_ramp, .horizontal_ramp = {{0, 0, 0}, {0, 0, 255}}},
+  {.kind = scanline_Pattern_horizontal_ramp, .horizontal_ramp = {{230, 40, 150}, {20, 210, 90}}},
+  {.kind = scanline_Pattern_vertical_ramp, .vertical_ramp = {{0, 0, 0}, {255, 255, 255}}},
+  {.kind = scanline_Pattern_vertical_ramp, .vertical_ramp = {{230, 40, 150}, {20, 210, 90}}},
+};
+
+// The call to measure.
+static scanline_Resolution resolution;
+static scanline_Format format;
+static const scanline_Pattern *pattern;
+
+static void call(void) {
+  static uint8_t buffer[max_width * 4];
+  scanline_MutableBytes line = {.data = buffer, .size = sizeof buffer};
+  if (scanline_fill(line, 5, &resolution, format, pattern).kind != scanline_NothingOrProblem_ok) abort();
+}
+
+static void no_call(void) {}
+
+// Returns how many bytes were used of a stack whose top is `offset` bytes below a cache line's start.
+static size_t depth(void (*function)(void), size_t offset) {
+  static _Alignas(64) uint8_t stack[1 << 17];
+  size_t size = sizeof stack - offset;
+
+  // Calling memset here would look it up before the library does.
+  for (size_t i = 0; i < size; i++) ((volatile uint8_t *)stack)[i] = 0xa5;
+
+  ucontext_t caller, callee;
+  if (getcontext(&callee) != 0) abort();
+  callee.uc_stack = (stack_t){.ss_sp = stack, .ss_size = size};
+  callee.uc_link = &caller;
+  makecontext(&callee, function, 0);
+  if (swapcontext(&caller, &callee) != 0) abort();
+
+  size_t untouched = 0;
+  while (untouched < size && stack[untouched] == 0xa5) untouched++;
+  return size - untouched;
+}
+
+int main(void) {
+  size_t peak = 0;
+  for (size_t w = 0; w < COUNT(widths); w++) {
+    for (size_t p = 0; p < COUNT(patterns); p++) {
+      for (format = 0; format <= scanline_Format_xrgb8888; format++) {
+        resolution = (scanline_Resolution){.width = widths[w], .height = widths[w] + 10};
+        pattern = &patterns[p];
+
+        // Vector code aligns its frame, so what it takes depends on where it starts.
+        for (size_t offset = 0; offset < 64; offset += 16) {
+          size_t used = depth(call, offset) - depth(no_call, offset);
+          if (used > peak) peak = used;
+        }
+      }
+    }
+  }
+
+  printf("a call took up to %zu bytes of stack\n", peak);
+  return peak < limit ? 0 : 1;
+}
