@@ -73,7 +73,11 @@ hosts/c/bench.c measured these medians on a Xeon with AVX-512, in the slowest fo
 | 1920 | 0.08 µs | 0.12 µs | 1.9 µs |
 | 3840 | 0.12 µs | 0.22 µs | 0.9 µs |
 
-A horizontal ramp takes up to three times as long with only AVX2, or five in RGB888. One whose width is odd or over 16,384 takes a slower method, which needs about 0.25 ns a pixel with AVX-512. Where that doesn't fit the blanking, fill it once and reuse the line, since its rows are all the same.
+A horizontal ramp takes up to three times as long with only AVX2, or five in RGB888. One whose width is odd or over 16,384 takes a slower method, which needs about 0.25 ns a pixel with AVX-512.
+
+**On an x86-64 processor without AVX2, a horizontal ramp in RGB888 doesn't fit the blanking.** When the Xeon was made to run that code, a line took about 6 µs at width 1920 and 11 µs at 3840. At 3840, the other formats took about 0.8 µs, and the other patterns 0.3 µs or less. test/hosts.sh shows how to link a program so that it runs that code.
+
+Where a horizontal ramp doesn't fit the blanking, fill it once and reuse the line, since its rows are all the same.
 
 Make one call before scanout starts, since the first is slower. Buffers that are aligned to 64 bytes are a little faster. A call may read back what it has written, so give it ordinary cached memory if time matters.
 

@@ -3,29 +3,37 @@
 set -eu
 
 stet build --lib c scanline.stet -o dist/c
-stet build --lib c scanline.stet --no-avx512 -o dist/avx2
 
+# Takes a program, a build's folder in dist/, and any more arguments for cc.
 # The plain loop in ramps.c has to round after each operation, as the library does.
 compile() {
-  library=dist/${2:-c}
-  cc -O2 -ffp-contract=off -Wall -Wextra -Werror -iquote "$library" "hosts/c/$1.c" \
-    "$library/libscanline.a" -Wl,-z,now -o "dist/$1"
+  name=$1
+  library=dist/$2
+  shift 2
+  cc -O2 -ffp-contract=off -Wall -Wextra -Werror -iquote "$library" "hosts/c/$name.c" "$@" \
+    "$library/libscanline.a" -Wl,-z,now -o "dist/$name"
 }
 
-# Most processors run other instructions than one with AVX-512 does, so try those too.
-for build in avx2 c; do
-  compile check $build
-  compile ramps $build
-  compile stack $build
+check_build() {
+  for program in check ramps stack; do compile $program "$@"; done
   dist/check
   dist/ramps 1
   dist/stack
-done
+}
 
-compile dump
-compile wide
-compile bench  # Times vary by machine, so these two are only run by hand.
-compile soak
+check_build c
+
+# On x86-64, the vector code has a copy for AVX-512, one for AVX2 and one for older processors.
+if [ "$(uname -m)" = x86_64 ]; then
+  stet build --lib c scanline.stet --no-avx512 -o dist/avx2
+  check_build avx2
+  check_build c hosts/c/no_avx2.c -Wl,--wrap=scanline_stet_set_processor_level
+fi
+
+compile dump c
+compile wide c
+compile bench c  # Times vary by machine, so these two are only run by hand.
+compile soak c
 
 dist/wide 16777259  # An F32 can't hold every column's number. slow/widest.sh goes up to the limit.
 
