@@ -2,10 +2,13 @@
 // touching one byte too many is a crash.
 #include "scanline.h"
 
+#include <signal.h>
 #include <stdio.h>
 #include <stdlib.h>
 #include <string.h>
 #include <sys/mman.h>
+#include <sys/resource.h>
+#include <sys/wait.h>
 #include <unistd.h>
 
 #define COUNT(array) (sizeof(array) / sizeof *(array))
@@ -152,11 +155,102 @@ static void check_refusals(void) {
   result = scanline_fill(line, resolution.height, &resolution, layout.format, &bars);
   CHECK(result.kind == scanline_NothingOrProblem_failed && result.failed == scanline_Problem_bad_row);
 
+  // A bad grid comes after a bad resolution and before a short buffer.
+  scanline_Pattern bad_grid = {.kind = scanline_Pattern_grid, .grid = {.spacing = 0, .line_width = 1}};
+  scanline_Resolution no_width = {.width = 0, .height = resolution.height};
+  result = scanline_fill(short_line, 0, &resolution, layout.format, &bad_grid);
+  CHECK(result.kind == scanline_NothingOrProblem_failed && result.failed == scanline_Problem_bad_grid);
+  result = scanline_fill(short_line, 0, &no_width, layout.format, &bad_grid);
+  CHECK(result.kind == scanline_NothingOrProblem_failed && result.failed == scanline_Problem_bad_resolution);
+
   // A code that isn't in the header stops the call.
   CHECK(scanline_TRY(NULL, scanline_fill(line, 0, &resolution, 99, &bars)) == scanline_PANICKED);
   CHECK(scanline_TRY(NULL, scanline_fill(line, 0, &resolution, layout.format, &unknown)) == scanline_PANICKED);
 
   for (size_t i = 0; i < size; i++) CHECK(line.data[i] == 0xa5);
+}
+
+// A call's arguments, with room on each side for a buffer to overlap them.
+typedef struct {
+  uint8_t before[64];
+  scanline_Resolution resolution;
+  uint8_t between[64];
+  scanline_Pattern pattern;
+  uint8_t after[64];
+} Arguments;
+
+static scanline_NothingOrProblem fill_among(Arguments *arguments, size_t start, size_t size) {
+  scanline_MutableBytes line = {.data = (uint8_t *)arguments + start, .size = size};
+  return scanline_fill(line, 0, &arguments->resolution, layout.format, &arguments->pattern);
+}
+
+static bool is_stopped(Arguments *arguments, size_t start, size_t size) {
+  return scanline_TRY(NULL, fill_among(arguments, start, size)) == scanline_PANICKED;
+}
+
+// Makes the call outside scanline_TRY, in a process of its own.
+static bool aborts(Arguments *arguments, size_t start, size_t size) {
+  pid_t child = fork();
+  CHECK(child >= 0);
+  if (child == 0) {
+    setrlimit(RLIMIT_CORE, &(struct rlimit){0, 0});
+    close(STDERR_FILENO);
+    fill_among(arguments, start, size);
+    _exit(0);
+  }
+
+  int status;
+  CHECK(waitpid(child, &status, 0) == child);
+  return WIFSIGNALED(status) && WTERMSIG(status) == SIGABRT;
+}
+
+static bool overlaps(size_t start, size_t size, size_t other_start, size_t other_size) {
+  return start < other_start + other_size && other_start < start + size;
+}
+
+// Slides a buffer over the resolution and the pattern, a byte at a time. The buffer is longer than
+// the line, and its unused end counts too.
+static void check_overlaps(void) {
+  // It's shared so that a child's writes would show.
+  Arguments *arguments = mmap(NULL, sizeof *arguments, PROT_READ | PROT_WRITE, MAP_SHARED | MAP_ANONYMOUS, -1, 0);
+  CHECK(arguments != MAP_FAILED);
+
+  Arguments original, expected;
+  memset(&original, 0xa5, sizeof original);
+  original.resolution = resolution = (scanline_Resolution){.width = 4, .height = 3};
+  original.pattern.kind = scanline_Pattern_vertical_ramp;
+  original.pattern.vertical_ramp = (scanline_Ramp){.start = black, .end = white};
+
+  size_t line_size = (size_t)resolution.width * layout.size, size = line_size + 8;
+  for (size_t start = 0; start + size <= sizeof original; start++) {
+    bool is_overlap = overlaps(start, size, offsetof(Arguments, resolution), sizeof original.resolution)
+                   || overlaps(start, size, offsetof(Arguments, pattern), sizeof original.pattern);
+    memcpy(&expected, &original, sizeof original);
+    if (!is_overlap) memset((uint8_t *)&expected + start, 0, line_size);
+
+    memcpy(arguments, &original, sizeof original);
+    CHECK(is_stopped(arguments, start, size) == is_overlap);
+    CHECK(memcmp(arguments, &expected, sizeof expected) == 0);
+
+    memcpy(arguments, &original, sizeof original);
+    CHECK(aborts(arguments, start, size) == is_overlap);
+    CHECK(memcmp(arguments, &expected, sizeof expected) == 0);
+  }
+
+  CHECK(munmap(arguments, sizeof *arguments) == 0);
+}
+
+static bool says(scanline_Problem problem, const char *message) {
+  scanline_Str text = scanline_describe(problem);
+  return text.size == strlen(message) && memcmp(text.data, message, text.size) == 0;
+}
+
+static void check_messages(void) {
+  CHECK(says(scanline_Problem_bad_resolution, "the width and the height must be at least 1"));
+  CHECK(says(scanline_Problem_bad_row, "the row is outside the frame"));
+  CHECK(says(scanline_Problem_bad_grid, "a grid's spacing and line width must be at least 1"));
+  CHECK(says(scanline_Problem_short_buffer, "the buffer is too short for one line"));
+  CHECK(scanline_TRY(NULL, scanline_describe(scanline_Problem_short_buffer + 1)) == scanline_PANICKED);
 }
 
 int main(void) {
@@ -183,7 +277,10 @@ int main(void) {
       check_ramps((scanline_Color){250, 3, 128}, (scanline_Color){1, 254, 129});
       check_refusals();
     }
+
+    check_overlaps();
   }
 
+  check_messages();
   return 0;
 }
