@@ -8,6 +8,10 @@
 // A lane is one 16-bit word of the line, which is an RGB565 pixel or two bytes of another format.
 // The channels in it are its fields. A field that falls is given a negative step, so the arithmetic
 // on words is meant to wrap. Every field of a finished word is in range.
+//
+// The proof has four parts, in this order: the line that's wanted, that a lane's fields add up to
+// it, that the walk keeps each field where dividing would put it, and that the stores cover the
+// line.
 
 part proofs/target, proofs/fields, proofs/strides, proofs/reflection
 
@@ -255,17 +259,13 @@ inline fn Place.first(fields: [Field; n], width: EvenLength, first: Row) -> Plac
   var words = first, slack = [zeros; n]
   for f in 0..n {
     invariant every k in 0..lanes { words[k] == wrapped(first[k] + rise(fields, f, width, 0, k)) }
-    invariant every g in 0..f {
-      every k in 0..lanes { slack[g][k] == fields[g].slack(width, 0, k) }
-    }
 
-    spec (before, slack_before) = (words, slack)
+    spec before = words
     for k in 0..lanes {
       invariant every i in 0..lanes {
         words[i] == if i < k { wrapped(before[i] + fields[f].rise(width, 0, i)) } else { before[i] }
       }
 
-      invariant every g in 0..f { slack[g] == slack_before[g] }
       invariant every i in 0..k { slack[f][i] == fields[f].slack(width, 0, i) }
 
       (levels, rest) = divide(fields[f].spans[k] * fields[f].columns[k] + steps / 2, steps)
@@ -285,18 +285,14 @@ inline fn Stride.of(fields: [Field; n], width: EvenLength, length: Column) -> St
   var wholes = zeros, parts = [zeros; n]
   for f in 0..n {
     invariant every k in 0..lanes { wholes[k] == wrapped(gain(fields, f, width, length, k)) }
-    invariant every g in 0..f {
-      every k in 0..lanes { parts[g][k] == fields[g].parts(width, length, k) }
-    }
 
-    spec (before, parts_before) = (wholes, parts)
+    spec before = wholes
     for k in 0..lanes {
       invariant every i in 0..lanes {
         wholes[i]
           == if i < k { wrapped(before[i] + fields[f].gain(width, length, i)) } else { before[i] }
       }
 
-      invariant every g in 0..f { parts[g] == parts_before[g] }
       invariant every i in 0..k { parts[f][i] == fields[f].parts(width, length, i) }
 
       (levels, rest) = divide(fields[f].spans[k] * length, steps)
@@ -316,18 +312,6 @@ inline fn Stride.plus(self, other: Stride<n>, fields: [Field; n], steps: Parts) 
   var wholes = @wholes, parts = @parts
   for k in 0..lanes { wholes[k] +%= other.wholes[k] }
   for f in 0..n {
-    invariant every k in 0..lanes {
-      wholes[k] == wrapped(
-        @wholes[k] + other.wholes[k] + overflow(fields, f, @parts, other.parts, steps, k)
-      )
-    }
-
-    invariant every g in 0..f {
-      every k in 0..lanes {
-        parts[g][k] == parts_left(@parts[g][k], other.parts[g][k], steps)
-      }
-    }
-
     for k in 0..lanes {
       sum = @parts[f][k] +% other.parts[f][k]
       wholes[k] +%= if sum >= steps { fields[f].units[k] } else { 0 }
@@ -395,6 +379,8 @@ inline fn Walk.run(self, edit line: [u8], format: Format, target: ProofOnly<Targ
   spec var column = 0
   while 2 * at < line.size {
     invariant column >= 0 and at == column * format.pixel_size
+
+    // The prover would find this by itself, but it's the reason that the claim holds.
     invariant place.is_at(@fields, width, first, column) and target.is_written(line, at)
 
     var words = place.words

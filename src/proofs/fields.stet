@@ -65,9 +65,6 @@ proof fn field_moves(
   require 0 <= k < lanes, field.moves(k, from, to, weight)
   claim wrapped(field.rise(width, column, k))
     == wrapped(weight * (level_at(from, to, width, field.columns[k] + column) - from))
-
-  unfold field.rise(width, column, k)
-  cases from <= to
 }
 
 // RGB888 and XRGB8888, with a field for each byte
@@ -109,7 +106,6 @@ proof fn bytes_draw_lane(target: Target, low: Field, high: Field, column: Int, k
   byte_is_a_ramp(target, column + (2 * k + 1) / format.pixel_size, 2 * k + 1)
   prove rise([low, high], 2, width, column, k)
     == low.rise(width, column, k) + high.rise(width, column, k)
-  unfold target.is_drawn_at([low, high], column, k)
 }
 
 proof fn bytes_draw(target: Target) {
@@ -127,8 +123,6 @@ proof fn bytes_draw(target: Target) {
   } by {
     bytes_draw_lane(target, low, high, column, k)
   }
-
-  unfold target.is_drawn_by([low, high])
 }
 
 // RGB565, with a field for each channel
@@ -169,15 +163,13 @@ proof fn channels_draw_lane(
   word_has_levels(target, start, k)
   word_has_levels(target, end, k)
   channels_come_apart(first, start)
-  channels_come_apart(last, end)
+  channels_come_apart(last, end)  // The prover would find this one by itself.
   field_moves(blue, width, column, k, start.blue, end.blue, 1)
   field_moves(green, width, column, k, start.green, end.green, 0x20)
   field_moves(red, width, column, k, start.red, end.red, 0x800)
-  word_is_a_pixel(target, column, k)
   pixel_has_levels(target, column + k)
   prove rise([blue, green, red], 3, width, column, k)
     == blue.rise(width, column, k) + green.rise(width, column, k) + red.rise(width, column, k)
-  unfold target.is_drawn_at([blue, green, red], column, k)
 }
 
 proof fn channels_draw(target: Target) {
@@ -195,11 +187,8 @@ proof fn channels_draw(target: Target) {
       not target.has_row(column) or target.is_drawn_at([blue, green, red], column, k)
     }
   } by {
-    columns_are_right(target.format, k)
     channels_draw_lane(target, blue, green, red, column, k)
   }
-
-  unfold target.is_drawn_by([blue, green, red])
 }
 
 // A whole word as one field
@@ -214,14 +203,10 @@ spec fn keeps_pace(start: Int, next: Int, end: Int, span: Int) -> Bool {
 proof fn level_keeps_pace(start: Int, next: Int, end: Int, span: Span, width: EvenLength, x: Int) {
   require keeps_pace(start, next, end, span)
   claim level_at(start, end, width, x) == start + (next - start) * moved(span, width, x)
-
-  unfold moved(0, width, x)
 }
 
 proof fn unit_wraps(first: u16, next: u16, levels: Int) {
   claim wrapped(first + (next -% first) * levels) == wrapped(first + (Int(next) - first) * levels)
-
-  cases next >= first
 }
 
 // What `moves_as_one` and `step_toward` have found.
@@ -253,13 +238,6 @@ proof fn whole_pixel(target: Target, next: Levels, span: Span, column: Int, k: I
   level_keeps_pace(start.red, next.red, end.red, span, width, column + k)
   level_keeps_pace(start.green, next.green, end.green, span, width, column + k)
   level_keeps_pace(start.blue, next.blue, end.blue, span, width, column + k)
-  multiply_both_sides(
-    target.row_of(next)[k] - first,
-    (Int(next.red) - start.red) * 0x800
-      + (Int(next.green) - start.green) * 0x20
-      + (Int(next.blue) - start.blue),
-    moved(span, width, k + column),
-  )
 }
 
 proof fn whole_byte(target: Target, next: Levels, span: Span, column: Int, i: Int) {
@@ -274,7 +252,6 @@ proof fn whole_byte(target: Target, next: Levels, span: Span, column: Int, i: In
   claim target.byte(column, i) == from + (to - from) * moved(span, target.width, x)
 
   byte_is_a_ramp(target, x, i)
-  level_keeps_pace(from, to, channel_of(format, target.end, i), span, target.width, x)
 }
 
 proof fn whole_bytes(target: Target, next: Levels, span: Span, column: Int, k: Int, x: Int) {
@@ -299,9 +276,6 @@ proof fn whole_bytes(target: Target, next: Levels, span: Span, column: Int, k: I
   spec high = channel_of(format, next, 2 * k + 1) - channel_of(format, start, 2 * k + 1)
   spec levels = moved(span, target.width, x)
   prove ((second -% first) % 0x100 == 0) == (low == 0)
-  prove low == 0 or high == 0 or 2 * k / format.pixel_size == (2 * k + 1) / format.pixel_size
-  prove target.byte(column, 2 * k) == channel_of(format, start, 2 * k) + low * levels
-  prove target.byte(column, 2 * k + 1) == channel_of(format, start, 2 * k + 1) + high * levels
   multiply_both_sides(Int(second) - first, low + 0x100 * high, levels)
 }
 
@@ -323,12 +297,7 @@ proof fn whole_draws_lane(target: Target, next: Levels, field: Field, column: In
     whole_bytes(target, next, span, column, k, x)
   }
 
-  prove target.word(column, k) == first + (Int(second) - first) * moved(span, target.width, x)
   unit_wraps(first, second, moved(span, target.width, x))
-  unfold field.rise(target.width, column, k)
-  prove rise([field], 1, target.width, column, k)
-    == (second -% first) * moved(span, target.width, x)
-  unfold target.is_drawn_at([field], column, k)
 }
 
 proof fn whole_draws(target: Target, span: Span) {
@@ -344,7 +313,6 @@ proof fn whole_draws(target: Target, span: Span) {
   )
   claim target.is_drawn_by([field])
 
-  prove target.moves_as_one(next, span)
   prove every column in 0..target.width {
     every k in 0..lanes {
       not target.has_row(column) or target.is_drawn_at([field], column, k)
@@ -353,6 +321,4 @@ proof fn whole_draws(target: Target, span: Span) {
     columns_are_right(format, k)
     whole_draws_lane(target, next, field, column, k)
   }
-
-  unfold target.is_drawn_by([field])
 }

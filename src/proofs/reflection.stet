@@ -66,7 +66,6 @@ proof fn levels_reflect(start: Level, end: Level, width: EvenLength, x: Position
 
   level_is_exact(start, end, width, x)
   level_is_exact(start, end, width, width - 1 - x)
-  nearest_is_unique(far, start + end - near, start, end, width, width - 1 - x)
 }
 
 proof fn pixels_reflect(target: Target, x: Position) {
@@ -114,7 +113,7 @@ proof fn words_reflect(target: Target, column: Int, k: Int) {
     pixels_reflect(target, column + k)
   } else {
     bytes_reflect(target, column, 2 * k)
-    bytes_reflect(target, column, 2 * k + 1)
+    bytes_reflect(target, column, 2 * k + 1)  // Each byte reflects, so neither borrows.
   }
 }
 
@@ -124,19 +123,6 @@ proof fn byte_is_in_line(target: Target, column: Int, i: Int) {
   require column >= 0, i >= 0
   claim target.byte(column, i) == target.line_byte(column * target.format.pixel_size + i)
   claim 0 <= target.byte(column, i) <= 255
-
-  unfold target.line_byte(column * target.format.pixel_size + i)
-  cases target.format
-}
-
-proof fn opposite_is_in_line(target: Target, column: Int, i: Int) {
-  require target.has_row(column), 0 <= i < vector_size, target.format is not :rgb888 or i > 0
-
-  spec at = target.size() - vector_size - column * target.format.pixel_size + i
-  claim target.opposite_byte(column, source(target.format, i)) == target.line_byte(at)
-
-  unfold target.line_byte(at)
-  cases target.format
 }
 
 proof fn lane_is_right(
@@ -159,13 +145,9 @@ proof fn lane_is_right(
     == target.opposite_byte(column, i)
 
   spec k = i / 2
-  unfold target.is_drawn_by(fields)
   prove target.is_drawn_at(fields, column, k)
-  unfold target.is_drawn_at(fields, column, k)
   prove words[k] == target.word(column, k)
   words_reflect(target, column, k)
-  prove opposite
-    == target.opposite_byte(column, 2 * k) + 0x100 * target.opposite_byte(column, 2 * k + 1)
 }
 
 proof fn row_is_right(target: Target, fields: [Field], words: Row, sums: Row, column: Int) {
@@ -180,7 +162,6 @@ proof fn row_is_right(target: Target, fields: [Field], words: Row, sums: Row, co
 
   prove every i in 0..vector_size { byte_of(words, i) == target.line_byte(at + i) } by {
     lane_is_right(target, fields, words, sums, column, i)
-    byte_is_in_line(target, column, i)
   }
 
   prove every i in 0..vector_size {
@@ -189,7 +170,6 @@ proof fn row_is_right(target: Target, fields: [Field], words: Row, sums: Row, co
         == target.line_byte(target.size() - vector_size - at + i)
   } by {
     lane_is_right(target, fields, words, sums, column, source(format, i))
-    opposite_is_in_line(target, column, i)
   }
 }
 
@@ -202,11 +182,7 @@ proof fn red_is_reflected(target: Target, sum: u16, column: Position) {
     (target.line_byte(3 * column + 2), target.line_byte(target.size() - 1 - 3 * column))
   claim 0 <= far <= 255 and (near + far) % 0x100 == sum % 0x100
 
-  word_has_levels(target, target.start, 1)
-  word_has_levels(target, target.end, 1)
   bytes_reflect(target, column, 2)
-  byte_is_in_line(target, column, 2)
-  byte_is_in_line(target, target.width - 1 - column, 2)
 }
 
 proof fn bytes_show_pixels(target: Target, line: [u8]) {
@@ -218,10 +194,5 @@ proof fn bytes_show_pixels(target: Target, line: [u8]) {
     format.pixel_at(line, x) == exact.pixel_for(format, target.start, target.end, width, x)
   } by {
     byte_is_in_line(target, x, 0)
-    byte_is_in_line(target, x, 1)
-    byte_is_in_line(target, x, 2)
-    byte_is_in_line(target, x, 3)
-    prove format.pixel_at(line, x) == target.pixel(x) by { cases format }
-    unfold target.pixel(x)
   }
 }

@@ -81,8 +81,6 @@ proof fn errors_fit(product: F64, rise: F64, distance: F64, low: F64, high: F64)
 proof fn rounding_keeps_order(origin: F32, low: F32, high: F32) {
   require 0.0 <= origin <= 256.0, -256.0 <= low <= high <= 256.0
   claim (origin + low).to_int_clamped(0, 255) <= (origin + high).to_int_clamped(0, 255)
-
-  prove origin + low <= origin + high
 }
 
 proof fn channel_is_exact(start: Level, end: Level, length: EvenLength, at: Position) {

@@ -40,10 +40,6 @@ proof fn field_starts(field: Field, width: EvenLength, k: Int, levels: u16, rest
 
   claim wrapped(field.rise(width, 0, k)) == levels *% field.units[k]
   claim field.slack(width, 0, k) == width - 2 - rest and rest <= width - 2
-
-  unfold field.rise(width, 0, k)
-  unfold moved(field.spans[k], width, field.columns[k])
-  unfold field.slack(width, 0, k)
 }
 
 proof fn field_strides(
@@ -59,9 +55,6 @@ proof fn field_strides(
     rest == field.spans[k] * length % (width - 1)
   claim wrapped(field.gain(width, length, k)) == levels *% field.units[k]
   claim field.parts(width, length, k) == rest
-
-  unfold field.gain(width, length, k)
-  unfold field.parts(width, length, k)
 }
 
 // Two quotients add up, with one more if their remainders reach the divisor.
@@ -72,10 +65,6 @@ proof fn quotients_add(a: Int, b: Int, divisor: Int, unit: Int) {
   claim (a + b) % divisor == if rest >= divisor { rest - divisor } else { rest }
   claim unit * ((a + b) / divisor)
     == unit * (a / divisor) + unit * (b / divisor) + if rest >= divisor { unit } else { 0 }
-
-  spec carry = if rest >= divisor { 1 } else { 0 }
-  division_is_unique(a + b, divisor, a / divisor + b / divisor + carry, rest - carry * divisor)
-  multiply_both_sides((a + b) / divisor, a / divisor + b / divisor + carry, unit)
 }
 
 proof fn field_strides_add(field: Field, width: EvenLength, a: Int, b: Int, k: Int) {
@@ -89,12 +78,6 @@ proof fn field_strides_add(field: Field, width: EvenLength, a: Int, b: Int, k: I
     == field.gain(width, a, k) + field.gain(width, b, k) + if is_full { field.units[k] } else { 0 }
 
   quotients_add(field.spans[k] * a, field.spans[k] * b, width - 1, field.units[k])
-  unfold field.parts(width, a, k)
-  unfold field.parts(width, b, k)
-  unfold field.parts(width, a + b, k)
-  unfold field.gain(width, a, k)
-  unfold field.gain(width, b, k)
-  unfold field.gain(width, a + b, k)
 }
 
 proof fn field_advances(field: Field, width: EvenLength, column: Int, length: Int, k: Int) {
@@ -111,14 +94,6 @@ proof fn field_advances(field: Field, width: EvenLength, column: Int, length: In
 
   spec (span, x) = (field.spans[k], field.columns[k] + column)
   quotients_add(span * x + (width - 1) / 2, span * length, width - 1, field.units[k])
-  unfold field.slack(width, column, k)
-  unfold field.slack(width, column + length, k)
-  unfold field.parts(width, length, k)
-  unfold field.gain(width, length, k)
-  unfold field.rise(width, column, k)
-  unfold field.rise(width, column + length, k)
-  unfold moved(span, width, x)
-  unfold moved(span, width, x + length)
 }
 
 // Strides

@@ -47,30 +47,9 @@ spec fn level_at(start: Int, end: Int, width: EvenLength, x: Int) -> Int {
   }
 }
 
-proof fn nearest_is_unique(a: Int, b: Int, start: Int, end: Int, width: EvenLength, x: Int) {
-  require exact.is_nearest(a, start, end, width, x), exact.is_nearest(b, start, end, width, x)
-  claim a == b
-
-  scaling_keeps_order(a, b, width - 1)
-}
-
 proof fn level_is_exact(start: Level, end: Level, width: EvenLength, x: Position) {
   require x < width
   claim exact.level_for(start, end, width, x) == level_at(start, end, width, x)
-
-  unfold moved((Int(end) - start).abs(), width, x)
-  prove exact.is_nearest(level_at(start, end, width, x), start, end, width, x) by {
-    cases start <= end
-  }
-
-  nearest_is_unique(
-    exact.level_for(start, end, width, x),
-    level_at(start, end, width, x),
-    start,
-    end,
-    width,
-    x,
-  )
 }
 
 proof fn pixel_has_levels(target: Target, x: Position) {
@@ -93,7 +72,6 @@ proof fn pixel_has_levels(target: Target, x: Position) {
   level_is_exact(start.red, end.red, width, x)
   level_is_exact(start.green, end.green, width, x)
   level_is_exact(start.blue, end.blue, width, x)
-  unfold target.pixel(x)
 }
 
 // With 8 bits a channel, each byte of a pixel is a ramp of its own.
@@ -105,7 +83,6 @@ proof fn byte_is_a_ramp(target: Target, x: Position, i: Position) {
     == level_at(channel_of(format, start, i), channel_of(format, end, i), width, x)
 
   pixel_has_levels(target, x)
-  unfold moved(0, width, x)
 }
 
 // The channel that byte number `i` of a row has, if a channel is a byte.
