@@ -87,11 +87,22 @@ hosts/c/soak.c times whole frames of every pattern and format, from 1366x768 to 
 
 ## What's proved
 For every resolution, format and pattern (the claims are on `fill` in scanline.stet, and in proved.stet):
-- Nothing is written past the line, or past the buffer. A call is refused in just the cases above, and then names the right problem and writes nothing.
+- Nothing is written past the line, or past the buffer. A call is refused in just the cases above, and then names the right problem and writes nothing. Any other call fills the whole line.
 - The bars cover the line in the order above, and their widths differ by at most one pixel.
 - A grid is white on the first and last row and column and on its other lines, and black everywhere else.
 - Filling a line never allocates, frees or panics, and always ends.
-- A ramp of two or more pixels starts on its start color and ends on its end color. No channel steps backward, or strays more than 0.501 of a level from the straight line between those ends.
-- The fast code for each pattern writes the same bytes as a plain loop over the pixels.
+- A ramp of two or more pixels, across or down, starts on its start color and ends on its end color, or in `rgb565` the nearest to each. No channel steps backward, or strays more than 0.501 of a level from the straight line between those ends.
+- The fast code for bars, grids and horizontal ramps writes the same bytes as a plain loop over the pixels.
 
-The messages of `describe` are only tested. So are the C interface and dump.c: test/hosts.sh checks frames at awkward resolutions, and slow/widest.sh a line of 2,147,483,647 pixels. The codes for the format and the pattern are checked on every call. The proofs assume that the buffer really has the size that you give.
+A ramp is defined by a formula in floats. One whose length is even and at most 16,384 is mostly worked out in whole numbers instead, and src/proofs/ proves that those give the same pixels. That proof uses a few facts about floats that the build checks by trying every case.
+
+The proofs are about the Stet code, and assume that the buffer really has the size that you give. The codes for the format and the pattern, and that the buffer doesn't overlap the other arguments, are checked on every call.
+
+## What's only tested
+test/hosts.sh tests the built library from C. On x86-64, it runs the first three of these on the code for older processors, and on the code for AVX2 and for AVX-512 if the machine has them.
+- Frames at awkward resolutions, and a random ramp at each length up to 16,500 against the formula.
+- That a bad code or an overlap stops a call before any write, and the messages of `describe`.
+- That a call takes under 2 KB of stack.
+- That the library imports no allocator, and that dump.c writes the right pictures.
+
+slow/widest.sh checks a line of 2,147,483,647 pixels. Nothing checks the times or the code's size.
