@@ -228,6 +228,27 @@ test "a vertical ramp is a horizontal one on its side" (ramp: Ramp, format: Form
   }
 }
 
+fn band_widths(pixels: [Int]) -> List<Int> {
+  pixels.chunks_by(pixel => pixel).map(band => band.size)
+}
+
+// Every band's edge falls on a pixel that's exactly halfway between two levels.
+test "a ramp whose levels divide its length has equal bands" {
+  ramp = Ramp { start: Color { red: 9, green: 9, blue: 9 }, end: black }
+  down = List.filled_by(1081, row => row_of(:vertical_ramp(ramp), :rgb888, 1, 1081, i32(row))[0])
+
+  expect band_widths(each(across(ramp, :rgb888, 1081), down))
+    == [61, 120, 120, 120, 120, 120, 120, 120, 120, 60]
+}
+
+test "swapping a ramp's colors gives its mirror image" {
+  to_black = Ramp { start: white, end: black }
+  expect across(to_black, :rgb888, 15) == across(to_white, :rgb888, 15).reversed()
+}
+
+// This row's place on the straight line is 251.49998.
+expect row_of(:vertical_ramp(to_white), :rgb888, 1, 26_448, 26_084) == [0xfbfbfb]
+
 // An F32 can't hold every whole number above 2^24.
 test "the tallest ramps still reach their ends" (ramp: Ramp, format: Format) {
   height = i32(each(16_777_218, 1_000_000_007, 0x7fff_ffff))
