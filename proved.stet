@@ -197,6 +197,60 @@ pub proof fn ramps_are_straight(
   ramps.channel_is_straight(start, end, length, at)
 }
 
+// Each pixel has the level that's nearest to the straight line, and the higher one at a tie.
+pub proof fn ramps_have_the_nearest_levels(
+  ramp: Ramp,
+  format: Format,
+  length: Length,
+  channel: Channel,
+  at: Position,
+) {
+  require length >= 2, at < length
+
+  spec (start, end) = (nearest(format, ramp.start, channel), nearest(format, ramp.end, channel))
+  spec shown = level(format, along(ramp, format, length, at), channel)
+  spec steps = length - 1
+  claim -steps < 2 * ((shown - start) * steps - (end - start) * at) <= steps
+}
+
+// A band is a run of pixels that share a level. The first and the last are cut short by the ramp's
+// ends, but no band is two pixels wider than one that lies between two others.
+pub proof fn ramps_have_even_bands(
+  ramp: Ramp,
+  format: Format,
+  length: Length,
+  channel: Channel,
+  first: Position,
+  last: Position,
+  before: Position,
+  after: Position,
+) {
+  require first <= last < length, before < after < length
+
+  // One band covers `first` to `last`, and the whole of another is between `before` and `after`.
+  require level(format, along(ramp, format, length, first), channel)
+    == level(format, along(ramp, format, length, last), channel)
+  require (
+    level(format, along(ramp, format, length, before), channel)
+      - level(format, along(ramp, format, length, after), channel)
+  ).abs() >= 2
+
+  spec (covered, between) = (last - first + 1, after - before - 1)
+  claim covered <= between + 1
+}
+
+pub proof fn swapping_the_colors_mirrors_a_ramp(
+  ramp: Ramp,
+  format: Format,
+  length: Length,
+  at: Position,
+) {
+  require length >= 2, at < length
+
+  claim along(Ramp { start: ramp.end, end: ramp.start }, format, length, length - 1 - at)
+    == along(ramp, format, length, at)
+}
+
 spec fn nearest(format: Format, color: Color, channel: Channel) -> u8 {
   u8((part_of(color, channel) * max_level(format, channel) + 127) / 255)
 }
