@@ -15,6 +15,7 @@ SPEC.md leaves these open. Each has the answer that the library gives today.
 5. Grid lines always fall on the first and last row and column.
 6. Filling a line never allocates or frees memory, and always returns.
 7. A line is either filled completely, or refused and left as it was.
+8. No band of a ramp starts a column or a row early or late: each pixel has the level that's nearest to the straight line, or the higher of two.
 
 ## Other rules
 - A ramp of one pixel has its start color.

@@ -91,16 +91,15 @@ For every resolution, format and pattern (the claims are on `fill` in scanline.s
 - The bars cover the line in the order above, and their widths differ by at most one pixel.
 - A grid is white on the first and last row and column and on its other lines, and black everywhere else.
 - Filling a line never allocates, frees or panics, and always ends.
-- A ramp of two or more pixels, across or down, starts on its start color and ends on its end color, or in `rgb565` the nearest to each. No channel steps backward, or strays more than 0.501 of a level from the straight line between those ends.
+- A ramp of two or more pixels, across or down, starts on its start color and ends on its end color, or in `rgb565` the nearest to each. No channel steps backward.
+- Each channel of a ramp has the level that's nearest to the straight line between those ends, or the higher of two. So its bands differ in width by at most one pixel, apart from the two at the ends, which may be narrower. Swapping the colors gives the mirror image.
 - The fast code for bars, grids and horizontal ramps writes the same bytes as a plain loop over the pixels.
-
-A ramp is defined by a formula in floats. One whose length is even and at most 16,384 is mostly worked out in whole numbers instead, and src/proofs/ proves that those give the same pixels. That proof uses a few facts about floats that the build checks by trying every case.
 
 The proofs are about the Stet code, and assume that the buffer really has the size that you give. The codes for the format and the pattern, and that the buffer doesn't overlap the other arguments, are checked on every call.
 
 ## What's only tested
 test/hosts.sh tests the built library from C. On x86-64, it runs the first three of these on the code for older processors, and on the code for AVX2 and for AVX-512 if the machine has them.
-- Frames at awkward resolutions, and a random ramp at each length up to 16,500 against the formula.
+- Frames at awkward resolutions, and a random ramp at each length up to 16,500 against a plain loop.
 - That a bad code or an overlap stops a call before any write, and the messages of `describe`.
 - That a call takes under 2 KB of stack.
 - That the library imports no allocator, and that dump.c writes the right pictures.

@@ -3,9 +3,10 @@
 // slip in the library's own tables can't make them true.
 
 import ./scanline { Pattern }
+import ./src/exact
 import ./src/grid { Grid }
 import ./src/pixel { Color, Format, Length, Position }
-import ./src/ramp as ramps { Ramp }
+import ./src/ramp { Ramp }
 
 // Reading a pixel
 
@@ -146,11 +147,6 @@ pub proof fn ramps_reach_their_ends(ramp: Ramp, format: Format, length: Length, 
 
   is_one_channel(ramp, format, length, 0, channel)
   is_one_channel(ramp, format, length, length - 1, channel)
-  ramps.channel_reaches_its_ends(
-    nearest(format, ramp.start, channel),
-    nearest(format, ramp.end, channel),
-    length,
-  )
 }
 
 pub proof fn ramps_never_step_backward(
@@ -170,31 +166,6 @@ pub proof fn ramps_never_step_backward(
 
   is_one_channel(ramp, format, length, earlier, channel)
   is_one_channel(ramp, format, length, later, channel)
-  ramps.channel_is_monotonic(
-    nearest(format, ramp.start, channel),
-    nearest(format, ramp.end, channel),
-    length,
-    earlier,
-    later,
-  )
-}
-
-// A ramp that jumped from one end to the other would meet the two rules above.
-pub proof fn ramps_are_straight(
-  ramp: Ramp,
-  format: Format,
-  length: Length,
-  channel: Channel,
-  at: Position,
-) {
-  require length >= 2, at < length
-
-  spec (start, end) = (nearest(format, ramp.start, channel), nearest(format, ramp.end, channel))
-  spec ideal = F64(start) + (F64(end) - F64(start)) * F64(at) / F64(length - 1)
-  claim (F64(level(format, along(ramp, format, length, at), channel)) - ideal).abs() <= 0.501
-
-  is_one_channel(ramp, format, length, at, channel)
-  ramps.channel_is_straight(start, end, length, at)
 }
 
 // Each pixel has the level that's nearest to the straight line, and the higher one at a tie.
@@ -211,6 +182,8 @@ pub proof fn ramps_have_the_nearest_levels(
   spec shown = level(format, along(ramp, format, length, at), channel)
   spec steps = length - 1
   claim -steps < 2 * ((shown - start) * steps - (end - start) * at) <= steps
+
+  is_one_channel(ramp, format, length, at, channel)
 }
 
 // A band is a run of pixels that share a level. The first and the last are cut short by the ramp's
@@ -227,16 +200,24 @@ pub proof fn ramps_have_even_bands(
 ) {
   require first <= last < length, before < after < length
 
-  // One band covers `first` to `last`, and the whole of another is between `before` and `after`.
-  require level(format, along(ramp, format, length, first), channel)
-    == level(format, along(ramp, format, length, last), channel)
-  require (
-    level(format, along(ramp, format, length, before), channel)
-      - level(format, along(ramp, format, length, after), channel)
-  ).abs() >= 2
-
+  spec first_level = level(format, along(ramp, format, length, first), channel)
+  spec last_level = level(format, along(ramp, format, length, last), channel)
+  spec level_before = level(format, along(ramp, format, length, before), channel)
+  spec level_after = level(format, along(ramp, format, length, after), channel)
   spec (covered, between) = (last - first + 1, after - before - 1)
-  claim covered <= between + 1
+
+  // One band covers `first` to `last`, and the whole of another is between `before` and `after`.
+  claim if first_level == last_level and (level_after - level_before).abs() >= 2 {
+    covered <= between + 1
+  }
+
+  ramps_have_the_nearest_levels(ramp, format, length, channel, first)
+  ramps_have_the_nearest_levels(ramp, format, length, channel, last)
+  ramps_have_the_nearest_levels(ramp, format, length, channel, before)
+  ramps_have_the_nearest_levels(ramp, format, length, channel, after)
+  spec span = Int(nearest(format, ramp.end, channel)) - nearest(format, ramp.start, channel)
+  prove if first_level == last_level { span.abs() * (last - first) < length - 1 }
+  prove if (level_after - level_before).abs() >= 2 { span.abs() * (after - before) > length - 1 }
 }
 
 pub proof fn swapping_the_colors_mirrors_a_ramp(
@@ -264,7 +245,7 @@ proof fn is_one_channel(
 ) {
   require at < length
 
-  claim level(format, along(ramp, format, length, at), channel) == ramps.channel(
+  claim level(format, along(ramp, format, length, at), channel) == exact.level_for(
     nearest(format, ramp.start, channel),
     nearest(format, ramp.end, channel),
     length,
@@ -272,7 +253,10 @@ proof fn is_one_channel(
   )
 
   spec (start, end) = (format.levels(ramp.start), format.levels(ramp.end))
-  ramps.channel_stays_in_range(start.red, end.red, length, at)
-  ramps.channel_stays_in_range(start.green, end.green, length, at)
-  ramps.channel_stays_in_range(start.blue, end.blue, length, at)
+  prove start.red == nearest(format, ramp.start, :red)
+    and end.red == nearest(format, ramp.end, :red)
+  prove start.green == nearest(format, ramp.start, :green)
+    and end.green == nearest(format, ramp.end, :green)
+  prove start.blue == nearest(format, ramp.start, :blue)
+    and end.blue == nearest(format, ramp.end, :blue)
 }

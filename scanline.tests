@@ -214,10 +214,10 @@ test "a ramp goes from end to end, and never backward" (ramp: Ramp, format: Form
     levels = line.map(pixel => channels(format, pixel)[channel])
     expect levels.is_sorted() or levels.reversed().is_sorted()
 
-    // Each level is a nearest one to the straight line, in exact arithmetic.
+    // Each level is the nearest to the straight line, or the higher of two.
     (start, end) = (levels[0], levels[steps])
     for x, level in levels {
-      expect 2 * ((level - start) * steps - (end - start) * x).abs() <= steps
+      expect -steps < 2 * ((level - start) * steps - (end - start) * x) <= steps
     }
   }
 }
@@ -249,7 +249,7 @@ test "swapping a ramp's colors gives its mirror image" {
 // This row's place on the straight line is 251.49998.
 expect row_of(:vertical_ramp(to_white), :rgb888, 1, 26_448, 26_084) == [0xfbfbfb]
 
-// An F32 can't hold every whole number above 2^24.
+// At these heights, a level times the height doesn't fit in 32 bits, or only just does.
 test "the tallest ramps still reach their ends" (ramp: Ramp, format: Format) {
   height = i32(each(16_777_218, 1_000_000_007, 0x7fff_ffff))
   pattern = Pattern.vertical_ramp(ramp)

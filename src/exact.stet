@@ -1,34 +1,29 @@
-// A ramp in whole numbers, for the lengths at which that gives the same pixels as floats do.
+// What a ramp has at each place along it. This is in whole numbers, since floats would round some
+// pixels to the wrong side of a band's edge.
 
-import ./pixel { Format, Level, Levels, Pixel, Position }
+import ./pixel { Format, Length, Level, Levels, Pixel, Position }
 
-// With an even length, a ramp has an odd number of steps, so no pixel lies halfway between two
-// levels. It misses by at least 1 / (2 * steps) of a level. A Gradient's floats are out by less
-// than 2^-15 of a level, which up to this length is too little to round a pixel the other way.
-// proofs/rounding.stet proves that.
-pub const max_length = 16_384
-pub type EvenLength = Int where 2 <= it <= max_length and it % 2 == 0
+// How many steps there are from a ramp's first pixel to its last. A ramp of one pixel is treated as
+// the start of a ramp of two.
+pub fn steps_in(length: Length) -> Length { max(length - 1, 1) }
 
-// Whether a level is under half a level from the straight line.
-pub spec fn is_nearest(level: Int, start: Int, end: Int, length: Int, at: Int) -> Bool {
-  steps = length - 1
-  -steps < 2 * ((end - start) * at - (level - start) * steps) < steps
-}
-
-pub fn level_for(start: Level, end: Level, length: EvenLength, at: Position) -> Level {
+// Returns the level that's nearest to the straight line, or the higher one if two are.
+pub fn level_for(start: Level, end: Level, length: Length, at: Position) -> Level {
   require at < length
   claim min(start, end) <= result <= max(start, end)
-  claim is_nearest(result, start, end, length, at)
+  claim -steps_in(length)
+    < 2 * ((result - start) * steps_in(length) - (end - start) * at)
+    <= steps_in(length)
 
-  (steps, done) = (u32(length - 1), u32(at))
-  (start * (steps - done) + end * done + steps / 2) / steps
+  steps = steps_in(length)
+  Level((start * (steps - at) + end * at + steps / 2) / steps)
 }
 
 pub fn pixel_for(
   format: Format,
   start: Levels,
   end: Levels,
-  length: EvenLength,
+  length: Length,
   at: Position,
 ) -> Pixel {
   require at < length

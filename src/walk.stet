@@ -15,10 +15,15 @@
 
 part proofs/target, proofs/fields, proofs/strides, proofs/reflection
 
-import ./exact { EvenLength, max_length }
+import ./exact
 import ./pixel { Format, Level, Levels, Position, same_pixels_same_bytes }
 import ./ramp { Ramp }
 import ./row { Row, byte_of, lanes, prefetch_distance, row_of, store_row, vector_size }
+
+// With an even length, a ramp has an odd number of steps, so no pixel lies halfway between two
+// levels. Up to this length, a lane's remainders fit in 16 bits.
+const max_length = 16_384
+pub type EvenLength = Int where 2 <= it <= max_length and it % 2 == 0
 
 const zeros: Row = [0; lanes]
 

@@ -5,12 +5,11 @@ set -eu
 stet build --lib c scanline.stet -o dist/c
 
 # Takes a program, a build's folder in dist/, and any more arguments for cc.
-# The plain loop in ramps.c has to round after each operation, as the library does.
 compile() {
   name=$1
   library=dist/$2
   shift 2
-  cc -O2 -ffp-contract=off -Wall -Wextra -Werror -iquote "$library" "hosts/c/$name.c" "$@" \
+  cc -O2 -Wall -Wextra -Werror -iquote "$library" "hosts/c/$name.c" "$@" \
     "$library/libscanline.a" -Wl,-z,now -o "dist/$name"
 }
 
@@ -35,7 +34,7 @@ compile wide c
 compile bench c  # Times vary by machine, so these two are only run by hand.
 compile soak c
 
-dist/wide 16777259  # An F32 can't hold every column's number. slow/widest.sh goes up to the limit.
+dist/wide 16777259  # slow/widest.sh goes up to the limit.
 
 # The claims cover the library's own code. This covers the runtime that's linked with it.
 nm -u dist/c/libscanline.a > dist/imports

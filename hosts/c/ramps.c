@@ -1,4 +1,4 @@
-// Compares the built library's ramps with a plain loop in floats. Stet's own tests run vector code a
+// Compares the built library's ramps with a plain loop. Stet's own tests run vector code a
 // lane at a time, so this is what tries the real instructions. The argument is how many ramps to try
 // at each length.
 #include "scanline.h"
@@ -29,9 +29,13 @@ static scanline_Ramp random_ramp(void) {
   return (scanline_Ramp){{ends[0][0], ends[1][0], ends[2][0]}, {ends[0][1], ends[1][1], ends[2][1]}};
 }
 
+// The level that's nearest to the straight line, or the higher of two.
 static uint32_t level(int start, int end, int max_level, int length, int at) {
-  float from = (float)((start * max_level + 127) / 255), to = (float)((end * max_level + 127) / 255);
-  return (uint32_t)(from + 0.5f + (to - from) / (float)(length > 1 ? length - 1 : 1) * (float)at);
+  int from = (start * max_level + 127) / 255, to = (end * max_level + 127) / 255;
+  if (length == 1) return (uint32_t)from;
+
+  div_t line = div(from * (length - 1) + (to - from) * at, length - 1);
+  return (uint32_t)(line.quot + (2 * line.rem >= length - 1));
 }
 
 static uint32_t plain_pixel(scanline_Ramp ramp, scanline_Format format, int length, int at) {

@@ -55,6 +55,13 @@ static void check_format(void) {
   CHECK(pixel_at(0) == 0 && pixel_at(width - 1) == white);
   for (x = 1; x < width; x++) CHECK(pixel_at(x - 1) <= pixel_at(x));
 
+  // Each band of blue starts in the first column that's at least halfway to its level.
+  int64_t max_blue = format == scanline_Format_rgb565 ? 31 : 255;
+  for (int64_t level = 1; level <= max_blue; level++) {
+    x = ((2 * level - 1) * (width - 1) + 2 * max_blue - 1) / (2 * max_blue);
+    CHECK((pixel_at(x - 1) & max_blue) == level - 1 && (pixel_at(x) & max_blue) == level);
+  }
+
   fill((scanline_Pattern){.kind = scanline_Pattern_vertical_ramp, .vertical_ramp = ramp});
   uint32_t gray = format == scanline_Format_rgb565 ? 0x8410 : 0x808080;
   for (x = 0; x < width; x++) CHECK(pixel_at(x) == gray);

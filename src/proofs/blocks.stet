@@ -1,0 +1,96 @@
+// Why adding strides gives what dividing would.
+
+part of blocks
+
+spec fn Course.pixel(self, x: Position) -> Int {
+  require x < @width
+
+  exact.pixel_for(@format, @start, @end, @width, x)
+}
+
+spec fn slack_at(start: Level, end: Level, width: Length, x: Position) -> Int {
+  require x < width
+
+  steps = steps_in(width)
+  (exact.level_for(start, end, width, x) - start + 1) * steps - 1 - (end - start) * x - steps / 2
+}
+
+// Whether this is the Place in column x. A lane that's past the line's end may hold anything.
+spec fn Course.has_place(self, x: Int, place: Place) -> Bool {
+  if 0 <= x < @width {
+    place.pixel == @pixel(x)
+      and place.slack.red == slack_at(@start.red, @end.red, @width, x)
+      and place.slack.green == slack_at(@start.green, @end.green, @width, x)
+      and place.slack.blue == slack_at(@start.blue, @end.blue, @width, x)
+  } else {
+    true
+  }
+}
+
+spec fn Course.has_block(self, x: Int, block: Block) -> Bool {
+  every i in 0..block_size { @has_place(x + i, block.place(i)) }
+}
+
+spec fn wholes_in(start: Level, end: Level, width: Length, columns: Int) -> Int {
+  ((end - start) * columns).floor_div(steps_in(width))
+}
+
+spec fn parts_in(start: Level, end: Level, width: Length, columns: Int) -> Int {
+  ((end - start) * columns).floor_mod(steps_in(width))
+}
+
+// Whether this is the Stride for that many columns.
+spec fn Course.is_stride(self, columns: Int, stride: Stride) -> Bool {
+  wholes = wholes_in(@start.red, @end.red, @width, columns) * red_unit(@format)
+    + wholes_in(@start.green, @end.green, @width, columns) * green_unit(@format)
+    + wholes_in(@start.blue, @end.blue, @width, columns)
+  stride.wholes == wholes.floor_mod(0x1_0000_0000)
+    and stride.parts.red == parts_in(@start.red, @end.red, @width, columns)
+    and stride.parts.green == parts_in(@start.green, @end.green, @width, columns)
+    and stride.parts.blue == parts_in(@start.blue, @end.blue, @width, columns)
+}
+
+proof fn channel_advances(start: Level, end: Level, width: Length, x: Position, columns: Position) {
+  require x + columns < width
+
+  spec (slack, parts) = (slack_at(start, end, width, x), parts_in(start, end, width, columns))
+  claim 0 <= slack < steps_in(width) and 0 <= parts < steps_in(width)
+  claim slack_at(start, end, width, x + columns)
+    == slack - parts + if slack < parts { steps_in(width) } else { 0 }
+  claim exact.level_for(start, end, width, x + columns)
+    == exact.level_for(start, end, width, x)
+      + wholes_in(start, end, width, columns)
+      + if slack < parts { 1 } else { 0 }
+
+  spec steps = steps_in(width)
+  spec wholes = wholes_in(start, end, width, columns)
+  spec before = exact.level_for(start, end, width, x)
+  spec after = exact.level_for(start, end, width, x + columns)
+  spec left = slack_at(start, end, width, x + columns)
+  prove 0 <= slack < steps and 0 <= left < steps
+  prove (end - start) * columns == wholes * steps + parts
+  prove left == slack - parts + (after - before - wholes) * steps
+  carry_is_one_level(slack - parts, after - before - wholes, steps)
+}
+
+proof fn carry_is_one_level(left: Int, levels: Int, steps: Length) {
+  require -steps < left < steps, 0 <= left + levels * steps < steps
+  claim levels == if left < 0 { 1 } else { 0 }
+}
+
+proof fn place_advances(
+  course: Course,
+  x: Position,
+  place: Place,
+  columns: Position,
+  stride: Stride,
+) {
+  require course.has_place(x, place), course.is_stride(columns, stride)
+  claim course.has_place(x + columns, course.place_after(place, stride))
+
+  if x + columns < course.width {
+    channel_advances(course.start.red, course.end.red, course.width, x, columns)
+    channel_advances(course.start.green, course.end.green, course.width, x, columns)
+    channel_advances(course.start.blue, course.end.blue, course.width, x, columns)
+  }
+}
