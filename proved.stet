@@ -5,7 +5,7 @@
 import ./scanline { Pattern }
 import ./src/exact
 import ./src/grid { Grid }
-import ./src/pixel { Color, Format, Length, Position }
+import ./src/pixel { Color, Format, Length, Levels, Position }
 import ./src/ramp { Ramp }
 
 // Reading a pixel
@@ -211,6 +211,7 @@ pub proof fn ramps_have_even_bands(
     covered <= between + 1
   }
 
+  // The straight line moves under a level within a band, and over a level across a whole one.
   ramps_have_the_nearest_levels(ramp, format, length, channel, first)
   ramps_have_the_nearest_levels(ramp, format, length, channel, last)
   ramps_have_the_nearest_levels(ramp, format, length, channel, before)
@@ -253,10 +254,16 @@ proof fn is_one_channel(
   )
 
   spec (start, end) = (format.levels(ramp.start), format.levels(ramp.end))
-  prove start.red == nearest(format, ramp.start, :red)
-    and end.red == nearest(format, ramp.end, :red)
-  prove start.green == nearest(format, ramp.start, :green)
-    and end.green == nearest(format, ramp.end, :green)
-  prove start.blue == nearest(format, ramp.start, :blue)
-    and end.blue == nearest(format, ramp.end, :blue)
+  unpacking_undoes_packing(format, Levels {
+    red: exact.level_for(start.red, end.red, length, at),
+    green: exact.level_for(start.green, end.green, length, at),
+    blue: exact.level_for(start.blue, end.blue, length, at),
+  })
+}
+
+proof fn unpacking_undoes_packing(format: Format, levels: Levels) {
+  require format.has_levels(levels)
+  claim level(format, format.pack(levels), :red) == levels.red
+  claim level(format, format.pack(levels), :green) == levels.green
+  claim level(format, format.pack(levels), :blue) == levels.blue
 }

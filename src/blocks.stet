@@ -60,7 +60,6 @@ inline fn Course.fill(self, edit line: [u8], first: Block, stride: Stride) {
     invariant @has_block(done, block)
     invariant every x in 0..done { @format.pixel_at(line, x) == @pixel(x) }
 
-    prove every i in 0..block_size { block.pixels[i] == @pixel(done + i) }
     @format.store_block(edit line, done, block.pixels)
     spec before = block
     block = @block_after(block, stride)

@@ -67,8 +67,8 @@ proof fn channel_advances(start: Level, end: Level, width: Length, x: Position, 
   spec before = exact.level_for(start, end, width, x)
   spec after = exact.level_for(start, end, width, x + columns)
   spec left = slack_at(start, end, width, x + columns)
-  prove 0 <= slack < steps and 0 <= left < steps
-  prove (end - start) * columns == wholes * steps + parts
+
+  // The slack loses the stride's parts, and gains a level's worth for each level that's carried.
   prove left == slack - parts + (after - before - wholes) * steps
   carry_is_one_level(slack - parts, after - before - wholes, steps)
 }

@@ -69,6 +69,7 @@ proof fn pixel_has_levels(target: Target, x: Position) {
       red * 0x1_0000 + green * 0x100 + blue
     }
 
+  // The same holds of each channel.
   level_is_exact(start.red, end.red, width, x)
   level_is_exact(start.green, end.green, width, x)
   level_is_exact(start.blue, end.blue, width, x)
