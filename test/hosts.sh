@@ -14,10 +14,11 @@ compile() {
 }
 
 check_build() {
-  for program in check ramps stack; do compile $program "$@"; done
+  for program in check ramps stack pace; do compile $program "$@"; done
   dist/check
   dist/ramps 1
   dist/stack
+  dist/pace
 }
 
 check_build c
