@@ -7,7 +7,21 @@
 #include <stdlib.h>
 #include <time.h>
 
-enum { max_ratio = 6, rounds = 200, lines_per_round = 10, max_width = 1920 };
+#define COUNT(array) (sizeof(array) / sizeof *(array))
+
+enum { max_ratio = 6, rounds = 200, lines_per_round = 10, max_width = 3840 };
+
+// Between them, these reach each method of filling a line.
+static const int32_t widths[] = {100, 1365, 1920, max_width};
+
+static const scanline_Pattern patterns[] = {
+  {.kind = scanline_Pattern_bars},
+  {.kind = scanline_Pattern_grid, .grid = {2, 1}},
+  {.kind = scanline_Pattern_grid, .grid = {64, 2}},
+  {.kind = scanline_Pattern_horizontal_ramp, .horizontal_ramp = {{0, 0, 0}, {0, 0, 255}}},
+  {.kind = scanline_Pattern_horizontal_ramp, .horizontal_ramp = {{230, 40, 150}, {20, 210, 90}}},
+  {.kind = scanline_Pattern_vertical_ramp, .vertical_ramp = {{230, 40, 150}, {20, 210, 90}}},
+};
 
 static double now_ns(void) {
   struct timespec time;
@@ -49,7 +63,9 @@ static void check_pace(int32_t width, const scanline_Pattern *pattern) {
 }
 
 int main(void) {
-  scanline_Ramp ramp = {{230, 40, 150}, {20, 210, 90}};
-  check_pace(1920, &(scanline_Pattern){.kind = scanline_Pattern_horizontal_ramp, .horizontal_ramp = ramp});
+  for (size_t p = 0; p < COUNT(patterns); p++) {
+    for (size_t w = 0; w < COUNT(widths); w++) check_pace(widths[w], &patterns[p]);
+  }
+
   return 0;
 }
