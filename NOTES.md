@@ -5,7 +5,7 @@ SPEC.md leaves these open. Each has the answer that the library gives today.
 - **What is "exactly its start color" in RGB565,** which lacks most 8-bit colors? The nearest color that the format has. Black, white and the bars' colors are exact in every format.
 - **What if the spacing doesn't put a grid line on the last row or column?** One is added there, at its full width. So the last cell may be smaller than the others, and the last two lines may touch.
 - **Which bars?** The usual eight, at full intensity. A line of fewer than eight pixels leaves some out.
-- **How long is the blanking interval?** No limit is promised. README.md has measured times. With AVX-512, every pattern fits the standard blanking of 3840x2160 at 60 Hz. A horizontal ramp of an odd width is several times slower, and one in RGB888 on a processor without AVX2 is about 50 times slower.
+- **How long is the blanking interval?** No limit is promised. README.md has measured times. With AVX2, every pattern fits the standard blanking of 3840x2160 at 60 Hz. A horizontal ramp misses it at an odd width near 3840, or in RGB888 on a processor without AVX2. If the bench needs those, the caller has to fill the line once and reuse it.
 
 ## Rules that must always hold
 1. Nothing is ever written past the buffer length that I gave.

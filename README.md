@@ -66,20 +66,22 @@ out/dump 1921 1081 rgb565 hramp 000000 ffffff > out/ramp.ppm
 ```
 
 ## Time for a line
-hosts/c/bench.c measured these medians on a Xeon with AVX-512, in the slowest format and with the buffer in the cache. They aren't guarantees, so build it like dump.c and run it on your own bench.
+These are medians on a Xeon, in the slowest format and with the buffer in the cache. The library has code for three kinds of x86-64 processor, and the Xeon was made to run each, as test/hosts.sh shows. They aren't guarantees, so build hosts/c/bench.c like dump.c and run it on your own bench.
 
-| Width | Bars, grid or vertical ramp | Horizontal ramp | Standard blanking at 60 Hz |
-|-|-|-|-|
-| 1920 | 0.08 µs | 0.12 µs | 1.9 µs |
-| 3840 | 0.12 µs | 0.22 µs | 0.9 µs |
+| Pattern | Width | AVX-512 | AVX2 | Older | Standard blanking at 60 Hz |
+|-|-|-|-|-|-|
+| Bars, grid or vertical ramp | 1920 | 0.09 µs | 0.10 µs | 0.16 µs | 1.9 µs |
+| Bars, grid or vertical ramp | 3840 | 0.14 µs | 0.14 µs | 0.22 µs | 0.9 µs |
+| Horizontal ramp | 1920 | 0.13 µs | 0.30 µs | 0.87 µs | 1.9 µs |
+| Horizontal ramp | 3840 | 0.23 µs | 0.55 µs | **1.6 µs** | 0.9 µs |
+| Horizontal ramp | 1921 | 0.54 µs | 0.85 µs | **2.1 µs** | 1.9 µs |
+| Horizontal ramp | 3839 | **1.0 µs** | **1.6 µs** | **3.9 µs** | 0.9 µs |
 
-A horizontal ramp takes up to three times as long with only AVX2, or five in RGB888. One whose width is odd or over 16,384 takes a slower method, which needs about 0.25 ns a pixel with AVX-512.
-
-**On an x86-64 processor without AVX2, a horizontal ramp in RGB888 doesn't fit the blanking.** When the Xeon was made to run that code, a line took about 6 µs at width 1920 and 11 µs at 3840. At 3840, the other formats took about 0.8 µs, and the other patterns 0.3 µs or less. test/hosts.sh shows how to link a program so that it runs that code.
+**The times in bold don't fit the blanking.** A horizontal ramp whose width is odd or over 16,384 takes a slower method. At 3840 on an older processor, only RGB888 misses, and the other formats take up to 0.83 µs.
 
 Where a horizontal ramp doesn't fit the blanking, fill it once and reuse the line, since its rows are all the same.
 
-Make one call before scanout starts, since the first is slower. Buffers that are aligned to 64 bytes are a little faster. A call may read back what it has written, so give it ordinary cached memory if time matters.
+Fill a line of each pattern before scanout starts, since a pattern's first call can take over 1 µs. A grid with very wide lines, or a buffer that isn't aligned to 64 bytes, can take about twice as long as the table says. A call may read back what it has written, so give it ordinary cached memory if time matters.
 
 The library is about 80 KB of code, and a call takes under 2 KB of stack if you link with `-Wl,-z,now`, as above. Without that, Linux's dynamic linker looks up `memset` and `memmove` during the first calls that need them. Those calls took about 3.5 KB on the Xeon, and may take more on another processor.
 
@@ -98,10 +100,11 @@ For every resolution, format and pattern (the claims are on `fill` in scanline.s
 The proofs are about the Stet code, and assume that the buffer really has the size that you give. The codes for the format and the pattern, and that the buffer doesn't overlap the other arguments, are checked on every call.
 
 ## What's only tested
-test/hosts.sh tests the built library from C. On x86-64, it runs the first three of these on the code for older processors, and on the code for AVX2 and for AVX-512 if the machine has them.
+test/hosts.sh tests the built library from C. On x86-64, it runs the first four of these on the code for older processors, and on the code for AVX2 and for AVX-512 if the machine has them.
 - Frames at awkward resolutions, and a random ramp at each length up to 16,500 against a plain loop.
 - That a bad code or an overlap stops a call before any write, and the messages of `describe`.
 - That a call takes under 2 KB of stack.
+- That no format takes over ten times as long as another.
 - That the library imports no allocator, and that dump.c writes the right pictures.
 
-slow/widest.sh checks a line of 2,147,483,647 pixels. Nothing checks the times or the code's size.
+slow/widest.sh checks a line of 2,147,483,647 pixels. Nothing checks the times themselves, or the code's size.

@@ -462,13 +462,29 @@ inline fn store_reflection(edit line: [u8], format: Format, far: Size, words: Ro
   match format {
     :rgb565 => for k in 0..lanes { line.store_le16(far + 2 * k, opposite[lanes - 1 - k]) }
     :xrgb8888 => for k in 0..lanes { line.store_le16(far + 2 * k, opposite[k ^ (lanes - 2)]) }
-
-    // The 21 whole pixels go last. The byte before them is a red that this row doesn't have.
-    :rgb888 => for i in 0..vector_size {
-      from = if i == 0 { 0 } else { (20 - (i - 1) / 3) * 3 + (i - 1) % 3 }
-      line[far + i] = u8.wrap(opposite[from / 2] >> (from % 2 * 8))
-    }
+    :rgb888 => store_row(edit line, far, reversed_rgb888(opposite))
   }
+}
+
+// The 21 whole pixels go last. The byte before them is a red that this row doesn't have.
+//
+// Without AVX2 there's no shuffle of bytes. But each low byte comes from a high one, and each high
+// byte from a low one, so two shuffles of words will do.
+inline fn reversed_rgb888(row: Row) -> Row {
+  claim every i in 0..vector_size { byte_of(result, i) == byte_of(row, source(:rgb888, i)) }
+
+  var for_low = zeros, for_high = zeros, words = zeros
+  for k in 0..lanes { for_low[k] = row[source_rgb888(2 * k) / 2] }
+  for k in 0..lanes { for_high[k] = row[source_rgb888(2 * k + 1) / 2] }
+  for k in 0..lanes { words[k] = (for_low[k] >> 8) | (for_high[k] <<% 8) }
+  words
+}
+
+// Which byte goes to byte number `i`.
+inline fn source_rgb888(i: Int) -> Int {
+  require 0 <= i < vector_size
+
+  if i == 0 { 1 } else { (20 - (i - 1) / 3) * 3 + (i - 1) % 3 }
 }
 
 // Returns the quotient and the remainder. Vectors can't divide, but they can multiply by the

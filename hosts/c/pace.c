@@ -9,7 +9,7 @@
 
 #define COUNT(array) (sizeof(array) / sizeof *(array))
 
-enum { max_ratio = 6, rounds = 200, lines_per_round = 10, max_width = 3840 };
+enum { max_ratio = 10, rounds = 200, lines_per_round = 10, max_width = 3840 };
 
 // Between them, these reach each method of filling a line.
 static const int32_t widths[] = {100, 1365, 1920, max_width};

@@ -42,7 +42,7 @@ spec fn source(format: Format, i: Int) -> Int {
 
   match format {
     :rgb565 => (31 - i / 2) * 2 + i % 2
-    :rgb888 => if i == 0 { 0 } else { (20 - (i - 1) / 3) * 3 + (i - 1) % 3 }
+    :rgb888 => if i == 0 { 1 } else { (20 - (i - 1) / 3) * 3 + (i - 1) % 3 }
     :xrgb8888 => (15 - i / 4) * 4 + i % 4
   }
 }
