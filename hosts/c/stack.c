@@ -9,7 +9,7 @@
 
 #define COUNT(array) (sizeof(array) / sizeof *(array))
 
-enum { limit = 2048, max_width = 16386 };
+enum { limit = 2048, limit_with_try = 2560, max_width = 16386 };
 
 static const int32_t widths[] = {3840, 1, 100, 1365, 1366, 7680, max_width};
 
@@ -34,6 +34,10 @@ static void call(void) {
   if (scanline_fill(line, 5, &resolution, format, pattern).kind != scanline_NothingOrProblem_ok) abort();
 }
 
+static void call_with_try(void) {
+  if (scanline_TRY(NULL, call()) != scanline_RETURNED) abort();
+}
+
 static void no_call(void) {}
 
 // Returns how many bytes were used of a stack whose top is `offset` bytes below a cache line's start.
@@ -56,7 +60,7 @@ static size_t depth(void (*function)(void), size_t offset) {
   return size - untouched;
 }
 
-int main(void) {
+static size_t peak_of(void (*function)(void)) {
   size_t peak = 0;
   for (size_t w = 0; w < COUNT(widths); w++) {
     for (size_t p = 0; p < COUNT(patterns); p++) {
@@ -66,13 +70,18 @@ int main(void) {
 
         // Vector code aligns its frame, so what it takes depends on where it starts.
         for (size_t offset = 0; offset < 64; offset += 16) {
-          size_t used = depth(call, offset) - depth(no_call, offset);
+          size_t used = depth(function, offset) - depth(no_call, offset);
           if (used > peak) peak = used;
         }
       }
     }
   }
 
-  printf("a call took up to %zu bytes of stack\n", peak);
-  return peak < limit ? 0 : 1;
+  return peak;
+}
+
+int main(void) {
+  size_t peak = peak_of(call), peak_with_try = peak_of(call_with_try);
+  printf("a call took up to %zu bytes of stack, or %zu inside scanline_TRY\n", peak, peak_with_try);
+  return peak < limit && peak_with_try < limit_with_try ? 0 : 1;
 }
