@@ -81,7 +81,7 @@ These are medians on a Xeon, in the slowest format and with the buffer in the ca
 
 Where a horizontal ramp doesn't fit the blanking, fill it once and reuse the line, since its rows are all the same.
 
-Fill a line of each pattern before scanout starts, since a pattern's first call can take over 1 µs. A grid with very wide lines, or a buffer that isn't aligned to 64 bytes, can take about twice as long as the table says. A call may read back what it has written, so give it ordinary cached memory if time matters.
+Fill a line of each pattern before scanout starts, since a pattern's first call can take over 1 µs. A grid with very wide lines, or a buffer that isn't aligned to 64 bytes, can take about twice as long as the table says. A call may read back and change what it has written. So the buffer has to be readable, and cached if time matters, and the controller mustn't fetch it until the call returns.
 
 The library is about 80 KB of code, and a call takes under 2 KB of stack, or 2.5 KB inside `scanline_TRY`, if you link with `-Wl,-z,now`, as above. Without that, Linux's dynamic linker looks up `memset` and `memmove` during the first calls that need them. Those calls took about 3.5 KB on the Xeon, and may take more on another processor.
 
@@ -102,7 +102,7 @@ The proofs are about the Stet code, and assume that the buffer really has the si
 ## What's only tested
 test/hosts.sh tests the built library from C. On x86-64, it runs the first four of these on the code for older processors, and on the code for AVX2 and for AVX-512 if the machine has them.
 - Frames at awkward resolutions, and a random ramp at each length up to 16,500 against a plain loop.
-- That a bad code or an overlap stops a call before any write, and the messages of `describe`.
+- That a bad code or an overlap stops a call before any write, and the answers of `describe` and `pixel_size`.
 - How much stack a call takes.
 - That no format takes over ten times as long as another.
 - That the library imports no allocator, and that dump.c writes the right pictures.
