@@ -216,9 +216,6 @@ pub proof fn ramps_have_even_bands(
   ramps_have_the_nearest_levels(ramp, format, length, channel, last)
   ramps_have_the_nearest_levels(ramp, format, length, channel, before)
   ramps_have_the_nearest_levels(ramp, format, length, channel, after)
-  spec span = Int(nearest(format, ramp.end, channel)) - nearest(format, ramp.start, channel)
-  prove if first_level == last_level { span.abs() * (last - first) < length - 1 }
-  prove if (level_after - level_before).abs() >= 2 { span.abs() * (after - before) > length - 1 }
 }
 
 pub proof fn swapping_the_colors_mirrors_a_ramp(
