@@ -1,4 +1,4 @@
-// Fills a display's scanlines with test patterns, one line at a time.
+// Fills a display's scanlines with test patterns, and marks them, one line at a time.
 
 // A panic would abort the C program.
 must not panic
@@ -7,6 +7,7 @@ import ./src/bars
 import ./src/grid { Grid }
 import ./src/pixel { Format, Length, Position }
 import ./src/ramp { Ramp }
+import ./src/stamp { Stamp }
 
 // A frame's size in pixels.
 pub data Resolution { width: i32, height: i32 }
@@ -53,8 +54,11 @@ spec fn Pattern.is_in(self, line: [u8], row: i32, resolution: Resolution, format
   }
 }
 
-// Why a line was refused.
-pub type Problem = bad_resolution | bad_row | bad_grid | short_buffer
+// What to draw on a line, so that one frame can be told from the next.
+pub data Marks { stamp: Stamp? = none }
+
+// Why a line was refused. A case's position is its code in C, so new ones go at the end.
+pub type Problem = bad_resolution | bad_row | bad_grid | short_buffer | bad_frame | bad_stamp
 
 // Returns a message for a person to read. It has no zero byte after it.
 export table describe(problem: Problem) -> Str {
@@ -62,6 +66,8 @@ export table describe(problem: Problem) -> Str {
   :bad_row        => "the row is outside the frame"
   :bad_grid       => "a grid's spacing and line width must be at least 1"
   :short_buffer   => "the buffer is too short for one line"
+  :bad_frame      => "the frame number is negative"
+  :bad_stamp      => "a stamp's cell width must be at least 1, and it must fit inside the frame's edges"
 }
 
 // Returns how many bytes a pixel takes. A line takes the width times that.
@@ -110,4 +116,26 @@ export fn fill(
     :horizontal_ramp(ramp) => ramp.fill_horizontal(edit line, format, width)
     :vertical_ramp(ramp) => ramp.fill_vertical(edit line, format, width, height, row)
   }
+}
+
+// Draws one row of a frame's marks on the line at the start of the buffer, and leaves every other
+// pixel alone. Frames and rows can come in any order. A call that fails writes nothing.
+export fn mark(
+  edit buffer: [u8],
+  row: i32,
+  resolution: Resolution,
+  format: Format,
+  frame: Int,
+  marks: Marks,
+) fails Problem {
+  Resolution { width, height } = resolution
+  if width < 1 or height < 1 { fail :bad_resolution }
+  if not 0 <= row < height { fail :bad_row }
+  if frame < 0 { fail :bad_frame }
+  if marks.stamp is some(stamp) and not stamp.fits(width, height) { fail :bad_stamp }
+  line_size = Int(width) * format.pixel_size
+  if buffer.size < line_size { fail :short_buffer }
+
+  edit line = buffer[..line_size]
+  if marks.stamp is some(stamp) { stamp.draw(edit line, format, width, height, row, frame) }
 }

@@ -66,6 +66,8 @@ test describe {
   :bad_row        => "the row is outside the frame"
   :bad_grid       => "a grid's spacing and line width must be at least 1"
   :short_buffer   => "the buffer is too short for one line"
+  :bad_frame      => "the frame number is negative"
+  :bad_stamp      => "a stamp's cell width must be at least 1, and it must fit inside the frame's edges"
 }
 
 test "a whole line is written, and no more" (format: Format, pattern: ValidPattern, width: Width) {
@@ -257,3 +259,92 @@ test "the tallest ramps still reach their ends" (ramp: Ramp, format: Format) {
   expect row_of(pattern, format, 1, height, 0) == [Int(format.encode(ramp.start))]
   expect row_of(pattern, format, 1, height, height - 1) == [Int(format.encode(ramp.end))]
 }
+
+// Marks
+
+const last_frame = 9_223_372_036_854_775_807
+
+fn size_of(width: i32, height: i32) -> Resolution { Resolution { width, height } }
+
+// Marks a line whose bytes are all A5, and reads it back as a number for each pixel.
+fn marked(marks: Marks, format: Format, resolution: Resolution, frame: Int, row: i32) -> List<Int> {
+  size = pixel_size(format)
+  var line = List.filled(Int(resolution.width) * size, u8(0xa5))
+  mark(edit line, row, resolution, format, frame, marks)
+  line.chunks(size).map(word)
+}
+
+test "a call with no marks changes nothing" (format: Format, width: Width, height: Width) {
+  line = marked(Marks {}, format, size_of(width, height), 0, height / 2)
+  expect line.all(pixel => pixel == format.pixel_of_bytes(0xa5))
+}
+
+// Stamps
+
+fn stamp_of(cell_width: i32) -> Marks { Marks { stamp: Stamp { cell_width } } }
+
+// Reads a marked line in XRGB8888, with 1 for white, 0 for black and . for a pixel that's
+// untouched.
+fn stamp_text(cell_width: i32, resolution: Resolution, frame: Int, row: i32) -> Text {
+  marked(stamp_of(cell_width), :xrgb8888, resolution, frame, row)
+    .map(pixel => match pixel {
+      0x00ff_ffff => "1"
+      0 => "0"
+      0xa5a5_a5a5 => "."
+      else => "?"
+    })
+    .join("")
+}
+
+fn unspaced(text: Str) -> Text { text.replace(" ", "") }
+
+expect stamp_text(1, size_of(36, 8), 5, 6) == unspaced(". 10 0000000000000111 0000000000000110 .")
+expect stamp_text(1, size_of(36, 8), 65_535, 6)[3..19] == "1000000000000000"
+expect stamp_text(1, size_of(36, 8), 65_536, 6)[3..19] == "0000000000000000"
+expect stamp_text(1, size_of(36, 8), last_frame, 6)[3..19] == "1000000000000000"
+
+expect stamp_text(1, size_of(36, 70_000), 0, 65_541)
+  == unspaced(". 10 0000000000000000 0000000000000101 .")
+
+test "the first and last rows have no stamp" {
+  expect stamp_text(1, size_of(36, 8), 5, i32(each(0, 7))) == ".".repeat(36)
+}
+
+test "a camera can read the frame and the row back" (format: Format, number: u32, above: u32) {
+  cell_width = each(1, 2, 7, 16, 22, 33)
+  (frame, row) = (Int(number) * 1_000_003, i32(1 + above % 0x7fff_fffd))
+  resolution = size_of(i32(34 * cell_width + 3), 0x7fff_ffff)
+  line = marked(stamp_of(i32(cell_width)), format, resolution, frame, row)
+  expect [line[0]] + line.last_items(2) == List.filled(3, Int(format.pixel_of_bytes(0xa5)))
+
+  cells = line[1..line.size - 2].chunks(cell_width).map(cell => {
+    expect cell.all(pixel => pixel == 0) or cell.all(pixel => pixel == format.encode(white))
+    if cell[0] == 0 { 0 } else { 1 }
+  })
+
+  // In Gray code, a 1 says that a bit differs from the one before it.
+  var frame_read = 0, row_read = 0
+  for cell in cells[2..18] { frame_read = frame_read * 2 + (frame_read + cell) % 2 }
+  for cell in cells[18..] { row_read = row_read * 2 + cell }
+  expect cells[..2] == [1, 0]
+  expect (frame_read, row_read) == (frame % 65_536, Int(row) % 65_536)
+}
+
+test "a stamp that doesn't fit is refused, even on a row that it doesn't cross" {
+  (cell_width, width, height) = each(
+    (1, 35, 8),
+    (1, 36, 2),
+    (4, 137, 8),
+    (0, 36, 8),
+    (-1, 36, 8),
+    (0x7fff_ffff, 36, 8),
+    (126_322_568, 36, 8),  // In 32 bits, 34 of these would come to 16.
+  )
+
+  var buffer = List.filled(400, u8(0xa5))
+  (resolution, marks) = (size_of(i32(width), i32(height)), stamp_of(i32(cell_width)))
+  expect mark(edit buffer, i32(each(0, 1)), resolution, :rgb565, 0, marks) fails :bad_stamp
+  expect buffer.all(byte => byte == 0xa5)
+}
+
+expect marked(stamp_of(4), :rgb565, size_of(138, 3), 0, 1)[136..] == [0xffff, 0xa5a5]

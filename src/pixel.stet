@@ -25,6 +25,9 @@ pub type Pixel = u32
 pub type Length = Int where 1 <= it <= 0x7fff_ffff
 pub type Position = Int where 0 <= it <= 0x7fff_ffff
 
+// A frame's number. C gives it as int64_t.
+pub type Frame = Int where it >= 0
+
 pub spec fn Format.has_levels(self, levels: Levels) -> Bool {
   levels.red <= @max_red and levels.green <= @max_green and levels.blue <= @max_blue
 }

@@ -245,12 +245,20 @@ static bool says(scanline_Problem problem, const char *message) {
   return text.size == strlen(message) && memcmp(text.data, message, text.size) == 0;
 }
 
+// Programs that are already built, and their logs, have these numbers.
+_Static_assert(scanline_Problem_bad_resolution == 0 && scanline_Problem_bad_row == 1
+               && scanline_Problem_bad_grid == 2 && scanline_Problem_short_buffer == 3,
+               "a problem's code has changed");
+
 static void check_messages(void) {
   CHECK(says(scanline_Problem_bad_resolution, "the width and the height must be at least 1"));
   CHECK(says(scanline_Problem_bad_row, "the row is outside the frame"));
   CHECK(says(scanline_Problem_bad_grid, "a grid's spacing and line width must be at least 1"));
   CHECK(says(scanline_Problem_short_buffer, "the buffer is too short for one line"));
-  CHECK(scanline_TRY(NULL, scanline_describe(scanline_Problem_short_buffer + 1)) == scanline_PANICKED);
+  CHECK(says(scanline_Problem_bad_frame, "the frame number is negative"));
+  CHECK(says(scanline_Problem_bad_stamp,
+             "a stamp's cell width must be at least 1, and it must fit inside the frame's edges"));
+  CHECK(scanline_TRY(NULL, scanline_describe(scanline_Problem_bad_stamp + 1)) == scanline_PANICKED);
 }
 
 int main(void) {
