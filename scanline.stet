@@ -5,6 +5,7 @@ must not panic
 
 import ./src/bars
 import ./src/grid { Grid }
+import ./src/moving_box { Area, MovingBox }
 import ./src/pixel { Format, Length, Position }
 import ./src/ramp { Ramp }
 import ./src/stamp { Stamp }
@@ -55,10 +56,25 @@ spec fn Pattern.is_in(self, line: [u8], row: i32, resolution: Resolution, format
 }
 
 // What to draw on a line, so that one frame can be told from the next.
-pub data Marks { stamp: Stamp? = none }
+pub data Marks { stamp: Stamp? = none, box: MovingBox? = none }
+
+// The box stays off the frame's first and last row and column, and off the stamp's columns.
+fn Marks.box_area(self, width: Length, height: Length) -> Area {
+  require if @stamp is some(stamp) { stamp.fits(width, height) } else { true }
+
+  left = if @stamp is some(stamp) { stamp.end() } else { 1 }
+  Area { left, top: 1, right: width - 1, bottom: height - 1 }
+}
 
 // Why a line was refused. A case's position is its code in C, so new ones go at the end.
-pub type Problem = bad_resolution | bad_row | bad_grid | short_buffer | bad_frame | bad_stamp
+pub type Problem =
+  | bad_resolution
+  | bad_row
+  | bad_grid
+  | short_buffer
+  | bad_frame
+  | bad_stamp
+  | bad_box
 
 // Returns a message for a person to read. It has no zero byte after it.
 export table describe(problem: Problem) -> Str {
@@ -68,6 +84,7 @@ export table describe(problem: Problem) -> Str {
   :short_buffer   => "the buffer is too short for one line"
   :bad_frame      => "the frame number is negative"
   :bad_stamp      => "a stamp's cell width must be at least 1, and it must fit inside the frame's edges"
+  :bad_box        => "a box's size must be at least 1 and its steps at least 0, with room for a step"
 }
 
 // Returns how many bytes a pixel takes. A line takes the width times that.
@@ -133,9 +150,12 @@ export fn mark(
   if not 0 <= row < height { fail :bad_row }
   if frame < 0 { fail :bad_frame }
   if marks.stamp is some(stamp) and not stamp.fits(width, height) { fail :bad_stamp }
+  area = marks.box_area(width, height)
+  if marks.box is some(box) and not box.fits(area) { fail :bad_box }
   line_size = Int(width) * format.pixel_size
   if buffer.size < line_size { fail :short_buffer }
 
   edit line = buffer[..line_size]
   if marks.stamp is some(stamp) { stamp.draw(edit line, format, width, height, row, frame) }
+  if marks.box is some(box) { box.draw(edit line, format, area, row, frame) }
 }

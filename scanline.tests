@@ -68,6 +68,7 @@ test describe {
   :short_buffer   => "the buffer is too short for one line"
   :bad_frame      => "the frame number is negative"
   :bad_stamp      => "a stamp's cell width must be at least 1, and it must fit inside the frame's edges"
+  :bad_box        => "a box's size must be at least 1 and its steps at least 0, with room for a step"
 }
 
 test "a whole line is written, and no more" (format: Format, pattern: ValidPattern, width: Width) {
@@ -348,3 +349,155 @@ test "a stamp that doesn't fit is refused, even on a row that it doesn't cross" 
 }
 
 expect marked(stamp_of(4), :rgb565, size_of(138, 3), 0, 1)[136..] == [0xffff, 0xa5a5]
+
+// Boxes
+
+const gray = Color { red: 0x80, green: 0x80, blue: 0x80 }
+
+fn box_of(width: i32, height: i32, step_across: i32, step_down: i32) -> MovingBox {
+  MovingBox { width, height, step_across, step_down, color: gray }
+}
+
+const small_box = Marks { box: box_of(3, 2, 2, 1) }
+
+// Finds the first gray pixel of a frame in RGB565, as a column and a row.
+fn corner(marks: Marks, resolution: Resolution, frame: Int) -> (Int, Int)? {
+  var line = List.filled(Int(resolution.width) * 2, u8(0xa5))
+  for row in 0..resolution.height {
+    mark(edit line, row, resolution, :rgb565, frame, marks)
+    if line.find_bytes([0x10, 0x84]) is some(at) { return (at / 2, Int(row)) }
+  }
+
+  none
+}
+
+test "the box turns round where a whole step doesn't fit" {
+  corners = [(1, 1), (3, 2), (5, 1), (7, 2), (5, 1), (3, 2), (1, 1), (3, 2)]
+  for frame, expected in corners { expect corner(small_box, size_of(12, 5), frame) == expected }
+}
+
+test "the box changes only its own pixels" (format: Format) {
+  row = i32(each(0..5))
+  var expected = List.filled(12, Int(format.pixel_of_bytes(0xa5)))
+  if row is 2 | 3 { expected[7..=9].fill(Int(format.encode(gray))) }
+  expect marked(small_box, format, size_of(12, 5), 3, row) == expected
+}
+
+test "each direction turns by itself" {
+  (frame, expected) =
+    each((231, (1849, 925)), (232, (1841, 929)), (254, (1665, 1009)), (462, (1, 177)))
+  expect corner(Marks { box: box_of(64, 64, 8, 4) }, size_of(1920, 1080), frame) == expected
+}
+
+test "the box stays to the right of the stamp, up to the last frame" {
+  marks = Marks { ..stamp_of(4), box: box_of(32, 766, 16, 0) }
+  (frame, left) = each((0, 137), (74, 1321), (75, 1305), (last_frame, 1241))
+  expect corner(marks, size_of(1366, 768), frame) == (left, 1)
+
+  line = marked(marks, :rgb565, size_of(1366, 768), frame, 766)
+  expect line[..137] == marked(stamp_of(4), :rgb565, size_of(1366, 768), frame, 766)[..137]
+  expect line[left..left + 32].all(pixel => pixel == 0x8410)
+  expect line.count(pixel => pixel == 0xa5a5) == 1366 - 136 - 32
+}
+
+// A slow model of one direction, which takes the box through every frame. It may cover `low` to
+// `high`, including both.
+fn walked(low: Int, high: Int, size: Int, step: Int, frame: Int) -> Int {
+  var at = low, move = step
+  for _ in 0..frame {
+    if at + move < low or at + move + size - 1 > high { move = -move }
+    at += move
+  }
+
+  at
+}
+
+type Small = i32 where 0 <= it <= 12
+
+test "the box is where a walk through every frame takes it" (
+  size: (Small, Small),
+  step: (Small, Small),
+  spare: (Small, Small),
+  frame: u8,
+) {
+  box = box_of(size.0 + 1, size.1 + 1, step.0, step.1)
+  (marks, low) = each((Marks { box }, 1), (Marks { ..stamp_of(2), box }, 69))
+  width = low + box.width + box.step_across + 3 * spare.0 + 1
+  height = 1 + box.height + box.step_down + 3 * spare.1 + 1
+  left = walked(low, width - 2, box.width, box.step_across, frame)
+  top = walked(1, height - 2, box.height, box.step_down, frame)
+
+  resolution = size_of(i32(width), height)
+  for row in 0..height {
+    var expected = marked(Marks { ..marks, box: none }, :rgb565, resolution, frame, row)
+    if top <= row < top + box.height { expected[left..left + box.width].fill(0x8410) }
+    expect marked(marks, :rgb565, resolution, frame, row) == expected
+  }
+}
+
+test "the box can cross the tallest frame" {
+  (step, frame, top) = each(
+    (1, 0x7fff_fffc, 0x7fff_fffd),
+    (1, 0x7fff_fffd, 0x7fff_fffc),
+    (1, 0xffff_fff8, 1),
+    (0x7fff_fffc, last_frame, 0x7fff_fffd),
+  )
+
+  (marks, resolution) = (Marks { box: box_of(1, 1, 0, i32(step)) }, size_of(3, 0x7fff_ffff))
+  for row in top - 1..=top + 1 {
+    expect (marked(marks, :rgb565, resolution, frame, i32(row))[1] == 0x8410) == (row == top)
+  }
+}
+
+expect corner(Marks { box: box_of(3, 2, 7, 1) }, size_of(12, 5), 1) == (8, 2)
+expect corner(Marks { box: box_of(10, 3, 0, 0) }, size_of(12, 5), 9) == (1, 1)
+
+test "a box that can't take a step is refused, even on a row that it doesn't cross" {
+  (marks, resolution) = each(
+    (Marks { ..stamp_of(1), box: box_of(1, 1, 0, 0) }, size_of(36, 8)),
+    (Marks { box: box_of(1, 1, 0, 0) }, each(size_of(1, 5), size_of(2, 5), size_of(12, 2))),
+    (Marks { box: box_of(3, 2, each(8, -1, 0x7fff_ffff), 1) }, size_of(12, 5)),
+    (Marks { box: box_of(3, 2, 2, each(2, -1, 0x7fff_ffff)) }, size_of(12, 5)),
+    (Marks { box: box_of(each(11, 0, -1), 2, 0, 1) }, size_of(12, 5)),
+    (Marks { box: box_of(3, each(4, 0, -1), 2, 0) }, size_of(12, 5)),
+  )
+
+  var buffer = List.filled(72, u8(0xa5))
+  expect mark(edit buffer, i32(each(0, 1)), resolution, :rgb565, 0, marks) fails :bad_box
+  expect buffer.all(byte => byte == 0xa5)
+}
+
+// What marking does with the buffer
+
+test "marking needs the whole line, even where no mark reaches" {
+  var buffer = List.filled(35, u8(0xa5))
+  marks = each(small_box, Marks {})
+  expect mark(edit buffer, i32(each(0, 1)), size_of(12, 5), :rgb888, 0, marks) fails :short_buffer
+  expect buffer.all(byte => byte == 0xa5)
+}
+
+expect marked(Marks {}, :rgb888, size_of(12, 5), 0, 1) == List.filled(12, 0xa5a5a5)
+
+test "a call to mark with several problems names the first" {
+  (width, height) = each((40, 5), (0, 5), (40, 0))
+  (row, frame, cell_width) = (each(1, -1, 5), each(0, -1), each(1, 0))
+  (box_width, buffer_size) = (each(1, 0), each(80, 79, 0))
+  problems = [
+    (width == 0 or height == 0, Problem.bad_resolution),
+    (row != 1, Problem.bad_row),
+    (frame == -1, Problem.bad_frame),
+    (cell_width == 0, Problem.bad_stamp),
+    (box_width == 0, Problem.bad_box),
+    (buffer_size < 80, Problem.short_buffer),
+  ]
+
+  var buffer = List.filled(buffer_size, u8(0xa5))
+  resolution = size_of(i32(width), i32(height))
+  marks = Marks { ..stamp_of(i32(cell_width)), box: box_of(i32(box_width), 1, 1, 1) }
+  if problems.first_where(((is_present, _)) => is_present) is some((_, problem)) {
+    expect mark(edit buffer, i32(row), resolution, :rgb565, frame, marks) fails (problem)
+    expect buffer.all(byte => byte == 0xa5)
+  } else {
+    expect mark(edit buffer, i32(row), resolution, :rgb565, frame, marks) succeeds
+  }
+}
