@@ -1,6 +1,6 @@
 // A row of black and white cells that tells a camera which frame and row a line came from.
 
-import ./pixel { Format, Frame, Length, Position, black, white }
+import ./pixel { Format, Frame, Length, Pixel, Position, white }
 import ./runs
 
 // The stamp starts in column 1 of every row but the first and last. It has 34 cells, white for 1
@@ -37,10 +37,12 @@ pub fn Stamp.draw(
   if not 1 <= row < height - 1 { return }
 
   cells = cells_for(frame, row)
+  ink = format.encode(white)
   for cell in 0..cell_count {
     start = 1 + cell * @cell_width
-    is_white = (cells >> (cell_count - 1 - cell)) % 2 == 1
-    pixel = format.encode(if is_white { white } else { black })
+
+    // Black is 0. A branch on each bit would often be mispredicted, which doubles the time.
+    pixel = Pixel((cells >> (cell_count - 1 - cell)) % 2) * ink
     runs.paint(edit line, format, start, start + @cell_width, pixel)
   }
 }

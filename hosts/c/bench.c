@@ -1,4 +1,4 @@
-// Prints how long one line takes to fill, for each pattern and format at some common widths.
+// Prints how long one line takes to fill or to mark, in each format at some common widths.
 #include "scanline.h"
 
 #include <stdio.h>
@@ -17,9 +17,10 @@ static int compare(const void *a, const void *b) {
   return (*(const double *)a > *(const double *)b) - (*(const double *)a < *(const double *)b);
 }
 
+static _Alignas(64) uint8_t buffer[max_width * 4];
+
 // Returns the median round's time for a line.
 static double time_line(int32_t width, scanline_Format format, const scanline_Pattern *pattern) {
-  static _Alignas(64) uint8_t buffer[max_width * 4];
   scanline_MutableBytes line = {.data = buffer, .size = sizeof buffer};
   scanline_Resolution resolution = {.width = width, .height = 1080};
   double times[rounds];
@@ -29,6 +30,35 @@ static double time_line(int32_t width, scanline_Format format, const scanline_Pa
     for (int i = 0; i < lines_per_round; i++) {
       // Row 5 crosses the grids' lines. A row that lies along one would be quicker.
       if (scanline_fill(line, 5, &resolution, format, pattern).kind != scanline_NothingOrProblem_ok) abort();
+    }
+
+    times[round] = (now_ns() - start) / lines_per_round;
+  }
+
+  qsort(times, rounds, sizeof *times, compare);
+  return times[rounds / 2];
+}
+
+// The same for marks. Each line has its own frame and row, so that the processor can't learn the
+// stamp's cells, and the box is tall enough to cross them all.
+static double time_marks(int32_t width, scanline_Format format, int32_t cell_width, int32_t box_width) {
+  scanline_MutableBytes line = {.data = buffer, .size = sizeof buffer};
+  scanline_Resolution resolution = {.width = width, .height = 1080};
+  scanline_MovingBox box = {.width = box_width, .height = 1070, .step_across = 7, .step_down = 4, .color = {255, 0, 10}};
+  scanline_Marks marks = {
+    .stamp = {.is_some = cell_width > 0, .value = {.cell_width = cell_width}},
+    .box = {.is_some = box_width > 0, .value = box},
+  };
+  double times[rounds];
+  uint64_t random = 1;
+
+  for (int round = 0; round < rounds; round++) {
+    double start = now_ns();
+    for (int i = 0; i < lines_per_round; i++) {
+      random = random * 6364136223846793005u + 1442695040888963407u;
+      int32_t row = 10 + (int32_t)(random >> 54);
+      int64_t frame = (int64_t)(random >> 16);
+      if (scanline_mark(line, row, &resolution, format, frame, &marks).kind != scanline_NothingOrProblem_ok) abort();
     }
 
     times[round] = (now_ns() - start) / lines_per_round;
@@ -53,6 +83,10 @@ int main(void) {
     {"hramp", {.kind = scanline_Pattern_horizontal_ramp, .horizontal_ramp = ramp}},
     {"vramp", {.kind = scanline_Pattern_vertical_ramp, .vertical_ramp = ramp}},
   };
+  const struct { const char *name; int32_t cell_width, box_width; } marks[] = {
+    {"stamp 1", 1, 0}, {"stamp 4", 4, 0}, {"stamp 8", 8, 0}, {"stamp 21", 21, 0}, {"stamp 40", 40, 0},
+    {"box 64", 0, 64}, {"box 1024", 0, 1024}, {"both 8 64", 8, 64},
+  };
 
   printf("%-20s", "ns a line, at width");
   for (size_t w = 0; w < sizeof widths / sizeof *widths; w++) printf("%8d", widths[w]);
@@ -63,6 +97,17 @@ int main(void) {
       printf("%-11s%-9s", patterns[p].name, formats[f].name);
       for (size_t w = 0; w < sizeof widths / sizeof *widths; w++) {
         printf("%8.0f", time_line(widths[w], formats[f].format, &patterns[p].pattern));
+      }
+
+      putchar('\n');
+    }
+  }
+
+  for (size_t m = 0; m < sizeof marks / sizeof *marks; m++) {
+    for (size_t f = 0; f < sizeof formats / sizeof *formats; f++) {
+      printf("%-11s%-9s", marks[m].name, formats[f].name);
+      for (size_t w = 0; w < sizeof widths / sizeof *widths; w++) {
+        printf("%8.0f", time_marks(widths[w], formats[f].format, marks[m].cell_width, marks[m].box_width));
       }
 
       putchar('\n');
