@@ -77,3 +77,68 @@ expect_exit 2 4 2147483648 rgb888 bars
 expect_exit 2 4 4 yuv bars
 expect_exit 2 4 4 rgb888 grid 4
 expect_exit 2 4 4 rgb888 hramp 000000 white
+
+# Marks
+
+expect_frame "000000 000000 000000 000000 000000 ff0000 000000 000000 000000 000000 000000 000000" \
+  4 3 rgb565 vramp 000000 000000 box 1 1 1 0 ff0000
+expect_frame "000000 000000 000000 000000 000000 000000 ff0000 000000 000000 000000 000000 000000" \
+  4 3 rgb565 vramp 000000 000000 frame 9223372036854775807 box 1 1 1 0 ff0000
+
+# Prints a picture's pixels as RRGGBB, a row to a line.
+rows_of() {
+  tail -n +4 "$1" | od -An -v -tx1 -w"$(($2 * 3))" | sed -E 's/ (..) (..) (..)/\1\2\3 /g'
+}
+
+# The plain picture's checksum is from before there were marks.
+dist/dump 853 481 rgb888 grid 32 2 > dist/plain.ppm
+test "$(cksum < dist/plain.ppm)" = "1188457994 1230894"
+dist/dump 853 481 rgb888 grid 32 2 frame 100 | cmp - dist/plain.ppm
+
+# The marked picture is the plain one with a box, and a stamp on each inner row. In Gray code, frame
+# 100 is 1010110.
+dist/dump 853 481 rgb888 grid 32 2 frame 100 stamp 2 box 40 30 9 7 ff0000 > dist/marked.ppm
+rows_of dist/plain.ppm 853 | awk '{
+  row = NR - 1
+  cells = "10" "0000000001010110"
+  for (bit = 32768; bit >= 1; bit /= 2) cells = cells int(row / bit) % 2
+  for (x = 0; x < NF; x++) {
+    pixel = $(x + 1)
+    if (row >= 1 && row <= 479 && x >= 1 && x <= 68) {
+      pixel = substr(cells, int((x + 1) / 2), 1) == "1" ? "ffffff" : "000000"
+    }
+    if (row >= 197 && row <= 226 && x >= 645 && x <= 684) pixel = "ff0000"
+    printf "%s ", pixel
+  }
+  print ""
+}' > dist/expected.txt
+rows_of dist/marked.ppm 853 | cmp - dist/expected.txt
+
+# Checks that dump prints a reason and no picture.
+expect_refusal() {
+  reason=$1
+  shift
+  expect_exit 1 "$@"
+  got=$(dist/dump "$@" 2>&1) || true
+  test "$got" = "dump: $reason" || { echo "dump $*: printed $got" >&2; exit 1; }
+}
+
+expect_refusal "a stamp's cell width must be at least 1, and it must fit inside the frame's edges" \
+  35 8 rgb888 bars stamp 1
+expect_refusal "a box's size must be at least 1 and its steps at least 0, with room for a step" \
+  12 5 rgb888 bars box 3 2 8 1 ff0000
+
+expect_exit 0 36 8 rgb888 bars frame 0 stamp 1
+expect_exit 2 36 8 rgb888 bars 1
+expect_exit 2 36 8 rgb888 bars frame
+expect_exit 2 36 8 rgb888 bars frame ""
+expect_exit 2 36 8 rgb888 bars frame -1
+expect_exit 2 36 8 rgb888 bars frame 9223372036854775808
+expect_exit 2 36 8 rgb888 bars frame 1 frame 2
+expect_exit 2 36 8 rgb888 bars stamp 0
+expect_exit 2 36 8 rgb888 bars stamp 1 frame 2
+expect_exit 2 40 8 rgb888 bars box 1 1 0 0 ff0000 stamp 1
+expect_exit 2 36 8 rgb888 bars box 1 1 0 0
+expect_exit 2 36 8 rgb888 bars box 0 1 0 0 ff0000
+expect_exit 2 36 8 rgb888 bars box 1 1 -1 0 ff0000
+expect_exit 2 36 8 rgb888 bars box 1 1 0 2147483648 ff0000

@@ -7,9 +7,10 @@
 #include <string.h>
 
 static _Noreturn void usage(void) {
-  fputs("usage: dump WIDTH HEIGHT FORMAT PATTERN > frame.ppm\n"
+  fputs("usage: dump WIDTH HEIGHT FORMAT PATTERN [frame N] [stamp CELL] [box BOX] > frame.ppm\n"
         "  FORMAT   rgb565 | rgb888 | xrgb8888\n"
-        "  PATTERN  bars | grid SPACING LINE_WIDTH | hramp RRGGBB RRGGBB | vramp RRGGBB RRGGBB\n",
+        "  PATTERN  bars | grid SPACING LINE_WIDTH | hramp RRGGBB RRGGBB | vramp RRGGBB RRGGBB\n"
+        "  BOX      WIDTH HEIGHT ACROSS DOWN RRGGBB\n",
         stderr);
   exit(2);
 }
@@ -19,14 +20,17 @@ static _Noreturn void fail(const char *what) {
   exit(1);
 }
 
-// Every number here is a size, so it's at least 1.
-static int32_t parse_size(const char *text) {
+static int64_t parse_number(const char *text, int64_t min, int64_t max) {
   char *end;
   errno = 0;
-  long number = strtol(text, &end, 10);
-  if (errno != 0 || *end != '\0' || number < 1 || number > INT32_MAX) usage();
-  return (int32_t)number;
+  long long number = strtoll(text, &end, 10);
+  if (errno != 0 || end == text || *end != '\0' || number < min || number > max) usage();
+  return number;
 }
+
+static int32_t parse_size(const char *text) { return (int32_t)parse_number(text, 1, INT32_MAX); }
+
+static int32_t parse_step(const char *text) { return (int32_t)parse_number(text, 0, INT32_MAX); }
 
 static scanline_Color parse_color(const char *text) {
   if (strlen(text) != 6 || strspn(text, "0123456789abcdefABCDEF") != 6) usage();
@@ -64,6 +68,41 @@ static scanline_Pattern parse_pattern(int count, char **words) {
   usage();
 }
 
+typedef struct {
+  int64_t frame;
+  scanline_Marks marks;
+} Additions;
+
+// Reads the words after the pattern.
+static Additions parse_additions(int count, char **words) {
+  Additions additions = {0};
+  if (count >= 2 && strcmp(words[0], "frame") == 0) {
+    additions.frame = parse_number(words[1], 0, INT64_MAX);
+    count -= 2, words += 2;
+  }
+
+  if (count >= 2 && strcmp(words[0], "stamp") == 0) {
+    scanline_Stamp stamp = {.cell_width = parse_size(words[1])};
+    additions.marks.stamp = (scanline_StampOrNone){.is_some = true, .value = stamp};
+    count -= 2, words += 2;
+  }
+
+  if (count >= 6 && strcmp(words[0], "box") == 0) {
+    scanline_MovingBox box = {
+      .width = parse_size(words[1]),
+      .height = parse_size(words[2]),
+      .step_across = parse_step(words[3]),
+      .step_down = parse_step(words[4]),
+      .color = parse_color(words[5]),
+    };
+    additions.marks.box = (scanline_MovingBoxOrNone){.is_some = true, .value = box};
+    count -= 6;
+  }
+
+  if (count != 0) usage();
+  return additions;
+}
+
 // Scales a level to 8 bits, as a panel would.
 static int widen(int level, int max_level) { return (level * 255 + max_level / 2) / max_level; }
 
@@ -84,22 +123,30 @@ int main(int argc, char **argv) {
   if (argc < 5) usage();
   scanline_Resolution resolution = {.width = parse_size(argv[1]), .height = parse_size(argv[2])};
   scanline_Format format = parse_format(argv[3]);
-  scanline_Pattern pattern = parse_pattern(argc - 4, argv + 4);
+  int pattern_end = strcmp(argv[4], "bars") == 0 ? 5 : 7;
+  if (argc < pattern_end) usage();
+  scanline_Pattern pattern = parse_pattern(pattern_end - 4, argv + 4);
+  Additions additions = parse_additions(argc - pattern_end, argv + pattern_end);
 
   size_t pixel_size = (size_t)scanline_pixel_size(format);
   size_t line_size = (size_t)resolution.width * pixel_size;
   scanline_MutableBytes line = {.data = malloc(line_size), .size = line_size};
   if (line.data == NULL) fail("dump: can't allocate a line");
 
-  printf("P6\n%d %d\n255\n", resolution.width, resolution.height);
   for (int32_t row = 0; row < resolution.height; row++) {
     scanline_NothingOrProblem result = scanline_fill(line, row, &resolution, format, &pattern);
+    if (result.kind == scanline_NothingOrProblem_ok) {
+      result = scanline_mark(line, row, &resolution, format, additions.frame, &additions.marks);
+    }
+
     if (result.kind == scanline_NothingOrProblem_failed) {
       scanline_Str why = scanline_describe(result.failed);
       fprintf(stderr, "dump: %.*s\n", (int)why.size, why.data);
       return 1;
     }
 
+    // If any row is refused, the first one is, so a refusal leaves no broken picture.
+    if (row == 0) printf("P6\n%d %d\n255\n", resolution.width, resolution.height);
     for (size_t at = 0; at < line.size; at += pixel_size) put_pixel(format, line.data + at);
     if (ferror(stdout)) fail("dump: can't write the frame");
   }
