@@ -14,9 +14,10 @@ compile() {
 }
 
 check_build() {
-  for program in check ramps stack pace; do compile $program "$@"; done
+  for program in check ramps marks stack pace; do compile $program "$@"; done
   dist/check
   dist/ramps 1
+  dist/marks
   dist/stack
   dist/pace
 }

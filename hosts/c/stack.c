@@ -1,4 +1,4 @@
-// Checks how much stack a call takes, for each pattern and format at widths that reach each method.
+// Checks how much stack a call takes, for each pattern, mark and format at widths that reach each method.
 // Each call runs on a painted stack, and the lowest byte that changed shows how deep it went. Link
 // it as README.md shows, since the first calls count too.
 #include "scanline.h"
@@ -23,15 +23,31 @@ static const scanline_Pattern patterns[] = {
   {.kind = scanline_Pattern_vertical_ramp, .vertical_ramp = {{230, 40, 150}, {20, 210, 90}}},
 };
 
-// The call to measure.
+#define STAMP(cell_width) .stamp = {true, {cell_width}}
+#define BOX(width, ...) .box = {true, {width, 100, 3, 2, {__VA_ARGS__}}}
+
+// These all fit at the greatest width, and cross the row that's marked.
+static const scanline_Marks all_marks[] = {
+  {STAMP(1), BOX(1, 230, 40, 150)},
+  {STAMP(15), BOX(100, 230, 40, 150)},
+  {STAMP(40), BOX(2000, 255, 255, 255)},
+  {STAMP(481)},
+  {BOX(2000, 230, 40, 150)},
+  {BOX(16000, 230, 40, 150)},
+};
+
+// The call to measure. It fills the line if there's a pattern, and otherwise marks it.
 static scanline_Resolution resolution;
 static scanline_Format format;
 static const scanline_Pattern *pattern;
+static const scanline_Marks *marks;
 
 static void call(void) {
   static uint8_t buffer[max_width * 4];
   scanline_MutableBytes line = {.data = buffer, .size = sizeof buffer};
-  if (scanline_fill(line, 5, &resolution, format, pattern).kind != scanline_NothingOrProblem_ok) abort();
+  scanline_NothingOrProblem result = pattern != NULL ? scanline_fill(line, 5, &resolution, format, pattern)
+                                                     : scanline_mark(line, 5, &resolution, format, 1, marks);
+  if (result.kind != scanline_NothingOrProblem_ok) abort();
 }
 
 static void call_with_try(void) {
@@ -60,21 +76,31 @@ static size_t depth(void (*function)(void), size_t offset) {
   return size - untouched;
 }
 
+static void raise_peak(size_t *peak, void (*function)(void)) {
+  for (format = 0; format <= scanline_Format_xrgb8888; format++) {
+    // Vector code aligns its frame, so what it takes depends on where it starts.
+    for (size_t offset = 0; offset < 64; offset += 16) {
+      size_t used = depth(function, offset) - depth(no_call, offset);
+      if (used > *peak) *peak = used;
+    }
+  }
+}
+
 static size_t peak_of(void (*function)(void)) {
   size_t peak = 0;
   for (size_t w = 0; w < COUNT(widths); w++) {
     for (size_t p = 0; p < COUNT(patterns); p++) {
-      for (format = 0; format <= scanline_Format_xrgb8888; format++) {
-        resolution = (scanline_Resolution){.width = widths[w], .height = widths[w] + 10};
-        pattern = &patterns[p];
-
-        // Vector code aligns its frame, so what it takes depends on where it starts.
-        for (size_t offset = 0; offset < 64; offset += 16) {
-          size_t used = depth(function, offset) - depth(no_call, offset);
-          if (used > peak) peak = used;
-        }
-      }
+      resolution = (scanline_Resolution){.width = widths[w], .height = widths[w] + 10};
+      pattern = &patterns[p];
+      raise_peak(&peak, function);
     }
+  }
+
+  resolution = (scanline_Resolution){.width = max_width, .height = 1080};
+  pattern = NULL;
+  for (size_t m = 0; m < COUNT(all_marks); m++) {
+    marks = &all_marks[m];
+    raise_peak(&peak, function);
   }
 
   return peak;

@@ -1,4 +1,4 @@
-// Checks one very wide line of each pattern, in each format. The width is the only argument.
+// Checks one very wide line of each pattern and mark, in each format. The width is the only argument.
 #include "scanline.h"
 
 #include <stdio.h>
@@ -23,6 +23,15 @@ static void fill(scanline_Pattern pattern) {
 
   line[buffer.size] = 0xa5;
   CHECK(scanline_fill(buffer, 1, &resolution, format, &pattern).kind == scanline_NothingOrProblem_ok);
+  CHECK(line[buffer.size] == 0xa5);
+}
+
+// Marks the same row in the last frame.
+static void mark(scanline_Marks marks) {
+  scanline_Resolution resolution = {.width = width, .height = 3};
+  scanline_MutableBytes buffer = {.data = line, .size = (size_t)(width * pixel_size)};
+
+  CHECK(scanline_mark(buffer, 1, &resolution, format, INT64_MAX, &marks).kind == scanline_NothingOrProblem_ok);
   CHECK(line[buffer.size] == 0xa5);
 }
 
@@ -65,6 +74,23 @@ static void check_format(void) {
   fill((scanline_Pattern){.kind = scanline_Pattern_vertical_ramp, .vertical_ramp = ramp});
   uint32_t gray = format == scanline_Format_rgb565 ? 0x8410 : 0x808080;
   for (x = 0; x < width; x++) CHECK(pixel_at(x) == gray);
+
+  // The widest stamp, over that gray.
+  int32_t cell_width = (width - 2) / 34;
+  mark((scanline_Marks){.stamp = {.is_some = true, .value = {.cell_width = cell_width}}});
+  CHECK(pixel_at(0) == gray);
+  x = 1;
+  for (const char *cell = "10" "1000000000000000" "0000000000000001"; *cell != '\0'; cell++) {
+    for (int32_t i = 0; i < cell_width; i++) CHECK(pixel_at(x++) == (*cell == '1' ? white : 0));
+  }
+
+  while (x < width) CHECK(pixel_at(x++) == gray);
+
+  // The widest box that can move. In an odd frame it's one step out, past the stamp's first pixel.
+  scanline_MovingBox box = {.width = width - 3, .height = 1, .step_across = 1, .color = {0, 0, 255}};
+  mark((scanline_Marks){.box = {.is_some = true, .value = box}});
+  CHECK(pixel_at(0) == gray && pixel_at(1) == white && pixel_at(width - 1) == gray);
+  for (x = 2; x < width - 1; x++) CHECK(pixel_at(x) == max_blue);
 }
 
 int main(int argc, char **argv) {
