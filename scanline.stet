@@ -6,7 +6,7 @@ must not panic
 import ./src/bars
 import ./src/grid { Grid }
 import ./src/moving_box { Area, MovingBox }
-import ./src/pixel { Format, Length, Position }
+import ./src/pixel { Format, Frame, Length, Position }
 import ./src/ramp { Ramp }
 import ./src/stamp { Stamp }
 
@@ -64,6 +64,50 @@ fn Marks.box_area(self, width: Length, height: Length) -> Area {
 
   left = if @stamp is some(stamp) { stamp.end() } else { 1 }
   Area { left, top: 1, right: width - 1, bottom: height - 1 }
+}
+
+// These two spell out what's refused, so that a slip in the code's own tests can't agree with them.
+pub spec fn Marks.has_bad_stamp(self, width: Int, height: Int) -> Bool {
+  @stamp is some(stamp) and (stamp.cell_width < 1 or @stamp_width() >= width - 1 or height < 3)
+}
+
+pub spec fn Marks.has_bad_box(self, width: Int, height: Int) -> Bool {
+  @box is some(box)
+    and (box.width < 1
+      or box.height < 1
+      or box.step_across < 0
+      or box.step_down < 0
+      or box.width + box.step_across > width - 2 - @stamp_width()
+      or box.height + box.step_down > height - 2)
+}
+
+pub spec fn Marks.stamp_width(self) -> Int {
+  if @stamp is some(stamp) { 34 * stamp.cell_width } else { 0 }
+}
+
+pub spec fn Marks.fit(self, width: Int, height: Int) -> Bool {
+  not @has_bad_stamp(width, height) and not @has_bad_box(width, height)
+}
+
+// What a frame's marks have at one place, or none where they leave the line alone. proved.stet has
+// the rules that it keeps.
+pub spec fn Marks.pixel_for(
+  self,
+  format: Format,
+  width: Length,
+  height: Length,
+  x: Position,
+  row: Position,
+  frame: Frame,
+) -> Int? {
+  require @fit(width, height)
+
+  if @box is some(box)
+      and box.pixel_for(format, @box_area(width, height), x, row, frame) is some(pixel) {
+    return pixel
+  }
+
+  if @stamp is some(stamp) { stamp.pixel_for(format, height, x, row, frame) } else { none }
 }
 
 // Why a line was refused. A case's position is its code in C, so new ones go at the end.
@@ -145,6 +189,36 @@ export fn mark(
   frame: Int,
   marks: Marks,
 ) fails Problem {
+  claim never allocates
+  claim never frees
+  claim terminates
+
+  spec size = resolution.width * format.pixel_size
+  claim if resolution.width < 1 or resolution.height < 1 {
+    fails :bad_resolution
+  } else if row < 0 or row >= resolution.height {
+    fails :bad_row
+  } else if frame < 0 {
+    fails :bad_frame
+  } else if marks.has_bad_stamp(resolution.width, resolution.height) {
+    fails :bad_stamp
+  } else if marks.has_bad_box(resolution.width, resolution.height) {
+    fails :bad_box
+  } else if buffer.size < size {
+    fails :short_buffer
+  } else {
+    succeeds
+  }
+
+  claim if fails { buffer == old buffer } else { buffer[size..] == (old buffer)[size..] }
+  claim if succeeds {
+    every x in 0..Int(resolution.width) {
+      format.pixel_at(buffer, x)
+        == (marks.pixel_for(format, resolution.width, resolution.height, x, row, frame)
+          else format.pixel_at(old buffer, x))
+    }
+  }
+
   Resolution { width, height } = resolution
   if width < 1 or height < 1 { fail :bad_resolution }
   if not 0 <= row < height { fail :bad_row }

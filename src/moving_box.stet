@@ -45,6 +45,22 @@ fn offset(step: Position, room: Position, frame: Frame) -> Position {
   min(phase, 2 * steps_out - phase) * step
 }
 
+// What the box has at one place, or none if it isn't there.
+pub spec fn MovingBox.pixel_for(
+  self,
+  format: Format,
+  area: Area,
+  x: Position,
+  row: Position,
+  frame: Frame,
+) -> Int? {
+  require @fits(area)
+
+  (left, top) = (@left(area, frame), @top(area, frame))
+  if not (left <= x < left + @width and top <= row < top + @height) { return none }
+  format.encode(@color)
+}
+
 pub fn MovingBox.draw(
   self,
   edit line: [u8],
@@ -54,6 +70,10 @@ pub fn MovingBox.draw(
   frame: Frame,
 ) {
   require @fits(area), area.right * format.pixel_size <= line.size
+  claim every x in 0..0x8000_0000 {
+    format.pixel_at(line, x)
+      == (@pixel_for(format, area, x, row, frame) else format.pixel_at(old line, x))
+  }
 
   top = @top(area, frame)
   if not top <= row < top + @height { return }

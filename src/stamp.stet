@@ -23,6 +23,29 @@ fn cells_for(frame: Frame, row: Position) -> Int {
   0x2_0000_0000 + (n ^ (n / 2)) * 0x1_0000 + row % 0x1_0000
 }
 
+// Black is 0. A branch on the cell's bit would often be mispredicted, which doubles a stamp's time.
+fn cell_pixel(ink: Pixel, cells: Int, cell: Int) -> Pixel {
+  require cells >= 0, 0 <= cell < cell_count
+  claim result == 0 or result == ink
+
+  Pixel((cells >> (cell_count - 1 - cell)) % 2) * ink
+}
+
+// What the stamp has at one place, or none if it isn't there.
+pub spec fn Stamp.pixel_for(
+  self,
+  format: Format,
+  height: Length,
+  x: Position,
+  row: Position,
+  frame: Frame,
+) -> Int? {
+  require @cell_width >= 1
+
+  if not (1 <= row < height - 1 and 1 <= x < @end()) { return none }
+  cell_pixel(format.encode(white), cells_for(frame, row), (x - 1) / @cell_width)
+}
+
 pub fn Stamp.draw(
   self,
   edit line: [u8],
@@ -33,16 +56,26 @@ pub fn Stamp.draw(
   frame: Frame,
 ) {
   require @fits(width, height), line.size == width * format.pixel_size
+  claim every x in 0..width {
+    format.pixel_at(line, x)
+      == (@pixel_for(format, height, x, row, frame) else format.pixel_at(old line, x))
+  }
 
   if not 1 <= row < height - 1 { return }
 
-  cells = cells_for(frame, row)
-  ink = format.encode(white)
+  (ink, cells) = (format.encode(white), cells_for(frame, row))
   for cell in 0..cell_count {
-    start = 1 + cell * @cell_width
+    invariant every x in 0..width {
+      format.pixel_at(line, x)
+        == if 1 <= x < 1 + cell * @cell_width {
+          cell_pixel(ink, cells, (x - 1) / @cell_width)
+        } else {
+          format.pixel_at(old line, x)
+        }
+    }
 
-    // Black is 0. A branch on each bit would often be mispredicted, which doubles the time.
-    pixel = Pixel((cells >> (cell_count - 1 - cell)) % 2) * ink
-    runs.paint(edit line, format, start, start + @cell_width, pixel)
+    start = 1 + cell * @cell_width
+    prove every x in start..start + @cell_width { (x - 1) / @cell_width == cell }
+    runs.paint(edit line, format, start, start + @cell_width, cell_pixel(ink, cells, cell))
   }
 }
