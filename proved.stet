@@ -1,12 +1,13 @@
-// The rules of NOTES.md for each pattern. `fill` claims that a line holds what `Pattern.pixel_for`
-// gives, and these say what that is. They spell out colors and formats for themselves, so that a
-// slip in the library's own tables can't make them true.
+// The rules of NOTES.md for each pattern and mark. `fill` and `mark` claim that a line holds what
+// `Pattern.pixel_for` and `Marks.pixel_for` give, and these say what that is. They spell out colors
+// and formats for themselves, so that a slip in the library's own tables can't make them true.
 
-import ./scanline { Pattern }
+import ./scanline { Marks, Pattern }
 import ./src/exact
 import ./src/grid { Grid }
-import ./src/pixel { Color, Format, Length, Levels, Position }
+import ./src/pixel { Color, Format, Frame, Length, Levels, Position }
 import ./src/ramp { Ramp }
+import ./src/stamp { cells_for }
 
 // Reading a pixel
 
@@ -263,4 +264,95 @@ proof fn unpacking_undoes_packing(format: Format, levels: Levels) {
   claim level(format, format.pack(levels), :red) == levels.red
   claim level(format, format.pack(levels), :green) == levels.green
   claim level(format, format.pack(levels), :blue) == levels.blue
+}
+
+// Marks
+
+pub proof fn marks_stay_off_the_edges(
+  marks: Marks,
+  format: Format,
+  width: Length,
+  height: Length,
+  x: Position,
+  row: Position,
+  frame: Frame,
+) {
+  require marks.fit(width, height)
+
+  claim if x == 0 or x >= width - 1 or row == 0 or row >= height - 1 {
+    marks.pixel_for(format, width, height, x, row, frame) is none
+  }
+}
+
+// Stamps
+
+spec fn bit(number: u16, place: Int) -> Bool {
+  require 0 <= place <= 16
+
+  (u32(number) >> place) % 2 == 1
+}
+
+// Whether a cell is white, counting from 0 at the left. Halving a number moves each bit down a
+// place.
+spec fn is_white_cell(frame: u16, row: u16, cell: Int) -> Bool {
+  require 0 <= cell < 34
+
+  if cell < 2 {
+    cell == 0
+  } else if cell < 18 {
+    bit(frame, 17 - cell) != bit(frame, 18 - cell)
+  } else {
+    bit(row, 33 - cell)
+  }
+}
+
+// This holds with any box, so none ever covers a stamp.
+pub proof fn a_stamp_shows_its_frame_and_row(
+  marks: Marks,
+  format: Format,
+  width: Length,
+  height: Length,
+  x: Position,
+  row: Position,
+  frame: Frame,
+  cell: Int,
+) {
+  require marks.fit(width, height), 1 <= row < height - 1, 0 <= cell < 34
+
+  spec is_white = is_white_cell(u16(frame % 65_536), u16(row % 65_536), cell)
+  claim if marks.stamp is some(stamp)
+      and cell * stamp.cell_width < x <= (cell + 1) * stamp.cell_width {
+    marks.pixel_for(format, width, height, x, row, frame)
+      == if is_white { white(format) } else { 0 }
+  }
+
+  prove if marks.stamp is some(stamp)
+      and cell * stamp.cell_width < x <= (cell + 1) * stamp.cell_width {
+    (x - 1) / stamp.cell_width == cell
+  }
+
+  prove cells_for(frame, row) == cells_for(frame % 65_536, row % 65_536)
+  cells_have_their_bits(u16(frame % 65_536), u16(row % 65_536), cell)
+}
+
+proof fn cells_have_their_bits(frame: u16, row: u16, cell: Int) {
+  require 0 <= cell < 34
+  claim (cells_for(frame, row) >> (33 - cell)) % 2
+    == if is_white_cell(frame, row, cell) { 1 } else { 0 } by bits
+}
+
+pub proof fn no_two_stamps_look_alike(frame: u16, row: u16, other_frame: u16, other_row: u16) {
+  claim if every cell in 0..34 {
+    is_white_cell(frame, row, cell) == is_white_cell(other_frame, other_row, cell)
+  } {
+    frame == other_frame and row == other_row
+  }
+}
+
+// That includes the step from 65,535 to 0.
+pub proof fn only_one_cell_changes_between_frames(frame: u16, row: u16, a: Int, b: Int) {
+  require 0 <= a < b < 34
+
+  claim is_white_cell(frame, row, a) == is_white_cell(frame +% 1, row, a)
+    or is_white_cell(frame, row, b) == is_white_cell(frame +% 1, row, b) by bits
 }

@@ -18,7 +18,7 @@ pub fn Stamp.fits(self, width: Length, height: Length) -> Bool {
 }
 
 // The cells as one number, whose highest bit is the leftmost.
-fn cells_for(frame: Frame, row: Position) -> Int {
+pub fn cells_for(frame: Frame, row: Position) -> Int {
   n = frame % 0x1_0000
   0x2_0000_0000 + (n ^ (n / 2)) * 0x1_0000 + row % 0x1_0000
 }
