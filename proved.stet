@@ -5,6 +5,7 @@
 import ./scanline { Marks, Pattern }
 import ./src/exact
 import ./src/grid { Grid }
+import ./src/moving_box { MovingBox, offset }
 import ./src/pixel { Color, Format, Frame, Length, Levels, Position }
 import ./src/ramp { Ramp }
 import ./src/stamp { cells_for }
@@ -355,4 +356,118 @@ pub proof fn only_one_cell_changes_between_frames(frame: u16, row: u16, a: Int, 
 
   claim is_white_cell(frame, row, a) == is_white_cell(frame +% 1, row, a)
     or is_white_cell(frame, row, b) == is_white_cell(frame +% 1, row, b) by bits
+}
+
+// Boxes
+
+// Where the box starts in one direction, and its step, which is negative when it's heading back.
+spec data Motion { at: Int, step: Int }
+
+// Takes the box through every frame. It may cover `first` to `last`, including both.
+spec fn walk(first: Int, last: Int, size: Int, step: Int, frame: Int) -> Motion {
+  if frame <= 0 { return Motion { at: first, step } }
+
+  before = walk(first, last, size, step, frame - 1)
+  ahead = before.at + before.step
+  if first <= ahead and ahead + size - 1 <= last {
+    Motion { at: ahead, step: before.step }
+  } else {
+    Motion { at: before.at - before.step, step: -before.step }
+  }
+}
+
+spec fn left_of(box: MovingBox, marks: Marks, width: Length, frame: Int) -> Int {
+  walk(1 + marks.stamp_width(), width - 2, box.width, box.step_across, frame).at
+}
+
+spec fn top_of(box: MovingBox, height: Length, frame: Int) -> Int {
+  walk(1, height - 2, box.height, box.step_down, frame).at
+}
+
+// Apart from the stamp's columns, the marks have the box's color in its rectangle, and nothing
+// else.
+pub proof fn the_box_is_where_its_walk_takes_it(
+  marks: Marks,
+  box: MovingBox,
+  format: Format,
+  width: Length,
+  height: Length,
+  x: Position,
+  row: Position,
+  frame: Frame,
+  channel: Channel,
+) {
+  require marks.box == box, marks.fit(width, height), x > marks.stamp_width()
+
+  spec (left, top) = (left_of(box, marks, width, frame), top_of(box, height, frame))
+  spec shown = marks.pixel_for(format, width, height, x, row, frame)
+  claim (shown is not none) == (left <= x < left + box.width and top <= row < top + box.height)
+  claim if shown is some(pixel) { shows(format, pixel, box.color, channel) }
+
+  offset_follows_the_walk(1 + marks.stamp_width(), width - 2, box.width, box.step_across, frame)
+  offset_follows_the_walk(1, height - 2, box.height, box.step_down, frame)
+  unpacking_undoes_packing(format, format.levels(box.color))
+}
+
+pub proof fn without_a_box_only_the_stamp_is_drawn(
+  marks: Marks,
+  format: Format,
+  width: Length,
+  height: Length,
+  x: Position,
+  row: Position,
+  frame: Frame,
+) {
+  require marks.box is none, marks.fit(width, height), x > marks.stamp_width()
+  claim marks.pixel_for(format, width, height, x, row, frame) is none
+}
+
+pub proof fn the_box_is_whole_and_moves_by_its_steps(
+  marks: Marks,
+  box: MovingBox,
+  width: Length,
+  height: Length,
+  frame: Frame,
+) {
+  require marks.box == box, marks.fit(width, height)
+
+  spec (left, top) = (left_of(box, marks, width, frame), top_of(box, height, frame))
+  claim marks.stamp_width() < left and left + box.width < width
+  claim 0 < top and top + box.height < height
+  claim (left_of(box, marks, width, frame + 1) - left).abs() == box.step_across
+  claim (top_of(box, height, frame + 1) - top).abs() == box.step_down
+
+  offset_follows_the_walk(1 + marks.stamp_width(), width - 2, box.width, box.step_across, frame)
+  offset_follows_the_walk(1, height - 2, box.height, box.step_down, frame)
+}
+
+proof fn offset_follows_the_walk(
+  first: Position,
+  last: Position,
+  size: Length,
+  step: Position,
+  frame: Frame,
+) {
+  require size + step <= last - first + 1
+
+  spec room = last - first + 1 - size
+  spec motion = walk(first, last, size, step, frame)
+  claim motion.at == first + offset(step, room, frame)
+
+  // It heads out until the frame after it has taken its last whole step.
+  claim motion.step
+    == if step == 0 or frame == 0 or 1 <= frame % (2 * (room / step)) <= room / step {
+      step
+    } else {
+      -step
+    }
+
+  if frame > 0 {
+    offset_follows_the_walk(first, last, size, step, frame - 1)
+    if step > 0 {
+      spec period = 2 * (room / step)
+      spec phase = (frame - 1) % period
+      prove frame % period == if phase + 1 == period { 0 } else { phase + 1 }
+    }
+  }
 }

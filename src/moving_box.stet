@@ -35,7 +35,7 @@ pub fn MovingBox.top(self, area: Area, frame: Frame) -> Position {
 
 // How far the box is from its start in one direction, where it has `room` pixels to spare. It takes
 // as many whole steps as fit, and then as many back, so no earlier frame has to be worked out.
-fn offset(step: Position, room: Position, frame: Frame) -> Position {
+pub fn offset(step: Position, room: Position, frame: Frame) -> Position {
   require step <= room
   claim result <= room
 
