@@ -332,7 +332,6 @@ pub proof fn a_stamp_shows_its_frame_and_row(
     (x - 1) / stamp.cell_width == cell
   }
 
-  prove cells_for(frame, row) == cells_for(frame % 65_536, row % 65_536)
   cells_have_their_bits(u16(frame % 65_536), u16(row % 65_536), cell)
 }
 
