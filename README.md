@@ -1,5 +1,5 @@
 # Scanline
-A library for C programs that fills a display's scanlines with test patterns, one line at a time: color bars, grids and ramps, at any resolution. It keeps no state and uses no heap.
+A library for C programs that fills a display's scanlines with test patterns, one line at a time: color bars, grids and ramps, at any resolution. It can also mark a line with a moving box and a stamp, to show up a frozen frame, a tear or a repeated line. It keeps no state and uses no heap.
 
 ## Using it
 Save this as example.c.
@@ -53,16 +53,55 @@ cc -O2 -iquote out example.c out/libscanline.a -Wl,-z,now -o out/example && out/
 
 Colors always have 8 bits a channel, and `rgb565` shows the nearest that it has. A line takes the width times `scanline_pixel_size(format)` bytes.
 
-A call is refused with `bad_resolution` or `bad_grid` for a number below 1, with `bad_row` for a row outside the frame, and with `short_buffer` if the whole line doesn't fit. A format or a pattern kind that isn't in the header aborts the program before anything is written, unless the call is inside `scanline_TRY`. So does a buffer that overlaps the resolution or the pattern.
+A call to fill is refused with `bad_resolution` or `bad_grid` for a number below 1, with `bad_row` for a row outside the frame, and with `short_buffer` if the whole line doesn't fit. A format or a pattern kind that isn't in the header aborts the program before anything is written, unless the call is inside `scanline_TRY`. So does a buffer that overlaps the resolution or the pattern.
+
+## Marking a line
+`scanline_mark` draws on a line that's already in the buffer, such as a pattern or your own picture, and leaves every other pixel alone. Frames and rows count from 0, and can come in any order. In example.c, this goes just before the line is handed to the controller.
+
+```c
+int64_t frame = 74;  // Count your frames here, from 0 to INT64_MAX.
+scanline_Marks marks = {
+  .stamp = {.is_some = true, .value = {.cell_width = 4}},
+  .box = {.is_some = true, .value = {.width = 64, .height = 64, .step_across = 8, .step_down = 4, .color = {.red = 255}}},
+};
+
+result = scanline_mark(line, row, &resolution, scanline_Format_xrgb8888, frame, &marks);
+if (result.kind == scanline_NothingOrProblem_failed) return 1;  // scanline_describe says why.
+```
+
+Leave out either mark, or both. Nothing erases an earlier mark, so if you reuse a saved line, mark a copy of it.
+
+**The stamp** tells a camera which frame and row a line came from. It starts in column 1 of every row but the first and last, and has 34 cells of `cell_width` pixels, white for 1 and black for 0.
+
+| Cells, from the left | What they show, with the highest bit first |
+|-|-|
+| 2 | A 1, then a 0 |
+| 16 | The Gray code `n ^ (n / 2)`, where `n` is the frame modulo 65,536. Only one cell changes from a frame to the next |
+| 16 | The row modulo 65,536 |
+
+**The box** is a solid rectangle in the format's nearest color. Its area is the frame without the first and last row and column, and without the stamp's columns. In frame 0 it's in that area's top left corner, heading right and down, and each frame it moves `step_across` and `step_down` pixels. Where a whole step would take any of it out of the area, it turns round in that direction and takes the step back instead. A step of 0 keeps it still in that direction.
+
+A refusal leaves the buffer as it was, and comes even on a row that no mark crosses. It names the first of these that applies.
+
+| Problem | When |
+|-|-|
+| `bad_resolution`, then `bad_row` | As for filling |
+| `bad_frame` | The frame number is negative |
+| `bad_stamp` | The cell width is below 1, the stamp would reach the last column, or the frame has fewer than three rows |
+| `bad_box` | Its width or height is below 1, a step is negative, or its size plus one step exceeds the area in either direction |
+| `short_buffer` | The whole line doesn't fit |
+
+As with filling, a format that isn't in the header aborts the program, and so does a buffer that overlaps the resolution or the marks.
 
 ## Dumping frames
-hosts/c/dump.c is a small caller that writes a frame as a PPM picture.
+hosts/c/dump.c is a small caller that writes a frame as a PPM picture. After the pattern it takes any of `frame N`, `stamp CELL` and `box WIDTH HEIGHT ACROSS DOWN RRGGBB`, in that order. The frame is 0 if it's left out.
 
 ```sh
 cc -O2 -iquote out hosts/c/dump.c out/libscanline.a -Wl,-z,now -o out/dump
 out/dump 1366 767 rgb888 bars > out/bars.ppm
 out/dump 853 481 xrgb8888 grid 32 2 > out/grid.ppm
 out/dump 1921 1081 rgb565 hramp 000000 ffffff > out/ramp.ppm
+out/dump 853 481 rgb888 grid 32 2 frame 100 stamp 2 box 40 30 9 7 ff0000 > out/marked.ppm
 ```
 
 ## Time for a line
@@ -81,14 +120,28 @@ These are medians on a Xeon, in the slowest format and with the buffer in the ca
 
 Where a horizontal ramp doesn't fit the blanking, fill it once and reuse the line, since its rows are all the same.
 
-Fill a line of each pattern before scanout starts, since a pattern's first call can take over 1 µs. A grid with very wide lines, or a buffer that isn't aligned to 64 bytes, can take about twice as long as the table says. A call may read back and change what it has written. So the buffer has to be readable, and cached if time matters, and the controller mustn't fetch it until the call returns.
+Marking adds these times, which depend on the marks and not on the line's width. Each is the lowest median of nine runs, with a different frame and row on every line. The Xeon was shared, and a typical run took about 1.5 times as long.
 
-The library is about 80 KB of code, and a call takes under 2 KB of stack, or 2.5 KB inside `scanline_TRY`, if you link with `-Wl,-z,now`, as above. Without that, Linux's dynamic linker looks up `memset` and `memmove` during the first calls that need them. Those calls took about 3.5 KB on the Xeon, and may take more on another processor.
+| Marks | AVX-512 | AVX2 | Older |
+|-|-|-|-|
+| A stamp with cells of 1 pixel | 0.14 µs | 0.14 µs | 0.17 µs |
+| A stamp with cells of 8 pixels | 0.24 µs | 0.24 µs | 0.30 µs |
+| A stamp with cells of 21 pixels | 0.39 µs | 0.40 µs | 0.35 µs |
+| A stamp with cells of 40 pixels | 0.27 µs | 0.29 µs | 0.43 µs |
+| A box 64 pixels wide | 0.04 µs | 0.02 µs | 0.05 µs |
+| A box 1024 pixels wide | 0.08 µs | 0.10 µs | 0.12 µs |
+| That stamp of 8 and box of 64 together | 0.25 µs | 0.23 µs | 0.31 µs |
+
+No stamp that fits a width of 3840 took much over 0.5 µs. **Filling and marking share the blanking,** so at 3840 a horizontal ramp with a stamp can miss it even with AVX2. There too, fill the ramp once, and mark a copy for each row.
+
+Fill a line of each pattern, and mark one that your marks cross, before scanout starts, since a first call can take over 1 µs. A grid with very wide lines, or a buffer that isn't aligned to 64 bytes, can take about twice as long as the table says. A call may read back and change what it has written. So the buffer has to be readable, and cached if time matters, and the controller mustn't fetch it until the call returns.
+
+The library is about 85 KB of code, and a call to fill or mark takes under 2 KB of stack, or 2.5 KB inside `scanline_TRY`, if you link with `-Wl,-z,now`, as above. Without that, Linux's dynamic linker looks up `memset` and `memmove` during the first calls that need them. Those calls took about 3.5 KB on the Xeon, and may take more on another processor.
 
 hosts/c/soak.c times whole frames of every pattern and format, from 1366x768 to 7680x4320, in two alternating buffers. Its 6.5 million lines take about 1.5 s on that Xeon.
 
 ## What's proved
-For every resolution, format and pattern (the claims are on `fill` in scanline.stet, and in proved.stet):
+For every resolution, format and pattern, before any marks (the claims are on `fill` in scanline.stet, and in proved.stet):
 - Nothing is written past the line, or past the buffer. A call is refused in just the cases above, and then names the right problem and writes nothing. Any other call fills the whole line.
 - The bars cover the line in the order above, and their widths differ by at most one pixel.
 - A grid is white on the first and last row and column and on its other lines, and black everywhere else.
@@ -97,14 +150,21 @@ For every resolution, format and pattern (the claims are on `fill` in scanline.s
 - Each channel of a ramp has the level that's nearest to the straight line between those ends, or the higher of two. So its bands differ in width by at most one pixel, apart from the two at the ends, which may be narrower. Swapping the colors gives the mirror image.
 - The fast code for bars, grids and horizontal ramps writes the same bytes as a plain loop over the pixels.
 
+For every resolution, format, frame number and choice of marks (the claims are on `mark`, and in proved.stet):
+- A call is refused in just the cases above, and then names the first problem and writes nothing. Any other call draws the row's marks and changes no other pixel. It never changes the first or last row or column, or anything past the line.
+- Every row but the first and last has the whole stamp, with its own frame and row. Two stamps only look alike if their frames and their rows are the same modulo 65,536, and only one cell changes from a frame to the next.
+- The box is where moving it a frame at a time would take it, in the nearest color. It's always whole and clear of the stamp, and from one frame to the next it moves by exactly its steps.
+- Marking a line never allocates, frees or panics, and always ends.
+
 The proofs are about the Stet code, and assume that the buffer really has the size that you give. The codes for the format and the pattern, and that the buffer doesn't overlap the other arguments, are checked on every call.
 
 ## What's only tested
-test/hosts.sh tests the built library from C. On x86-64, it runs the first four of these on the code for older processors, and on the code for AVX2 and for AVX-512 if the machine has them.
+test/hosts.sh tests the built library from C. On x86-64, it runs the first five of these on the code for older processors, and on the code for AVX2 and for AVX-512 if the machine has them.
 - Frames at awkward resolutions, and a random ramp at each length up to 16,500 against a plain loop.
-- That a bad code or an overlap stops a call before any write, and the answers of `describe` and `pixel_size`.
+- Random marks on lines of random bytes, against a plain model.
+- That a bad code or an overlap stops a call before any write, the answers of `describe` and `pixel_size`, and that the first four problems keep their codes.
 - How much stack a call takes.
-- That no format takes over ten times as long as another.
+- That no format takes over ten times as long as another to fill.
 - That the library imports no allocator, and that dump.c writes the right pictures.
 
-slow/widest.sh checks a line of 2,147,483,647 pixels. Nothing checks the times themselves, or the code's size.
+slow/widest.sh fills and marks a line of 2,147,483,647 pixels. Nothing checks the times themselves, or the code's size.

@@ -1,5 +1,5 @@
 #!/bin/sh
-# Checks the widest line that a resolution can have. It needs 8 GiB of memory and about a minute.
+# Checks the widest line that a resolution can have. It needs 8 GiB of memory and about three minutes.
 # Run it from the package's folder.
 set -eu
 
