@@ -1,6 +1,6 @@
 # Notes
 ## Open questions
-None.
+- Is it right to cut the outline off at the edge of the box's area? The ticket has it go all round the box, but the box can touch the frame's first or last row or column, or the stamp, as it does in frame 0. A whole outline there would break rule 9 or 11, and the box mustn't move or be refused. So those pixels are left out, and a side of the outline is thinner or missing while the box is that close.
 
 ## Rules that must always hold
 The rules of bars, grids and ramps are about the line before it's marked.
@@ -16,6 +16,8 @@ The rules of bars, grids and ramps are about the line before it's marked.
 9. Marking changes only the marks' own pixels, and never the frame's first or last row or column, or anything past the line.
 10. In every frame the box is whole and clear of the stamp, and from one frame to the next it moves by exactly its steps.
 11. Every stamp shows its own frame and row.
+12. An outline never changes a pixel of the box, or where the box is.
+13. Without an outline, a line gets just the stamp and the box.
 
 ## Other rules
 - A ramp of one pixel has its start color.
@@ -25,4 +27,4 @@ The rules of bars, grids and ramps are about the line before it's marked.
 - A grid whose lines are at least as wide as its spacing is solid white, and isn't refused.
 - A call to fill that has several problems names the first of `bad_resolution`, `bad_row`, `bad_grid` and `short_buffer`.
 - A problem keeps its code in C when others are added.
-- To dump.c, a size below 1, or a negative frame or step, is bad usage, and it exits with 2. Marks that don't fit the frame are a refusal: it prints the reason, writes no picture and exits with 1.
+- To dump.c, a size below 1, a negative frame, step or thickness, or an outline without a box, is bad usage, and it exits with 2. Marks that don't fit the frame are a refusal: it prints the reason, writes no picture and exits with 1.
