@@ -58,7 +58,8 @@ spec fn Pattern.is_in(self, line: [u8], row: i32, resolution: Resolution, format
 // What to draw on a line, so that one frame can be told from the next.
 pub data Marks { stamp: Stamp? = none, box: MovingBox? = none }
 
-// The box stays off the frame's first and last row and column, and off the stamp's columns.
+// The box and its outline stay off the frame's first and last row and column, and off the stamp's
+// columns.
 fn Marks.box_area(self, width: Length, height: Length) -> Area {
   require if @stamp is some(stamp) { stamp.fits(width, height) } else { true }
 
@@ -77,6 +78,7 @@ pub spec fn Marks.has_bad_box(self, width: Int, height: Int) -> Bool {
       or box.height < 1
       or box.step_across < 0
       or box.step_down < 0
+      or box.outline.thickness < 0
       or box.width + box.step_across > width - 2 - @stamp_width()
       or box.height + box.step_down > height - 2)
 }
@@ -107,6 +109,11 @@ pub spec fn Marks.pixel_for(
     return pixel
   }
 
+  if @box is some(box)
+      and box.outline_pixel_for(format, @box_area(width, height), x, row, frame) is some(pixel) {
+    return pixel
+  }
+
   if @stamp is some(stamp) { stamp.pixel_for(format, height, x, row, frame) } else { none }
 }
 
@@ -128,7 +135,7 @@ export table describe(problem: Problem) -> Str {
   :short_buffer   => "the buffer is too short for one line"
   :bad_frame      => "the frame number is negative"
   :bad_stamp      => "a stamp's cell width must be at least 1, and it must fit inside the frame's edges"
-  :bad_box        => "a box's size must be at least 1 and its steps at least 0, with room for a step"
+  :bad_box        => "a box's size must be at least 1 and its steps and outline thickness at least 0, with room for a step"
 }
 
 // Returns how many bytes a pixel takes. A line takes the width times that.
@@ -231,5 +238,10 @@ export fn mark(
 
   edit line = buffer[..line_size]
   if marks.stamp is some(stamp) { stamp.draw(edit line, format, width, height, row, frame) }
-  if marks.box is some(box) { box.draw(edit line, format, area, row, frame) }
+  if marks.box is some(box) {
+    box.draw(edit line, format, area, row, frame)
+
+    // Testing the thickness here saves a plain box the time of a call.
+    if box.outline.thickness > 0 { box.draw_outline(edit line, format, area, row, frame) }
+  }
 }

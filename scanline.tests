@@ -1,3 +1,4 @@
+import ./src/moving_box { Outline }
 import ./src/pixel { Color, black, white }
 
 // Small enough that a generated test can fill whole lines.
@@ -68,7 +69,7 @@ test describe {
   :short_buffer   => "the buffer is too short for one line"
   :bad_frame      => "the frame number is negative"
   :bad_stamp      => "a stamp's cell width must be at least 1, and it must fit inside the frame's edges"
-  :bad_box        => "a box's size must be at least 1 and its steps at least 0, with room for a step"
+  :bad_box        => "a box's size must be at least 1 and its steps and outline thickness at least 0, with room for a step"
 }
 
 test "a whole line is written, and no more" (format: Format, pattern: ValidPattern, width: Width) {
@@ -464,6 +465,187 @@ test "a box that can't take a step is refused, even on a row that it doesn't cro
 
   var buffer = List.filled(72, u8(0xa5))
   expect mark(edit buffer, i32(each(0, 1)), resolution, :rgb565, 0, marks) fails :bad_box
+  expect buffer.all(byte => byte == 0xa5)
+}
+
+// Outlines
+
+// At 20x12, this box is in columns 7 to 9 of rows 4 and 5 in frame 3.
+fn outlined(thickness: i32, color: Color = white) -> Marks {
+  Marks { box: MovingBox { ..box_of(3, 2, 2, 1), outline: Outline { thickness, color } } }
+}
+
+// Draws a marked frame with # for the box, o for white and . for a pixel that's untouched.
+fn marks_picture(marks: Marks, format: Format, resolution: Resolution, frame: Int) -> List<Text> {
+  symbols = Map.of_pairs([
+    (Int(format.encode(gray)), '#'),
+    (Int(format.encode(white)), 'o'),
+    (Int(format.pixel_of_bytes(0xa5)), '.'),
+  ])
+
+  List.filled_by(Int(resolution.height), row => {
+    pixels = marked(marks, format, resolution, frame, i32(row))
+    pixels.map(pixel => "{symbols.get(pixel) else '?'}").join("")
+  })
+}
+
+fn blank_rows(count: Size) -> List<Text> { List.filled(count, ".".repeat(20)) }
+
+test "an outline goes round the outside of the box" (format: Format) {
+  expect marks_picture(outlined(1), format, size_of(20, 12), 3)
+    == blank_rows(3)
+      + [
+        "......ooooo.........",
+        "......o###o.........",
+        "......o###o.........",
+        "......ooooo.........",
+      ]
+      + blank_rows(5)
+}
+
+test "a thicker outline has square corners, and moves with the box" (format: Format) {
+  expect marks_picture(outlined(2), format, size_of(20, 12), 3)
+    == blank_rows(2)
+      + [
+        ".....ooooooo........",
+        ".....ooooooo........",
+        ".....oo###oo........",
+        ".....oo###oo........",
+        ".....ooooooo........",
+        ".....ooooooo........",
+      ]
+      + blank_rows(4)
+
+  expect marks_picture(outlined(2), format, size_of(20, 12), 4)
+    == blank_rows(3)
+      + [
+        ".......ooooooo......",
+        ".......ooooooo......",
+        ".......oo###oo......",
+        ".......oo###oo......",
+        ".......ooooooo......",
+        ".......ooooooo......",
+      ]
+      + blank_rows(3)
+}
+
+test "a thickness of 0 gives no outline, whatever its color" (format: Format, color: Color) {
+  expect marks_picture(outlined(0, each(white, color)), format, size_of(20, 12), 3)
+    == blank_rows(4)
+      + [
+        ".......###..........",
+        ".......###..........",
+      ]
+      + blank_rows(6)
+}
+
+test "an outline has the format's nearest color" {
+  (format, color, ink, untouched) = each(
+    (Format.xrgb8888, Color { red: 0x12, green: 0x34, blue: 0x56 }, 0x0012_3456, 0xa5a5_a5a5),
+    (Format.rgb565, gray, 0x8410, 0xa5a5),
+  )
+
+  row = i32(each(3..=6))
+  middle = if row is 4 | 5 { Int(format.encode(gray)) } else { ink }
+  expect marked(outlined(1, color), format, size_of(20, 12), 3, row)[5..=11]
+    == [untouched, ink, middle, middle, middle, ink, untouched]
+}
+
+test "an outline shows a red box on the red bar" {
+  (format, resolution) = (each(Format.all), size_of(1920, 1080))
+  red = Color { red: 255, green: 0, blue: 0 }
+  box = MovingBox {
+    ..box_of(64, 64, 8, 4),
+    color: red,
+    outline: Outline { thickness: 4, color: black },
+  }
+
+  row = i32(each(636, 637, 641, 708, 709))
+  var expected = row_of(:bars, format, 1920, 1080, row)
+  expect expected[1200..=1439].all(pixel => pixel == format.encode(red))
+  if row is 637 | 708 { expected[1277..=1348].fill(0) }
+  if row == 641 {
+    expected[1277..=1280].fill(0)
+    expected[1345..=1348].fill(0)
+  }
+
+  var line = List.filled(1920 * pixel_size(format), u8(0xa5))
+  fill(edit line, row, resolution, format, :bars)
+  mark(edit line, row, resolution, format, 160, Marks { box })
+  expect line.chunks(pixel_size(format)).map(word) == expected
+}
+
+test "an outline is cut off at the frame's edges" (format: Format) {
+  expect marks_picture(outlined(2), format, size_of(9, 7), 0) == [
+    ".........",
+    ".###oo...",
+    ".###oo...",
+    ".ooooo...",
+    ".ooooo...",
+    ".........",
+    ".........",
+  ]
+
+  expect marks_picture(outlined(2), format, size_of(9, 7), 2) == [
+    ".........",
+    "...ooooo.",
+    "...ooooo.",
+    "...oo###.",
+    "...oo###.",
+    "...ooooo.",
+    ".........",
+  ]
+}
+
+test "the thickest outline fills the box's area, and leaves the stamp alone" (format: Format) {
+  stamped = marks_picture(stamp_of(1), format, size_of(43, 6), 1)
+  beside_stamp = ["........", "ooooooo.", "oo###oo.", "oo###oo.", "ooooooo.", "........"]
+
+  marks = Marks { ..stamp_of(1), box: outlined(0x7fff_ffff).box }
+  expect marks_picture(marks, format, size_of(43, 6), 1)
+    == List.filled_by(6, row => stamped[row][..35] + beside_stamp[row])
+}
+
+test "an outline is what's near the box, apart from the edges and the other marks" (
+  size: (Small, Small),
+  step: (Small, Small),
+  spare: (Small, Small),
+  thickness: Small,
+  frame: u8,
+) {
+  box = box_of(size.0 + 1, size.1 + 1, step.0, step.1)
+  (plain, low) = each((Marks { box }, 1), (Marks { ..stamp_of(1), box }, 35))
+  width = low + box.width + box.step_across + 3 * spare.0 + 1
+  height = 1 + box.height + box.step_down + 3 * spare.1 + 1
+  left = walked(low, width - 2, box.width, box.step_across, frame)
+  top = walked(1, height - 2, box.height, box.step_down, frame)
+
+  blue = Color { red: 0, green: 0, blue: 255 }
+  marks = Marks { ..plain, box: MovingBox { ..box, outline: Outline { thickness, color: blue } } }
+  resolution = size_of(i32(width), height)
+  for row in 0..height {
+    var expected = marked(plain, :rgb565, resolution, frame, row)
+    for x in 1..width - 1 {
+      is_near = left - thickness <= x < left + box.width + thickness
+        and top - thickness <= row < top + box.height + thickness
+      if is_near and 0 < row < height - 1 and expected[x] == 0xa5a5 { expected[x] = 0x001f }
+    }
+
+    expect marked(marks, :rgb565, resolution, frame, row) == expected
+  }
+}
+
+test "a negative thickness is a bad box, even on a row that it doesn't cross" {
+  (marks, row) = (outlined(each(-1, i32.min_value())), i32(each(0, 4)))
+  var buffer = List.filled(each(40, 0), u8(0xa5))
+
+  expect mark(edit buffer, row, size_of(20, 12), :rgb565, 3, marks) fails :bad_box
+  expect mark(edit buffer, row, size_of(20, 12), :rgb565, -1, marks) fails :bad_frame
+  expect mark(edit buffer, row, size_of(20, 12), :rgb565, 3, Marks {
+    ..stamp_of(0),
+    box: marks.box,
+  }) fails :bad_stamp
+
   expect buffer.all(byte => byte == 0xa5)
 }
 

@@ -1,18 +1,31 @@
-// A solid rectangle that bounces around the frame.
+// A solid rectangle that bounces around the frame, and its outline.
 
-import ./pixel { Color, Format, Frame, Position }
+import ./pixel { Color, Format, Frame, Position, black }
 import ./runs
 
 // The box starts in the top left corner of its area, heading right and down, and turns round where
 // a whole step would take it out. The steps are in pixels a frame, and a step of 0 keeps it still.
-pub data MovingBox { width: i32, height: i32, step_across: i32, step_down: i32, color: Color }
+pub data MovingBox {
+  width: i32,
+  height: i32,
+  step_across: i32,
+  step_down: i32,
+  color: Color,
+  // This comes last, so that an initializer in C that stops at the color gives no outline.
+  outline: Outline = Outline { thickness: 0, color: black },
+}
 
-// Where the box may go. It stops short of `right` and `bottom`, and may be empty.
+// The pixels outside the box that are within `thickness` columns and rows of it, so 0 gives none.
+// It's cut off where it would cover the frame's first or last row or column, or the stamp.
+pub data Outline { thickness: i32, color: Color }
+
+// Where the box and its outline may go. It stops short of `right` and `bottom`, and may be empty.
 pub data Area { left: Position, top: Position, right: Position, bottom: Position }
 
 pub fn MovingBox.fits(self, area: Area) -> Bool {
   can_move(@width, @step_across, area.right - area.left)
     and can_move(@height, @step_down, area.bottom - area.top)
+    and @outline.thickness >= 0
 }
 
 fn can_move(size: i32, step: i32, length: Int) -> Bool {
@@ -80,4 +93,59 @@ pub fn MovingBox.draw(
 
   left = @left(area, frame)
   runs.paint(edit line, format, left, left + @width, format.encode(@color))
+}
+
+// What the outline has at one place, or none if it isn't there.
+pub spec fn MovingBox.outline_pixel_for(
+  self,
+  format: Format,
+  area: Area,
+  x: Position,
+  row: Position,
+  frame: Frame,
+) -> Int? {
+  require @fits(area)
+
+  if not (area.left <= x < area.right and area.top <= row < area.bottom) { return none }
+
+  across = distance_to(@left(area, frame), @width, x)
+  down = distance_to(@top(area, frame), @height, row)
+  if not 1 <= max(across, down) <= @outline.thickness { return none }
+  format.encode(@outline.color)
+}
+
+// How far a column or a row is from the nearest of the `size` that begin at `start`.
+spec fn distance_to(start: Int, size: Int, at: Int) -> Int {
+  if at < start { start - at } else if at < start + size { 0 } else { at - (start + size - 1) }
+}
+
+pub fn MovingBox.draw_outline(
+  self,
+  edit line: [u8],
+  format: Format,
+  area: Area,
+  row: Position,
+  frame: Frame,
+) {
+  require @fits(area), area.right * format.pixel_size <= line.size
+  claim every x in 0..0x8000_0000 {
+    format.pixel_at(line, x)
+      == (@outline_pixel_for(format, area, x, row, frame) else format.pixel_at(old line, x))
+  }
+
+  thickness = Int(@outline.thickness)
+  top = @top(area, frame)
+  bottom = top + @height
+  if not max(top - thickness, area.top) <= row < min(bottom + thickness, area.bottom) { return }
+
+  left = @left(area, frame)
+  right = left + @width
+  (start, end) = (max(left - thickness, area.left), min(right + thickness, area.right))
+  ink = format.encode(@outline.color)
+  if top <= row < bottom {
+    runs.paint(edit line, format, start, left, ink)
+    runs.paint(edit line, format, right, end, ink)
+  } else {
+    runs.paint(edit line, format, start, end, ink)
+  }
 }

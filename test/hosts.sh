@@ -126,7 +126,7 @@ expect_refusal() {
 
 expect_refusal "a stamp's cell width must be at least 1, and it must fit inside the frame's edges" \
   35 8 rgb888 bars stamp 1
-expect_refusal "a box's size must be at least 1 and its steps at least 0, with room for a step" \
+expect_refusal "a box's size must be at least 1 and its steps and outline thickness at least 0, with room for a step" \
   12 5 rgb888 bars box 3 2 8 1 ff0000
 
 expect_exit 0 36 8 rgb888 bars frame 0 stamp 1

@@ -259,7 +259,7 @@ static void check_messages(void) {
   CHECK(says(scanline_Problem_bad_stamp,
              "a stamp's cell width must be at least 1, and it must fit inside the frame's edges"));
   CHECK(says(scanline_Problem_bad_box,
-             "a box's size must be at least 1 and its steps at least 0, with room for a step"));
+             "a box's size must be at least 1 and its steps and outline thickness at least 0, with room for a step"));
   CHECK(scanline_TRY(NULL, scanline_describe(scanline_Problem_bad_box + 1)) == scanline_PANICKED);
 }
 
