@@ -61,6 +61,8 @@ static void choose_call(void) {
   box->step_down = around(0, box->height < 1 || box->height > height ? 0 : height - 2 - box->height);
   uint64_t rgb = random_bits();
   box->color = (scanline_Color){.red = rgb >> 16, .green = rgb >> 8, .blue = rgb};
+  box->outline.thickness = random_bits() % 3 ? around(0, random_bits() % 2 ? 8 : width) : 0;
+  box->outline.color = (scanline_Color){.red = rgb >> 40, .green = rgb >> 32, .blue = rgb >> 24};
 }
 
 // The model
@@ -77,6 +79,7 @@ static int expected_answer(size_t size) {
   }
 
   if (marks.box.is_some && (box.width < 1 || box.height < 1 || box.step_across < 0 || box.step_down < 0
+                            || box.outline.thickness < 0
                             || (int64_t)box.width + box.step_across > resolution.width - 2 - stamp_width()
                             || (int64_t)box.height + box.step_down > resolution.height - 2)) {
     return scanline_Problem_bad_box;
@@ -106,9 +109,7 @@ static void put(uint8_t *line, int64_t x, scanline_Color color) {
   for (int i = 0; i < 2 + format; i++) line[x * (2 + format) + i] = pixel >> 8 * i;
 }
 
-static void plain_mark(uint8_t *line) {
-  if (row == 0 || row == resolution.height - 1) return;
-
+static void plain_stamp(uint8_t *line) {
   uint8_t cells[34] = {255, 0};
   uint16_t n = (uint16_t)frame, gray = n ^ n >> 1;
   for (int i = 0; i < 16; i++) {
@@ -120,13 +121,26 @@ static void plain_mark(uint8_t *line) {
     uint8_t level = cells[x / marks.stamp.value.cell_width];
     put(line, 1 + x, (scanline_Color){level, level, level});
   }
+}
 
-  if (!marks.box.is_some) return;
+static void plain_box(uint8_t *line) {
   scanline_MovingBox box = marks.box.value;
   int64_t left = walk(1 + stamp_width(), resolution.width - 2, box.width, box.step_across);
   int64_t top = walk(1, resolution.height - 2, box.height, box.step_down);
-  if (row < top || row >= top + box.height) return;
-  for (int64_t x = left; x < left + box.width; x++) put(line, x, box.color);
+  int64_t right = left + box.width, bottom = top + box.height, thickness = box.outline.thickness;
+  if (row < top - thickness || row >= bottom + thickness) return;
+
+  for (int64_t x = 1; x < resolution.width - 1; x++) {
+    bool is_in_box = left <= x && x < right && top <= row && row < bottom;
+    if (left - thickness <= x && x < right + thickness) put(line, x, is_in_box ? box.color : box.outline.color);
+  }
+}
+
+// The stamp comes last, so that it shows through an outline.
+static void plain_mark(uint8_t *line) {
+  if (row == 0 || row == resolution.height - 1) return;
+  if (marks.box.is_some) plain_box(line);
+  plain_stamp(line);
 }
 
 // The checks

@@ -25,6 +25,7 @@ static const scanline_Pattern patterns[] = {
 
 #define STAMP(cell_width) .stamp = {true, {cell_width}}
 #define BOX(width, ...) .box = {true, {width, 100, 3, 2, {__VA_ARGS__}}}
+#define OUTLINED_BOX(row, thickness, ...) .box = {true, {100, 1, 3000, row - 1, {255, 0, 0}, {thickness, {__VA_ARGS__}}}}
 
 // These all fit at the greatest width, and cross the row that's marked.
 static const scanline_Marks all_marks[] = {
@@ -34,6 +35,11 @@ static const scanline_Marks all_marks[] = {
   {STAMP(481)},
   {BOX(2000, 230, 40, 150)},
   {BOX(16000, 230, 40, 150)},
+  {STAMP(1), OUTLINED_BOX(5, 1, 230, 40, 150)},
+  {STAMP(15), OUTLINED_BOX(6, 100, 230, 40, 150)},
+  {OUTLINED_BOX(5, 2000, 255, 255, 255)},
+  {OUTLINED_BOX(5, INT32_MAX, 230, 40, 150)},
+  {OUTLINED_BOX(6, INT32_MAX, 230, 40, 150)},
 };
 
 // The call to measure. It fills the line if there's a pattern, and otherwise marks it.

@@ -91,6 +91,14 @@ static void check_format(void) {
   mark((scanline_Marks){.box = {.is_some = true, .value = box}});
   CHECK(pixel_at(0) == gray && pixel_at(1) == white && pixel_at(width - 1) == gray);
   for (x = 2; x < width - 1; x++) CHECK(pixel_at(x) == max_blue);
+
+  // The thickest outline, round a white pixel in the middle, reaches all but the ends of the line.
+  box = (scanline_MovingBox){.width = 1, .height = 1, .step_across = width / 2, .color = {255, 255, 255}};
+  box.outline = (scanline_Outline){.thickness = INT32_MAX, .color = {0, 0, 8}};
+  mark((scanline_Marks){.box = {.is_some = true, .value = box}});
+  uint32_t dark_blue = format == scanline_Format_rgb565 ? 1 : 8;
+  CHECK(pixel_at(0) == gray && pixel_at(width - 1) == gray);
+  for (x = 1; x < width - 1; x++) CHECK(pixel_at(x) == (x == 1 + width / 2 ? white : dark_blue));
 }
 
 int main(int argc, char **argv) {
