@@ -143,3 +143,34 @@ expect_exit 2 36 8 rgb888 bars box 1 1 0 0
 expect_exit 2 36 8 rgb888 bars box 0 1 0 0 ff0000
 expect_exit 2 36 8 rgb888 bars box 1 1 -1 0 ff0000
 expect_exit 2 36 8 rgb888 bars box 1 1 0 2147483648 ff0000
+
+# Outlines
+
+# The outlined picture is the marked one, with yellow round the box.
+marked="853 481 rgb888 grid 32 2 frame 100 stamp 2 box 40 30 9 7 ff0000"
+dist/dump $marked outline 3 ffff00 > dist/outlined.ppm
+rows_of dist/marked.ppm 853 | awk '{
+  row = NR - 1
+  for (x = 0; x < NF; x++) {
+    pixel = $(x + 1)
+    if (row >= 194 && row <= 229 && x >= 642 && x <= 687 && pixel != "ff0000") pixel = "ffff00"
+    printf "%s ", pixel
+  }
+  print ""
+}' > dist/expected.txt
+rows_of dist/outlined.ppm 853 | cmp - dist/expected.txt
+dist/dump $marked outline 0 ffff00 | cmp - dist/marked.ppm
+
+# An outline that doesn't fit is cut off, and not refused.
+expect_frame "000000 000000 000000 000000 000000 ff0000 ffff00 000000 000000 000000 000000 000000" \
+  4 3 rgb565 vramp 000000 000000 box 1 1 1 0 ff0000 outline 2147483647 ffff00
+
+expect_exit 1 12 5 rgb888 bars box 3 2 8 1 ff0000 outline 1 ffff00
+expect_exit 2 853 481 rgb888 bars outline 3 ffff00
+expect_exit 2 853 481 rgb888 bars frame 10 box 40 30 9 7 ff0000 outline -1 ffff00
+expect_exit 2 36 8 rgb888 bars stamp 1 outline 0 ffff00
+expect_exit 2 36 8 rgb888 bars outline 1 ffff00 box 1 1 0 0 ff0000
+expect_exit 2 36 8 rgb888 bars box 1 1 0 0 ff0000 outline 1
+expect_exit 2 36 8 rgb888 bars box 1 1 0 0 ff0000 outline 0 yellow
+expect_exit 2 36 8 rgb888 bars box 1 1 0 0 ff0000 outline 2147483648 ffff00
+expect_exit 2 36 8 rgb888 bars box 1 1 0 0 ff0000 outline 1 ffff00 outline 1 ffff00

@@ -10,7 +10,7 @@ static _Noreturn void usage(void) {
   fputs("usage: dump WIDTH HEIGHT FORMAT PATTERN [frame N] [stamp CELL] [box BOX] > frame.ppm\n"
         "  FORMAT   rgb565 | rgb888 | xrgb8888\n"
         "  PATTERN  bars | grid SPACING LINE_WIDTH | hramp RRGGBB RRGGBB | vramp RRGGBB RRGGBB\n"
-        "  BOX      WIDTH HEIGHT ACROSS DOWN RRGGBB\n",
+        "  BOX      WIDTH HEIGHT ACROSS DOWN RRGGBB [outline THICKNESS RRGGBB]\n",
         stderr);
   exit(2);
 }
@@ -95,8 +95,15 @@ static Additions parse_additions(int count, char **words) {
       .step_down = parse_step(words[4]),
       .color = parse_color(words[5]),
     };
+    count -= 6, words += 6;
+
+    if (count >= 3 && strcmp(words[0], "outline") == 0) {
+      box.outline.thickness = (int32_t)parse_number(words[1], 0, INT32_MAX);
+      box.outline.color = parse_color(words[2]);
+      count -= 3;
+    }
+
     additions.marks.box = (scanline_MovingBoxOrNone){.is_some = true, .value = box};
-    count -= 6;
   }
 
   if (count != 0) usage();
