@@ -40,11 +40,14 @@ static double time_line(int32_t width, scanline_Format format, const scanline_Pa
 }
 
 // The same for marks. Each line has its own frame and row, so that the processor can't learn the
-// stamp's cells, and the box is tall enough to cross them all.
-static double time_marks(int32_t width, scanline_Format format, int32_t cell_width, int32_t box_width) {
+// stamp's cells, and the box is tall enough to cross them all. So an outline is timed on the rows
+// where it has two sides.
+static double time_marks(int32_t width, scanline_Format format, int32_t cell_width, int32_t box_width,
+                         int32_t thickness) {
   scanline_MutableBytes line = {.data = buffer, .size = sizeof buffer};
   scanline_Resolution resolution = {.width = width, .height = 1080};
   scanline_MovingBox box = {.width = box_width, .height = 1070, .step_across = 7, .step_down = 4, .color = {255, 0, 10}};
+  box.outline = (scanline_Outline){.thickness = thickness, .color = {250, 255, 0}};
   scanline_Marks marks = {
     .stamp = {.is_some = cell_width > 0, .value = {.cell_width = cell_width}},
     .box = {.is_some = box_width > 0, .value = box},
@@ -83,9 +86,10 @@ int main(void) {
     {"hramp", {.kind = scanline_Pattern_horizontal_ramp, .horizontal_ramp = ramp}},
     {"vramp", {.kind = scanline_Pattern_vertical_ramp, .vertical_ramp = ramp}},
   };
-  const struct { const char *name; int32_t cell_width, box_width; } marks[] = {
-    {"stamp 1", 1, 0}, {"stamp 4", 4, 0}, {"stamp 8", 8, 0}, {"stamp 21", 21, 0}, {"stamp 40", 40, 0},
-    {"box 64", 0, 64}, {"box 1024", 0, 1024}, {"both 8 64", 8, 64},
+  const struct { const char *name; int32_t cell_width, box_width, thickness; } marks[] = {
+    {"stamp 1", 1, 0, 0}, {"stamp 4", 4, 0, 0}, {"stamp 8", 8, 0, 0}, {"stamp 21", 21, 0, 0}, {"stamp 40", 40, 0, 0},
+    {"box 64", 0, 64, 0}, {"box 1024", 0, 1024, 0}, {"both 8 64", 8, 64, 0},
+    {"outline 4", 0, 64, 4}, {"outline 64", 0, 64, 64},
   };
 
   printf("%-20s", "ns a line, at width");
@@ -107,7 +111,8 @@ int main(void) {
     for (size_t f = 0; f < sizeof formats / sizeof *formats; f++) {
       printf("%-11s%-9s", marks[m].name, formats[f].name);
       for (size_t w = 0; w < sizeof widths / sizeof *widths; w++) {
-        printf("%8.0f", time_marks(widths[w], formats[f].format, marks[m].cell_width, marks[m].box_width));
+        printf("%8.0f", time_marks(widths[w], formats[f].format, marks[m].cell_width, marks[m].box_width,
+                                   marks[m].thickness));
       }
 
       putchar('\n');
