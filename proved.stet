@@ -5,7 +5,7 @@
 import ./scanline { Marks, Pattern }
 import ./src/exact
 import ./src/grid { Grid }
-import ./src/moving_box { MovingBox, offset }
+import ./src/moving_box { MovingBox, Outline, offset }
 import ./src/pixel { Color, Format, Frame, Length, Levels, Position }
 import ./src/ramp { Ramp }
 import ./src/stamp { cells_for }
@@ -307,7 +307,7 @@ spec fn is_white_cell(frame: u16, row: u16, cell: Int) -> Bool {
   }
 }
 
-// This holds with any box, so none ever covers a stamp.
+// This holds with any box and outline, so neither ever covers a stamp.
 pub proof fn a_stamp_shows_its_frame_and_row(
   marks: Marks,
   format: Format,
@@ -383,8 +383,8 @@ spec fn top_of(box: MovingBox, height: Length, frame: Int) -> Int {
   walk(1, height - 2, box.height, box.step_down, frame).at
 }
 
-// Apart from the stamp's columns, the marks have the box's color in its rectangle, and nothing
-// else.
+// Apart from the stamp's columns, the marks have the box's color in its rectangle. Without an
+// outline, they have nothing else.
 pub proof fn the_box_is_where_its_walk_takes_it(
   marks: Marks,
   box: MovingBox,
@@ -400,8 +400,12 @@ pub proof fn the_box_is_where_its_walk_takes_it(
 
   spec (left, top) = (left_of(box, marks, width, frame), top_of(box, height, frame))
   spec shown = marks.pixel_for(format, width, height, x, row, frame)
-  claim (shown is not none) == (left <= x < left + box.width and top <= row < top + box.height)
-  claim if shown is some(pixel) { shows(format, pixel, box.color, channel) }
+  spec is_in_box = left <= x < left + box.width and top <= row < top + box.height
+  claim if is_in_box {
+    shown is some(pixel) and shows(format, pixel, box.color, channel)
+  }
+
+  claim if not is_in_box and box.outline.thickness == 0 { shown is none }
 
   offset_follows_the_walk(1 + marks.stamp_width(), width - 2, box.width, box.step_across, frame)
   offset_follows_the_walk(1, height - 2, box.height, box.step_down, frame)
@@ -468,5 +472,62 @@ proof fn offset_follows_the_walk(
       spec phase = (frame - 1) % period
       prove frame % period == if phase + 1 == period { 0 } else { phase + 1 }
     }
+  }
+}
+
+// Outlines
+
+// Apart from the stamp's columns and the box, the marks have the outline's color on each pixel
+// that's near enough to the box and isn't on the frame's edge, and nothing else.
+pub proof fn the_outline_goes_round_the_box(
+  marks: Marks,
+  box: MovingBox,
+  format: Format,
+  width: Length,
+  height: Length,
+  x: Position,
+  row: Position,
+  frame: Frame,
+  channel: Channel,
+) {
+  require marks.box == box, marks.fit(width, height), x > marks.stamp_width()
+
+  spec (left, top) = (left_of(box, marks, width, frame), top_of(box, height, frame))
+  spec (right, bottom) = (left + box.width, top + box.height)
+  spec thickness = box.outline.thickness
+  spec is_in_box = left <= x < right and top <= row < bottom
+  spec is_near =
+    left - thickness <= x < right + thickness and top - thickness <= row < bottom + thickness
+  spec is_off_the_edges = x < width - 1 and 0 < row < height - 1
+  spec shown = marks.pixel_for(format, width, height, x, row, frame)
+  claim if not is_in_box { (shown is not none) == (is_near and is_off_the_edges) }
+  claim if not is_in_box and shown is some(pixel) {
+    shows(format, pixel, box.outline.color, channel)
+  }
+
+  offset_follows_the_walk(1 + marks.stamp_width(), width - 2, box.width, box.step_across, frame)
+  offset_follows_the_walk(1, height - 2, box.height, box.step_down, frame)
+  unpacking_undoes_packing(format, format.levels(box.outline.color))
+}
+
+// Adding an outline gets no marks refused, and changes no pixel that they had without it.
+pub proof fn an_outline_spoils_no_other_mark(
+  marks: Marks,
+  box: MovingBox,
+  outline: Outline,
+  format: Format,
+  width: Length,
+  height: Length,
+  x: Position,
+  row: Position,
+  frame: Frame,
+) {
+  require marks.box == box, marks.fit(width, height), box.outline.thickness == 0
+  require outline.thickness >= 0
+
+  spec outlined = Marks { ..marks, box: MovingBox { ..box, outline } }
+  claim outlined.fit(width, height)
+  claim if marks.pixel_for(format, width, height, x, row, frame) is some(pixel) {
+    outlined.pixel_for(format, width, height, x, row, frame) == pixel
   }
 }
