@@ -1,5 +1,5 @@
 # Scanline
-A library for C programs that fills a display's scanlines with test patterns, one line at a time: color bars, grids and ramps, at any resolution. It can also mark a line with a moving box and a stamp, to show up a frozen frame, a tear or a repeated line. It keeps no state and uses no heap.
+A library for C programs that fills a display's scanlines with test patterns, one line at a time: color bars, grids and ramps, at any resolution. It can also mark a line with a moving box, its outline and a stamp, to show up a frozen frame, a tear or a repeated line. It keeps no state and uses no heap.
 
 ## Using it
 Save this as example.c.
@@ -62,7 +62,10 @@ A call to fill is refused with `bad_resolution` or `bad_grid` for a number below
 int64_t frame = 74;  // Count your frames here, from 0 to INT64_MAX.
 scanline_Marks marks = {
   .stamp = {.is_some = true, .value = {.cell_width = 4}},
-  .box = {.is_some = true, .value = {.width = 64, .height = 64, .step_across = 8, .step_down = 4, .color = {.red = 255}}},
+  .box = {.is_some = true, .value = {
+    .width = 64, .height = 64, .step_across = 8, .step_down = 4, .color = {.red = 255},
+    .outline = {.thickness = 4, .color = {0, 0, 0}},
+  }},
 };
 
 result = scanline_mark(line, row, &resolution, scanline_Format_xrgb8888, frame, &marks);
@@ -81,6 +84,20 @@ Leave out either mark, or both. Nothing erases an earlier mark, so if you reuse 
 
 **The box** is a solid rectangle in the format's nearest color. Its area is the frame without the first and last row and column, and without the stamp's columns. In frame 0 it's in that area's top left corner, heading right and down, and each frame it moves `step_across` and `step_down` pixels. Where a whole step would take any of it out of the area, it turns round in that direction and takes the step back instead. A step of 0 keeps it still in that direction.
 
+**The outline** keeps the box visible on a background of its own color. It's the pixels outside the box that are within `thickness` columns and rows of it, in the format's nearest color, and it never changes the box or where it is. It's cut off at the edge of the box's area, so it never covers the frame's edges or the stamp, and a side is thinner or missing while the box is that close to them. Here are the top left corners of frames 0 and 3, for a 3x2 box with steps of 2 and 1, and a thickness of 1.
+
+```text
+............    ............
+.###o.......    ............
+.###o.......    ............
+.oooo.......    ......ooooo.
+............    ......o###o.
+............    ......o###o.
+............    ......ooooo.
+```
+
+A thickness of 0 means no outline, and that's what an initializer gives if it leaves `outline` out. If you set a box's fields one at a time, start from `{0}`, or the thickness is whatever was in that memory.
+
 A refusal leaves the buffer as it was, and comes even on a row that no mark crosses. It names the first of these that applies.
 
 | Problem | When |
@@ -88,13 +105,13 @@ A refusal leaves the buffer as it was, and comes even on a row that no mark cros
 | `bad_resolution`, then `bad_row` | As for filling |
 | `bad_frame` | The frame number is negative |
 | `bad_stamp` | The cell width is below 1, the stamp would reach the last column, or the frame has fewer than three rows |
-| `bad_box` | Its width or height is below 1, a step is negative, or its size plus one step exceeds the area in either direction |
+| `bad_box` | Its width or height is below 1, a step or its outline's thickness is negative, or its size plus one step exceeds the area in either direction |
 | `short_buffer` | The whole line doesn't fit |
 
 As with filling, a format that isn't in the header aborts the program, and so does a buffer that overlaps the resolution or the marks.
 
 ## Dumping frames
-hosts/c/dump.c is a small caller that writes a frame as a PPM picture. After the pattern it takes any of `frame N`, `stamp CELL` and `box WIDTH HEIGHT ACROSS DOWN RRGGBB`, in that order. The frame is 0 if it's left out.
+hosts/c/dump.c is a small caller that writes a frame as a PPM picture. After the pattern it takes any of `frame N`, `stamp CELL` and `box WIDTH HEIGHT ACROSS DOWN RRGGBB`, in that order. A box may have `outline THICKNESS RRGGBB` straight after it. The frame is 0 if it's left out.
 
 ```sh
 cc -O2 -iquote out hosts/c/dump.c out/libscanline.a -Wl,-z,now -o out/dump
@@ -102,6 +119,7 @@ out/dump 1366 767 rgb888 bars > out/bars.ppm
 out/dump 853 481 xrgb8888 grid 32 2 > out/grid.ppm
 out/dump 1921 1081 rgb565 hramp 000000 ffffff > out/ramp.ppm
 out/dump 853 481 rgb888 grid 32 2 frame 100 stamp 2 box 40 30 9 7 ff0000 > out/marked.ppm
+out/dump 1920 1080 rgb888 bars frame 160 box 64 64 8 4 ff0000 outline 4 000000 > out/outlined.ppm
 ```
 
 ## Time for a line
@@ -132,11 +150,19 @@ Marking adds these times, which depend on the marks and not on the line's width.
 | A box 1024 pixels wide | 0.08 µs | 0.10 µs | 0.12 µs |
 | That stamp of 8 and box of 64 together | 0.25 µs | 0.23 µs | 0.31 µs |
 
+An outline adds to the box's time. These were measured the same way on a quieter day, on the rows where the outline has two sides.
+
+| A box 64 pixels wide | AVX-512 | AVX2 | Older |
+|-|-|-|-|
+| With no outline | 0.02 µs | 0.02 µs | 0.03 µs |
+| With an outline 4 pixels thick | 0.04 µs | 0.04 µs | 0.05 µs |
+| With an outline 64 pixels thick | 0.05 µs | 0.05 µs | 0.06 µs |
+
 No stamp that fits a width of 3840 took much over 0.5 µs. **Filling and marking share the blanking,** so at 3840 a horizontal ramp with a stamp can miss it even with AVX2. There too, fill the ramp once, and mark a copy for each row.
 
 Fill a line of each pattern, and mark one that your marks cross, before scanout starts, since a first call can take over 1 µs. A grid with very wide lines, or a buffer that isn't aligned to 64 bytes, can take about twice as long as the table says. A call may read back and change what it has written. So the buffer has to be readable, and cached if time matters, and the controller mustn't fetch it until the call returns.
 
-The library is about 85 KB of code, and a call to fill or mark takes under 2 KB of stack, or 2.5 KB inside `scanline_TRY`, if you link with `-Wl,-z,now`, as above. Without that, Linux's dynamic linker looks up `memset` and `memmove` during the first calls that need them. Those calls took about 3.5 KB on the Xeon, and may take more on another processor.
+The library is about 90 KB of code, and a call to fill or mark takes under 2 KB of stack, or 2.5 KB inside `scanline_TRY`, if you link with `-Wl,-z,now`, as above. Without that, Linux's dynamic linker looks up `memset` and `memmove` during the first calls that need them. Those calls took about 3.5 KB on the Xeon, and may take more on another processor.
 
 hosts/c/soak.c times whole frames of every pattern and format, from 1366x768 to 7680x4320, in two alternating buffers. Its 6.5 million lines take about 1.5 s on that Xeon.
 
@@ -154,6 +180,7 @@ For every resolution, format, frame number and choice of marks (the claims are o
 - A call is refused in just the cases above, and then names the first problem and writes nothing. Any other call draws the row's marks and changes no other pixel. It never changes the first or last row or column, or anything past the line.
 - Every row but the first and last has the whole stamp, with its own frame and row. Two stamps only look alike if their frames and their rows are the same modulo 65,536, and only one cell changes from a frame to the next.
 - The box is where moving it a frame at a time would take it, in the nearest color. It's always whole and clear of the stamp, and from one frame to the next it moves by exactly its steps.
+- The outline is every pixel outside the box that's within its thickness, apart from the frame's edges and the stamp, in the nearest color. It never changes a pixel of the box or the stamp, or where the box is, and only a negative thickness gets it refused. With a thickness of 0, just the stamp and the box are drawn.
 - Marking a line never allocates, frees or panics, and always ends.
 
 The proofs are about the Stet code, and assume that the buffer really has the size that you give. The codes for the format and the pattern, and that the buffer doesn't overlap the other arguments, are checked on every call.
