@@ -169,21 +169,24 @@ hosts/c/soak.c times whole frames of every pattern and format, from 1366x768 to 
 ## What's proved
 For every resolution, format and pattern, before any marks (the claims are on `fill` in scanline.stet, and in proved.stet):
 - Nothing is written past the line, or past the buffer. A call is refused in just the cases above, and then names the right problem and writes nothing. Any other call fills the whole line.
-- The bars cover the line in the order above, and their widths differ by at most one pixel.
+- The bars cover the line in the order above, and their widths differ by at most one pixel. A line of fewer than eight pixels leaves some out.
 - A grid is white on the first and last row and column and on its other lines, and black everywhere else.
 - Filling a line never allocates, frees or panics, and always ends.
-- A ramp of two or more pixels, across or down, starts on its start color and ends on its end color, or in `rgb565` the nearest to each. No channel steps backward.
-- Each channel of a ramp has the level that's nearest to the straight line between those ends, or the higher of two. So its bands differ in width by at most one pixel, apart from the two at the ends, which may be narrower. Swapping the colors gives the mirror image.
+- A ramp of two or more pixels, across or down, starts on its start color and ends on its end color. No channel steps backward, and swapping the colors gives the mirror image.
+- Each channel of a ramp has the level that's nearest to the straight line between its ends, or the higher level at a tie. So a channel's bands of one level differ in width by at most one pixel, apart from the first and last, which may be narrower.
+- In `rgb565`, a ramp's two ends are the nearest colors that the format has, and the straight line runs between those. So a pixel in between isn't always the nearest to a line between the colors that you gave.
 - The fast code for bars, grids and horizontal ramps writes the same bytes as a plain loop over the pixels.
 
 For every resolution, format, frame number and choice of marks (the claims are on `mark`, and in proved.stet):
-- A call is refused in just the cases above, and then names the first problem and writes nothing. Any other call draws the row's marks and changes no other pixel. It never changes the first or last row or column, or anything past the line.
+- A call is refused in just the cases above, and then names the first problem and writes nothing. Any other call draws the row's marks and changes no other pixel. It never changes the frame's first or last row or column, or anything past the line.
 - Every row but the first and last has the whole stamp, with its own frame and row. Two stamps only look alike if their frames and their rows are the same modulo 65,536, and only one cell changes from a frame to the next.
-- The box is where moving it a frame at a time would take it, in the nearest color. It's always whole and clear of the stamp, and from one frame to the next it moves by exactly its steps.
-- The outline is every pixel outside the box that's within its thickness, apart from the frame's edges and the stamp, in the nearest color. It never changes a pixel of the box or the stamp, or where the box is, and only a negative thickness gets it refused. With a thickness of 0, just the stamp and the box are drawn.
+- The box bounces as described above, whichever frame you ask for. It's always whole and clear of the stamp, and from one frame to the next it moves by exactly its steps.
+- The outline covers every pixel outside the box that's within `thickness` columns and rows of it, except on the frame's edges and the stamp. A thickness of 0 draws none, and only a negative one is refused.
+- An outline never changes a pixel of the box or the stamp, or where the box is.
+- The box and the outline each have the format's nearest color to the one that you gave.
 - Marking a line never allocates, frees or panics, and always ends.
 
-The proofs are about the Stet code, and assume that the buffer really has the size that you give. The codes for the format and the pattern, and that the buffer doesn't overlap the other arguments, are checked on every call.
+The proofs are about the Stet code, and assume that the buffer really has the size that you give. Three mistakes are outside them, and are checked on every call: an unknown format, an unknown pattern kind, and a buffer that overlaps another argument. Each aborts the program, unless the call is inside `scanline_TRY`.
 
 ## What's only tested
 test/hosts.sh tests the built library from C. On x86-64, it runs the first five of these on the code for older processors, and on the code for AVX2 and for AVX-512 if the machine has them.
