@@ -23,3 +23,24 @@ All of it ran from C, on the library that `stet release` builds. The first three
 - Each pattern, with random marks, at a width of 2,147,483,647 with AVX-512, and of one less on the code for older processors. Every byte matched.
 - dump.c with odd, missing and extra words, frames of 1x1 to 3x3, and a full disk. With no outline, or a thickness of 0, twelve marked pictures matched those of d478c2d byte for byte.
 - README.md's example as C99, linked statically, with link-time optimization and with sanitizers.
+
+## 2027-01-07, a second review, of 92e81f7
+I found no new bug. The tinted gray ramp above is still there, and the two questions above are still open.
+
+### For the owner to decide
+**README.md's warm-up can leave one line of a grid's first frame too slow for the blanking.** README.md says to "fill a line of each pattern" before scanout, and not which line. It also says that its times aren't guarantees, so I don't count this as a bug.
+- Input: in a new process, warm up with row 0 of a grid with spacing 64 and line width 2, at 3840x2160 in RGB888. Then fill rows 0 to 3, and time each.
+- What it did: row 2, the first that isn't solid white, took a median of 1.2 µs with AVX-512 or AVX2, and 1.4 µs on the code for older processors. The blanking is 0.9 µs, and at least 88% of 500 runs missed it on each. The pixels don't depend on this.
+- Warming up with row 0 of all four patterns and a marked line brought that to 0.8 or 0.9 µs, and 8% to 29% of runs still missed.
+- Warming up with row 5 of the grid brought it to 0.5 µs, and with a whole frame to 0.3 µs. Under 2% of those runs missed. Should README.md ask for a whole frame?
+
+### What I tried
+I looked where the first review didn't, from C, on the library that `stet release` builds. All but the last three ran on its code for AVX-512, for AVX2 and for older processors.
+- A million horizontal ramps against a model of my own, with colors that random ones seldom give: channels that move equally far, in every mix of rising, falling and still, and every pair of ends for a channel. They covered every width up to 16,400, and more heavily the widths where the method changes. Every pixel matched.
+- Every grid spacing and line width at widths up to 200, in each format, which is 4 million lines. Every pixel matched.
+- Writes that put back the same byte, which comparing can't see. With a read-only page straight after the line, but inside the buffer, neither filling nor marking wrote to it at any width up to 16,384.
+- A process's very first call, made by four threads at once, or on a painted stack. The lines were right, and the stack peaked at 1,984 bytes, or 2,288 inside `scanline_TRY`. A call that was stopped took less.
+- Lines filled at a real scanout's pace, and buffers beside unmapped pages. The pages made no difference that I could tell from noise. At that pace, the medians of bars, grids and vertical ramps were up to about three times README.md's, and well inside the blanking. The machine was too noisy to judge the slowest lines.
+- 30,000 random fills and marks under valgrind, which can't run the code for AVX-512. None read or wrote a byte outside the line or the marks, or branched on an unset field that it didn't need. No filled line depended on the buffer's old bytes.
+- 3,000 dumped frames read back as a camera would, across frames 65,536, 2^31 and 2^32 and up to `INT64_MAX`. Every stamp decoded to its frame and row, and the box was whole and moved by its steps.
+- Callers in C++, in a shared object that Python loads, and with `-Os`, `-ffast-math`, `-static-pie` or the gold linker. Also a null buffer of size 0, and README.md's two examples put together. All worked.
