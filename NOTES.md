@@ -1,7 +1,6 @@
 # Notes
 ## Open questions
-- Is it right to cut the outline off at the edge of the box's area? The ticket has it go all round the box, but the box can touch the frame's first or last row or column, or the stamp, as it does in frame 0. A whole outline there would break rule 9 or 11, and the box mustn't move or be refused. So those pixels are left out, and a side of the outline is thinner or missing while the box is that close.
-- Does any of your programs set a box's fields one at a time, in memory that it hasn't zeroed? The outline is a new last field of the box, so any initializer or static box gets none when it's compiled again. Such a program has to zero the box first.
+None.
 
 ## Rules that must always hold
 The rules of bars, grids and ramps are about the line before it's marked.
