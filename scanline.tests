@@ -250,6 +250,11 @@ test "swapping a ramp's colors gives its mirror image" {
   expect across(to_black, :rgb888, 15) == across(to_white, :rgb888, 15).reversed()
 }
 
+test "a gray ramp in RGB565 is straight in each channel, even where that tints it" {
+  ramp = Ramp { start: black, end: Color { red: 0x98, green: 0x98, blue: 0x98 } }
+  expect across(ramp, :rgb565, 1920)[1642] == 0x7c2f  // A panel shows this as 7B867B.
+}
+
 // This row's place on the straight line is 251.49998.
 expect row_of(:vertical_ramp(to_white), :rgb888, 1, 26_448, 26_084) == [0xfbfbfb]
 

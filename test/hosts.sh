@@ -174,3 +174,44 @@ expect_exit 2 36 8 rgb888 bars box 1 1 0 0 ff0000 outline 1
 expect_exit 2 36 8 rgb888 bars box 1 1 0 0 ff0000 outline 0 yellow
 expect_exit 2 36 8 rgb888 bars box 1 1 0 0 ff0000 outline 2147483648 ffff00
 expect_exit 2 36 8 rgb888 bars box 1 1 0 0 ff0000 outline 1 ffff00 outline 1 ffff00
+
+# Tints
+
+# Checks a frame's greatest tint, which is a pixel's highest channel less its lowest. It takes a
+# comparison for `test`, a number and dump's arguments.
+expect_tint() {
+  comparison=$1
+  limit=$2
+  shift 2
+  dist/dump "$@" > dist/frame.ppm
+  got=$(tail -n +4 dist/frame.ppm | od -An -v -tu1 -w3 | awk '{
+    for (a = 1; a <= 3; a++) for (b = 1; b <= 3; b++) if ($a - $b > tint) tint = $a - $b
+  } END { print tint + 0 }')
+  test "$got" "$comparison" "$limit" ||
+    { echo "dump $*: the tint is $got, and should be $comparison $limit" >&2; exit 1; }
+}
+
+# Checks one pixel of a line, as RRGGBB.
+expect_column() {
+  column=$1
+  pixel=$2
+  shift 2
+  dist/dump "$@" > dist/frame.ppm
+  got=$(rows_of dist/frame.ppm "$1" | cut -d ' ' -f $((column + 1)))
+  test "$got" = "$pixel" || { echo "dump $*: column $column is $got" >&2; exit 1; }
+}
+
+expect_column 1642 7b867b 1920 1 rgb565 hramp 000000 989898
+expect_column 1600 cec6ce 1920 1 rgb565 hramp 101010 ebebeb
+expect_column 712 635d63 1920 1 rgb565 hramp 000000 ffffff
+expect_column 1207 635d63 1920 1 rgb565 hramp ffffff 000000
+expect_frame "5a555a 847984 a5a2a5 cec6ce efebef" 5 1 rgb565 hramp 575757 ebebeb
+expect_frame "5a555a 847984 a5a2a5 cec6ce efebef" 1 5 rgb565 vramp 575757 ebebeb
+expect_frame "$(yes 949a94 | head -n 1920 | xargs)" 1920 1 rgb565 hramp 989898 989898
+
+# The limit is read from where the engineer reads it.
+any_grays=$(sed -n 's/.*is tinted by up to \([0-9]*\) parts.*/\1/p' NOTES.md)
+expect_tint -le "$any_grays" 1920 1 rgb565 hramp 000000 989898
+expect_tint -le "$any_grays" 5 1 rgb565 hramp 575757 ebebeb
+expect_tint -le "$any_grays" 1 5 rgb565 vramp 575757 ebebeb
+expect_tint -le "$any_grays" 1920 1 rgb565 hramp 101010 ebebeb
