@@ -267,6 +267,44 @@ proof fn unpacking_undoes_packing(format: Format, levels: Levels) {
   claim level(format, format.pack(levels), :blue) == levels.blue
 }
 
+// Gray ramps
+
+spec fn gray(shade: u8) -> Color { Color { red: shade, green: shade, blue: shade } }
+
+// A channel on the scale of 0 to 255 that a dumped picture has.
+spec fn widened(format: Format, pixel: Int, channel: Channel) -> Int {
+  top = max_level(format, channel)
+  (level(format, pixel, channel) * 255 + top / 2) / top
+}
+
+// A pixel's highest channel less its lowest.
+spec fn tint(format: Format, pixel: Int) -> Int {
+  red = widened(format, pixel, :red)
+  green = widened(format, pixel, :green)
+  blue = widened(format, pixel, :blue)
+  max(red, max(green, blue)) - min(red, min(green, blue))
+}
+
+// The limits are the ones in NOTES.md.
+pub proof fn gray_ramps_keep_to_their_tints(
+  start: u8,
+  end: u8,
+  format: Format,
+  length: Length,
+  at: Position,
+) {
+  require at < length
+
+  spec pixel = along(Ramp { start: gray(start), end: gray(end) }, format, length, at)
+  claim level(format, pixel, :red) == level(format, pixel, :blue)
+  claim tint(format, pixel) <= if format is :rgb565 { 6 } else { 0 }
+
+  spec ramp = Ramp { start: gray(start), end: gray(end) }
+  is_one_channel(ramp, format, length, at, :red)
+  is_one_channel(ramp, format, length, at, :green)
+  is_one_channel(ramp, format, length, at, :blue)
+}
+
 // Marks
 
 pub proof fn marks_stay_off_the_edges(
