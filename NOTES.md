@@ -18,10 +18,11 @@ The rules of bars, grids and ramps are about the line before it's marked.
 11. Every stamp shows its own frame and row.
 12. An outline never changes a pixel of the box, or where the box is.
 13. Without an outline, a line gets just the stamp and the box.
+14. No ramp between two grays is tinted more than README.md says.
 
 ## Other rules
 - A ramp of one pixel has its start color.
-- A ramp is straight in the format's levels, with no gamma and no dithering. So a gray ramp in RGB565 is tinted by up to 6 parts in 255, since green has twice as many levels.
+- A ramp is straight in the format's levels, with no gamma and no dithering.
 - Bar number `n`, counting from 0, starts in column `n * width / 8`, rounded up. A line of fewer than eight pixels leaves some bars out.
 - The line at a grid's far edge has its full width wherever the spacing falls. So the last cell may be smaller than the others, and the last two lines may touch.
 - A grid whose lines are at least as wide as its spacing is solid white, and isn't refused.

@@ -53,6 +53,14 @@ cc -O2 -iquote out example.c out/libscanline.a -Wl,-z,now -o out/example && out/
 
 Colors always have 8 bits a channel, and `rgb565` shows the nearest that it has. A line takes the width times `scanline_pixel_size(format)` bytes.
 
+**A gray ramp is tinted in `rgb565`,** toward green or toward magenta, since green has twice as many levels as red and blue. A pixel's tint is its highest channel less its lowest, each on the scale of 0 to 255 that a dumped picture has. Red always equals blue. These limits are proved for every pair of grays, across or down, at any length, and some ramp reaches each of them.
+
+| A ramp between | Greatest tint in `rgb565` | In `rgb888` and `xrgb8888` |
+|-|-|-|
+| Any two grays | 11 | 0 |
+| Black and white, either way round | 6 | 0 |
+| One gray and itself | 6 | 0 |
+
 A call to fill is refused with `bad_resolution` or `bad_grid` for a number below 1, with `bad_row` for a row outside the frame, and with `short_buffer` if the whole line doesn't fit. A format or a pattern kind that isn't in the header aborts the program before anything is written, unless the call is inside `scanline_TRY`. So does a buffer that overlaps the resolution or the pattern.
 
 ## Marking a line
@@ -175,6 +183,7 @@ For every resolution, format and pattern, before any marks (the claims are on `f
 - A ramp of two or more pixels, across or down, starts on its start color and ends on its end color. No channel steps backward, and swapping the colors gives the mirror image.
 - Each channel of a ramp has the level that's nearest to the straight line between its ends, or the higher level at a tie. So a channel's bands of one level differ in width by at most one pixel, apart from the first and last, which may be narrower.
 - In `rgb565`, a ramp's two ends are the nearest colors that the format has, and the straight line runs between those. So a pixel in between isn't always the nearest to a line between the colors that you gave.
+- A ramp between two grays has red equal to blue in every pixel, and is tinted no more than the table above says.
 - The fast code for bars, grids and horizontal ramps writes the same bytes as a plain loop over the pixels.
 
 For every resolution, format, frame number and choice of marks (the claims are on `mark`, and in proved.stet):
@@ -195,6 +204,7 @@ test/hosts.sh tests the built library from C. On x86-64, it runs the first five 
 - That a bad code or an overlap stops a call before any write, the answers of `describe` and `pixel_size`, and that the first four problems keep their codes.
 - How much stack a call takes.
 - That no format takes over ten times as long as another to fill.
+- That some ramp reaches each limit in the table of tints, and that dump.c scales each `rgb565` level to the nearest of 0 to 255, as the proof of those limits does.
 - That the library imports no allocator, and that dump.c writes the right pictures.
 
 slow/widest.sh fills and marks a line of 2,147,483,647 pixels. Nothing checks the times themselves, or the code's size.

@@ -285,7 +285,7 @@ spec fn tint(format: Format, pixel: Int) -> Int {
   max(red, max(green, blue)) - min(red, min(green, blue))
 }
 
-// The limits are the ones in NOTES.md.
+// The limits are the ones in README.md. test/hosts.sh checks that each of those is reached.
 pub proof fn gray_ramps_keep_to_their_tints(
   start: u8,
   end: u8,
@@ -295,14 +295,64 @@ pub proof fn gray_ramps_keep_to_their_tints(
 ) {
   require at < length
 
-  spec pixel = along(Ramp { start: gray(start), end: gray(end) }, format, length, at)
-  claim level(format, pixel, :red) == level(format, pixel, :blue)
-  claim tint(format, pixel) <= if format is :rgb565 { 6 } else { 0 }
-
   spec ramp = Ramp { start: gray(start), end: gray(end) }
+  spec pixel = along(ramp, format, length, at)
+  claim widened(format, pixel, :red) == widened(format, pixel, :blue)
+  claim tint(format, pixel) <= if format is :rgb565 { 11 } else { 0 }
+  claim if start == end or (min(start, end) == 0 and max(start, end) == 255) {
+    tint(format, pixel) <= 6
+  }
+
   is_one_channel(ramp, format, length, at, :red)
   is_one_channel(ramp, format, length, at, :green)
   is_one_channel(ramp, format, length, at, :blue)
+
+  if format is :rgb565 {
+    // The first two pairs of weights fence in every gray closely enough to give 11. Black and white
+    // both lie exactly on the third.
+    red_keeps_pace_with_green(ramp, length, at, 2, 1, -2, 1)
+    red_keeps_pace_with_green(ramp, length, at, 37, 18, -18, 31)
+    if min(start, end) == 0 and max(start, end) == 255 {
+      red_keeps_pace_with_green(ramp, length, at, 63, 31, 0, 0)
+    }
+  }
+}
+
+// If a weighted difference of red and green in RGB565 is within some bounds at both ends of a ramp,
+// it stays within them, but for the half level that each channel is rounded by.
+proof fn red_keeps_pace_with_green(
+  ramp: Ramp,
+  length: Length,
+  at: Position,
+  red_weight: Length,
+  green_weight: Length,
+  low: Int,
+  high: Int,
+) {
+  require at < length
+
+  spec (red_start, red_end) = (nearest(:rgb565, ramp.start, :red), nearest(:rgb565, ramp.end, :red))
+  spec (green_start, green_end) =
+    (nearest(:rgb565, ramp.start, :green), nearest(:rgb565, ramp.end, :green))
+
+  require low <= red_weight * red_start - green_weight * green_start <= high
+  require low <= red_weight * red_end - green_weight * green_end <= high
+
+  spec red = exact.level_for(red_start, red_end, length, at)
+  spec green = exact.level_for(green_start, green_end, length, at)
+  spec here = red_weight * red - green_weight * green
+  claim 2 * (here - high) < red_weight + green_weight
+  claim 2 * (low - here) < red_weight + green_weight
+
+  // The straight lines keep within the bounds. They're multiplied by `steps`, to stay whole.
+  spec steps = exact.steps_in(length)
+  spec red_line = red_start * (steps - at) + red_end * at
+  spec green_line = green_start * (steps - at) + green_end * at
+  prove -steps < 2 * (red * steps - red_line) <= steps
+  prove -steps < 2 * (green * steps - green_line) <= steps
+  prove low * steps <= red_weight * red_line - green_weight * green_line <= high * steps
+  prove 2 * (here - high) * steps < (red_weight + green_weight) * steps
+  prove 2 * (low - here) * steps < (red_weight + green_weight) * steps
 }
 
 // Marks

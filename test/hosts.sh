@@ -177,18 +177,15 @@ expect_exit 2 36 8 rgb888 bars box 1 1 0 0 ff0000 outline 1 ffff00 outline 1 fff
 
 # Tints
 
-# Checks a frame's greatest tint, which is a pixel's highest channel less its lowest. It takes a
-# comparison for `test`, a number and dump's arguments.
+# Checks a frame's greatest tint. A pixel's tint is its highest channel less its lowest.
 expect_tint() {
-  comparison=$1
-  limit=$2
-  shift 2
+  tint=$1
+  shift
   dist/dump "$@" > dist/frame.ppm
   got=$(tail -n +4 dist/frame.ppm | od -An -v -tu1 -w3 | awk '{
     for (a = 1; a <= 3; a++) for (b = 1; b <= 3; b++) if ($a - $b > tint) tint = $a - $b
   } END { print tint + 0 }')
-  test "$got" "$comparison" "$limit" ||
-    { echo "dump $*: the tint is $got, and should be $comparison $limit" >&2; exit 1; }
+  test "$got" = "$tint" || { echo "dump $*: the tint is $got, not $tint" >&2; exit 1; }
 }
 
 # Checks one pixel of a line, as RRGGBB.
@@ -209,9 +206,30 @@ expect_frame "5a555a 847984 a5a2a5 cec6ce efebef" 5 1 rgb565 hramp 575757 ebebeb
 expect_frame "5a555a 847984 a5a2a5 cec6ce efebef" 1 5 rgb565 vramp 575757 ebebeb
 expect_frame "$(yes 949a94 | head -n 1920 | xargs)" 1920 1 rgb565 hramp 989898 989898
 
-# The limit is read from where the engineer reads it.
-any_grays=$(sed -n 's/.*is tinted by up to \([0-9]*\) parts.*/\1/p' NOTES.md)
-expect_tint -le "$any_grays" 1920 1 rgb565 hramp 000000 989898
-expect_tint -le "$any_grays" 5 1 rgb565 hramp 575757 ebebeb
-expect_tint -le "$any_grays" 1 5 rgb565 vramp 575757 ebebeb
-expect_tint -le "$any_grays" 1920 1 rgb565 hramp 101010 ebebeb
+# Prints the limit that README.md's table gives for some ends and a format.
+stated_tint() {
+  if [ "$2" = rgb565 ]; then field=3; else field=4; fi
+  grep "^| $1" README.md | cut -d '|' -f $field | xargs
+}
+
+# These ramps reach the limits that proved.stet proves, so README.md can't give any others.
+for format in rgb565 rgb888 xrgb8888; do
+  expect_tint "$(stated_tint "Any two grays" $format)" 1920 1 $format hramp 000000 989898
+  expect_tint "$(stated_tint "Any two grays" $format)" 5 1 $format hramp 575757 ebebeb
+  expect_tint "$(stated_tint "Any two grays" $format)" 1 5 $format vramp 575757 ebebeb
+  expect_tint "$(stated_tint "Black and white" $format)" 1920 1 $format hramp 000000 ffffff
+  expect_tint "$(stated_tint "Black and white" $format)" 1920 1 $format hramp ffffff 000000
+  expect_tint "$(stated_tint "One gray and itself" $format)" 1920 1 $format hramp 989898 989898
+done
+
+expect_tint 8 1920 1 rgb565 hramp 101010 ebebeb
+expect_tint 0 1920 1 rgb888 hramp 101010 ebebeb
+expect_tint 0 1920 1 xrgb8888 hramp 101010 ebebeb
+
+# The limits are on dump's scale, where each level is the nearest of 0 to 255.
+scaled_levels() {
+  seq 0 "$1" | awk -v top="$1" '{ printf "%02x\n", int($1 * 255 / top + 0.5) }'
+}
+
+expect_frame "$(scaled_levels 31 | sed 's/.*/&00&/' | xargs)" 32 1 rgb565 hramp 000000 ff00ff
+expect_frame "$(scaled_levels 63 | sed 's/.*/00&00/' | xargs)" 64 1 rgb565 hramp 000000 00ff00
