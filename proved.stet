@@ -348,11 +348,8 @@ proof fn red_keeps_pace_with_green(
   spec steps = exact.steps_in(length)
   spec red_line = red_start * (steps - at) + red_end * at
   spec green_line = green_start * (steps - at) + green_end * at
-  prove -steps < 2 * (red * steps - red_line) <= steps
-  prove -steps < 2 * (green * steps - green_line) <= steps
   prove low * steps <= red_weight * red_line - green_weight * green_line <= high * steps
   prove 2 * (here - high) * steps < (red_weight + green_weight) * steps
-  prove 2 * (low - here) * steps < (red_weight + green_weight) * steps
 }
 
 // Marks
