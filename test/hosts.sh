@@ -14,12 +14,13 @@ compile() {
 }
 
 check_build() {
-  for program in check ramps marks stack pace; do compile $program "$@"; done
+  for program in check ramps marks stack pace first_frame; do compile $program "$@"; done
   dist/check
   dist/ramps 1
   dist/marks
   dist/stack
   dist/pace
+  dist/first_frame 21
 }
 
 check_build c

@@ -1,0 +1,140 @@
+// Times each row of the first two frames after warming up, in many new processes, and prints each
+// frame's slowest row by its median. It fails if warming up leaves a row of the first frame too slow.
+// The argument is how many processes to take the medians over.
+#include "scanline.h"
+#include "warm_up.h"
+
+#include <stdio.h>
+#include <stdlib.h>
+#include <string.h>
+#include <sys/wait.h>
+#include <time.h>
+#include <unistd.h>
+
+enum { width = 3840, height = 2160, blanking_ns = 900, frames = 2, max_processes = 400 };
+
+static int processes;
+
+// These are the marks of README.md's example.
+static const scanline_Marks marks = {
+  .stamp = {.is_some = true, .value = {.cell_width = 4}},
+  .box = {.is_some = true, .value = {
+    .width = 64, .height = 64, .step_across = 8, .step_down = 4, .color = {.red = 255},
+    .outline = {.thickness = 4, .color = {0, 0, 0}},
+  }},
+};
+
+typedef struct {
+  scanline_Pattern pattern;
+  scanline_Format format;
+  bool is_marked;
+} Scene;
+
+typedef struct { int64_t ns[frames][height]; } Times;
+
+typedef struct { int row; int64_t ns; } Slowest;
+
+static int64_t now_ns(void) {
+  struct timespec time;
+  clock_gettime(CLOCK_MONOTONIC, &time);
+  return (int64_t)time.tv_sec * 1000000000 + time.tv_nsec;
+}
+
+// What each new process does. It reads a scene, and writes its times.
+static int scan_out(void) {
+  static _Alignas(64) uint8_t buffer[width * 4];
+  static Times times;
+  scanline_MutableBytes line = {.data = buffer, .size = sizeof buffer};
+  scanline_Resolution resolution = {.width = width, .height = height};
+  Scene scene;
+  if (fread(&scene, sizeof scene, 1, stdin) != 1) abort();
+
+  // The first use of the clock, and of the memory for the times, mustn't count against the library.
+  for (int frame = 0; frame < frames; frame++) {
+    for (int row = 0; row < height; row++) times.ns[frame][row] = now_ns();
+  }
+
+  if (!warm_up(line, &resolution, scene.format, &scene.pattern, scene.is_marked ? &marks : NULL)) abort();
+
+  for (int frame = 0; frame < frames; frame++) {
+    for (int row = 0; row < height; row++) {
+      int64_t start = now_ns();
+      if (scanline_fill(line, row, &resolution, scene.format, &scene.pattern).kind != scanline_NothingOrProblem_ok) abort();
+      if (scene.is_marked
+          && scanline_mark(line, row, &resolution, scene.format, frame, &marks).kind != scanline_NothingOrProblem_ok) abort();
+      times.ns[frame][row] = now_ns() - start;
+    }
+  }
+
+  return fwrite(&times, sizeof times, 1, stdout) != 1;
+}
+
+// Runs this program again, since a process that was only forked would start out partly warm.
+static void time_new_process(const char *program, const Scene *scene, Times *times) {
+  int input[2], output[2], status;
+  if (pipe(input) != 0 || pipe(output) != 0) abort();
+  if (write(input[1], scene, sizeof *scene) != sizeof *scene) abort();
+
+  pid_t child = fork();
+  if (child < 0) abort();
+  if (child == 0) {
+    if (dup2(input[0], STDIN_FILENO) >= 0 && dup2(output[1], STDOUT_FILENO) >= 0) execlp(program, program, "child", (char *)NULL);
+    abort();
+  }
+
+  close(input[0]);
+  close(input[1]);
+  close(output[1]);
+  FILE *results = fdopen(output[0], "r");
+  if (results == NULL || fread(times, sizeof *times, 1, results) != 1) abort();
+  if (waitpid(child, &status, 0) != child || status != 0) abort();
+  fclose(results);
+}
+
+static int compare(const void *a, const void *b) {
+  return (*(const int64_t *)a > *(const int64_t *)b) - (*(const int64_t *)a < *(const int64_t *)b);
+}
+
+static Slowest slowest_row(const Times *runs, int frame) {
+  Slowest slowest = {0};
+  for (int row = 0; row < height; row++) {
+    int64_t times[max_processes];
+    for (int i = 0; i < processes; i++) times[i] = runs[i].ns[frame][row];
+    qsort(times, (size_t)processes, sizeof *times, compare);
+    if (times[processes / 2] > slowest.ns) slowest = (Slowest){.row = row, .ns = times[processes / 2]};
+  }
+
+  return slowest;
+}
+
+// A slow machine or a slow pattern misses the blanking in every frame, which no warm-up can mend.
+// So a row is only too slow if it also takes half as long again as any in the second frame.
+static bool is_warm(const char *program, const char *pattern_name, const char *format_name, Scene scene) {
+  static Times runs[max_processes];
+  for (int i = 0; i < processes; i++) time_new_process(program, &scene, &runs[i]);
+
+  Slowest first = slowest_row(runs, 0), second = slowest_row(runs, 1);
+  bool is_cold = first.ns >= blanking_ns && 2 * first.ns >= 3 * second.ns;
+  printf("%-6s%-9s%-7s%5d ns in row %4d, then %5d ns in row %4d%s\n", pattern_name, format_name,
+         scene.is_marked ? "marked" : "plain", (int)first.ns, first.row, (int)second.ns, second.row,
+         is_cold ? ": too slow" : "");
+  return !is_cold;
+}
+
+int main(int argc, char **argv) {
+  if (argc == 2 && strcmp(argv[1], "child") == 0) return scan_out();
+
+  processes = argc == 2 ? atoi(argv[1]) : 0;
+  if (processes < 1 || processes > max_processes) {
+    fprintf(stderr, "usage: first_frame PROCESSES, from 1 to %d\n", max_processes);
+    return 2;
+  }
+
+  bool are_all_warm = true;
+  for (int is_marked = 0; is_marked < 2; is_marked++) {
+    Scene scene = {{.kind = scanline_Pattern_grid, .grid = {64, 2}}, scanline_Format_rgb888, is_marked};
+    are_all_warm &= is_warm(argv[0], "grid", "rgb888", scene);
+  }
+
+  return !are_all_warm;
+}
