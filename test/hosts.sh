@@ -20,7 +20,7 @@ check_build() {
   dist/marks
   dist/stack
   dist/pace
-  dist/first_frame 21
+  dist/first_frame 21 > dist/first_frame.txt || { cat dist/first_frame.txt >&2; exit 1; }
 }
 
 check_build c

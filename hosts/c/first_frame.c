@@ -11,9 +11,25 @@
 #include <time.h>
 #include <unistd.h>
 
+#define COUNT(array) (sizeof(array) / sizeof *(array))
+
 enum { width = 3840, height = 2160, blanking_ns = 900, frames = 2, max_processes = 400 };
 
 static int processes;
+
+static const struct { const char *name; scanline_Pattern pattern; } patterns[] = {
+  {"bars", {.kind = scanline_Pattern_bars}},
+  {"grid", {.kind = scanline_Pattern_grid, .grid = {.spacing = 64, .line_width = 2}}},
+  {"hramp", {.kind = scanline_Pattern_horizontal_ramp, .horizontal_ramp = {{255, 0, 10}, {0, 255, 250}}}},
+  // Its first row is black, which is painted another way than the colors that follow.
+  {"vramp", {.kind = scanline_Pattern_vertical_ramp, .vertical_ramp = {{0, 0, 0}, {255, 128, 10}}}},
+};
+
+static const struct { const char *name; scanline_Format format; } formats[] = {
+  {"rgb565", scanline_Format_rgb565},
+  {"rgb888", scanline_Format_rgb888},
+  {"xrgb8888", scanline_Format_xrgb8888},
+};
 
 // These are the marks of README.md's example.
 static const scanline_Marks marks = {
@@ -131,9 +147,13 @@ int main(int argc, char **argv) {
   }
 
   bool are_all_warm = true;
-  for (int is_marked = 0; is_marked < 2; is_marked++) {
-    Scene scene = {{.kind = scanline_Pattern_grid, .grid = {64, 2}}, scanline_Format_rgb888, is_marked};
-    are_all_warm &= is_warm(argv[0], "grid", "rgb888", scene);
+  for (size_t p = 0; p < COUNT(patterns); p++) {
+    for (size_t f = 0; f < COUNT(formats); f++) {
+      for (int is_marked = 0; is_marked < 2; is_marked++) {
+        Scene scene = {.pattern = patterns[p].pattern, .format = formats[f].format, .is_marked = is_marked};
+        are_all_warm &= is_warm(argv[0], patterns[p].name, formats[f].name, scene);
+      }
+    }
   }
 
   return !are_all_warm;
