@@ -168,11 +168,50 @@ An outline adds to the box's time. These were measured the same way on a quieter
 
 No stamp that fits a width of 3840 took much over 0.5 µs. **Filling and marking share the blanking,** so at 3840 a horizontal ramp with a stamp can miss it even with AVX2. There too, fill the ramp once, and mark a copy for each row.
 
-Fill a line of each pattern, and mark one that your marks cross, before scanout starts, since a first call can take over 1 µs. A grid with very wide lines, or a buffer that isn't aligned to 64 bytes, can take about twice as long as the table says. A call may read back and change what it has written. So the buffer has to be readable, and cached if time matters, and the controller mustn't fetch it until the call returns.
+A grid with very wide lines, or a buffer that isn't aligned to 64 bytes, can take about twice as long as the table says. A call may read back and change what it has written. So the buffer has to be readable, and cached if time matters, and the controller mustn't fetch it until the call returns.
 
 The library is about 90 KB of code, and a call to fill or mark takes under 2 KB of stack, or 2.5 KB inside `scanline_TRY`, if you link with `-Wl,-z,now`, as above. Without that, Linux's dynamic linker looks up `memset` and `memmove` during the first calls that need them. Those calls took about 3.5 KB on the Xeon, and may take more on another processor.
 
 hosts/c/soak.c times whole frames of every pattern and format, from 1366x768 to 7680x4320, in two alternating buffers. Its 6.5 million lines take about 1.5 s on that Xeon.
+
+## Warming up
+A line can take over 1 µs if the code or the buffer that it needs hasn't been used lately. So **just before scanout starts, draw one whole frame of each thing that you'll show, from the bottom row up, and end with the one that you'll show first.** This draws one such frame, with its marks.
+
+```c
+// Takes the buffers that scanout uses in turn, and NULL for the marks if you have none. Returns
+// false if a call is refused.
+static bool warm_up(const scanline_MutableBytes *lines, int32_t line_count,
+                    const scanline_Resolution *resolution, scanline_Format format,
+                    const scanline_Pattern *pattern, const scanline_Marks *marks) {
+  // Going upward leaves the rows that scanout needs first as the freshest.
+  for (int32_t row = resolution->height - 1; row >= 0; row--) {
+    scanline_MutableBytes line = lines[row % line_count];
+    scanline_NothingOrProblem result = scanline_fill(line, row, resolution, format, pattern);
+    if (result.kind == scanline_NothingOrProblem_ok && marks != NULL) {
+      result = scanline_mark(line, row, resolution, format, 0, marks);
+    }
+
+    if (result.kind == scanline_NothingOrProblem_failed) return false;
+  }
+
+  return true;
+}
+```
+
+In example.c, it goes above `main`, and this goes just before the loop. If you mark your lines, set up `marks` first, and pass `&marks` in place of `NULL`.
+
+```c
+if (!warm_up(&line, 1, &resolution, scanline_Format_xrgb8888, &pattern, NULL)) return 1;
+```
+
+Here's the slowest line of the first frame after that, for a grid with spacing 64 and line width 2, at 3840x2160 in RGB888, where the blanking is 0.9 µs. Each time is that row's median over 100 new processes on the Xeon, in a typical run, with the rows drawn back to back and the clock read for each. They aren't guarantees either, so build hosts/c/first_frame.c like dump.c, and run `out/first_frame 100` on your own bench. It times every pattern and format.
+
+| Each row is | AVX-512 | AVX2 | Older |
+|-|-|-|-|
+| Filled | 0.29 µs | 0.30 µs | 0.32 µs |
+| Filled, and marked with the example's stamp, box and outline | 0.70 µs | 0.68 µs | 0.74 µs |
+
+**A warm-up wears off,** so do all your other setting up first, and warm up again after a pause or before you switch patterns. On the Xeon, which was shared, a wait of 1 ms after warming up was enough for that grid's row 0 to take over 1 µs. For the same reason, the box's first row can be slow in any later frame. In the second frame it took about 0.85 µs to fill and mark, and about 1.5 µs with the rows paced as at 60 Hz.
 
 ## What's proved
 For every resolution, format and pattern, before any marks (the claims are on `fill` in scanline.stet, and in proved.stet):
@@ -198,13 +237,14 @@ For every resolution, format, frame number and choice of marks (the claims are o
 The proofs are about the Stet code, and assume that the buffer really has the size that you give. Three mistakes are outside them, and are checked on every call: an unknown format, an unknown pattern kind, and a buffer that overlaps another argument. Each aborts the program, unless the call is inside `scanline_TRY`.
 
 ## What's only tested
-test/hosts.sh tests the built library from C. On x86-64, it runs the first five of these on the code for older processors, and on the code for AVX2 and for AVX-512 if the machine has them.
+test/hosts.sh tests the built library from C. On x86-64, it runs the first six of these on the code for older processors, and on the code for AVX2 and for AVX-512 if the machine has them.
 - Frames at awkward resolutions, and a random ramp at each length up to 16,500 against a plain loop.
 - Random marks on lines of random bytes, against a plain model.
 - That a bad code or an overlap stops a call before any write, the answers of `describe` and `pixel_size`, and that the first four problems keep their codes.
 - How much stack a call takes.
 - That no format takes over ten times as long as another to fill.
+- That after the warm-up above, no row of the first frame both misses the blanking and takes 1.5 times as long as the second frame's slowest. That's by medians at 3840x2160, for each pattern and format, with and without marks, in one buffer or two.
 - That some ramp reaches each limit in the table of tints, and that dump.c scales each `rgb565` level to the nearest of 0 to 255, as the proof of those limits does.
 - That the library imports no allocator, and that dump.c writes the right pictures.
 
-slow/widest.sh fills and marks a line of 2,147,483,647 pixels. Nothing checks the times themselves, or the code's size.
+slow/widest.sh fills and marks a line of 2,147,483,647 pixels. slow/blanking.sh checks that the grid's first frame above fits the blanking, on a machine as fast as the Xeon. Nothing checks the other times, or the code's size.

@@ -20,7 +20,7 @@ check_build() {
   dist/marks
   dist/stack
   dist/pace
-  dist/first_frame 21 > dist/first_frame.txt || { cat dist/first_frame.txt >&2; exit 1; }
+  dist/first_frame 11 > dist/first_frame.txt || { cat dist/first_frame.txt >&2; exit 1; }
 }
 
 check_build c
@@ -38,6 +38,11 @@ compile bench c  # Times vary by machine, so these two are only run by hand.
 compile soak c
 
 dist/wide 16777259  # slow/widest.sh goes up to the limit.
+
+# The warm-up that README.md gives to copy is the one that first_frame.c times.
+warm_up_in() { sed -n '/^static bool warm_up(/,/^}/p' "$1"; }
+test "$(warm_up_in README.md)" = "$(warm_up_in hosts/c/warm_up.h)" ||
+  { echo "README.md's warm_up isn't the one in hosts/c/warm_up.h" >&2; exit 1; }
 
 # The claims cover the library's own code. This covers the runtime that's linked with it.
 nm -u dist/c/libscanline.a > dist/imports

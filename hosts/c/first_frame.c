@@ -15,8 +15,6 @@
 
 enum { width = 3840, height = 2160, blanking_ns = 900, frames = 2, max_processes = 400 };
 
-static int processes;
-
 static const struct { const char *name; scanline_Pattern pattern; } patterns[] = {
   {"bars", {.kind = scanline_Pattern_bars}},
   {"grid", {.kind = scanline_Pattern_grid, .grid = {.spacing = 64, .line_width = 2}}},
@@ -44,6 +42,7 @@ typedef struct {
   scanline_Pattern pattern;
   scanline_Format format;
   bool is_marked;
+  int32_t line_count;  // How many buffers take turns.
 } Scene;
 
 typedef struct { int64_t ns[frames][height]; } Times;
@@ -58,9 +57,9 @@ static int64_t now_ns(void) {
 
 // What each new process does. It reads a scene, and writes its times.
 static int scan_out(void) {
-  static _Alignas(64) uint8_t buffer[width * 4];
+  static _Alignas(64) uint8_t buffers[2][width * 4];
   static Times times;
-  scanline_MutableBytes line = {.data = buffer, .size = sizeof buffer};
+  scanline_MutableBytes lines[] = {{buffers[0], sizeof *buffers}, {buffers[1], sizeof *buffers}};
   scanline_Resolution resolution = {.width = width, .height = height};
   Scene scene;
   if (fread(&scene, sizeof scene, 1, stdin) != 1) abort();
@@ -70,10 +69,11 @@ static int scan_out(void) {
     for (int row = 0; row < height; row++) times.ns[frame][row] = now_ns();
   }
 
-  if (!warm_up(line, &resolution, scene.format, &scene.pattern, scene.is_marked ? &marks : NULL)) abort();
+  if (!warm_up(lines, scene.line_count, &resolution, scene.format, &scene.pattern, scene.is_marked ? &marks : NULL)) abort();
 
   for (int frame = 0; frame < frames; frame++) {
     for (int row = 0; row < height; row++) {
+      scanline_MutableBytes line = lines[row % scene.line_count];
       int64_t start = now_ns();
       if (scanline_fill(line, row, &resolution, scene.format, &scene.pattern).kind != scanline_NothingOrProblem_ok) abort();
       if (scene.is_marked
@@ -111,7 +111,7 @@ static int compare(const void *a, const void *b) {
   return (*(const int64_t *)a > *(const int64_t *)b) - (*(const int64_t *)a < *(const int64_t *)b);
 }
 
-static Slowest slowest_row(const Times *runs, int frame) {
+static Slowest slowest_row(const Times *runs, int processes, int frame) {
   Slowest slowest = {0};
   for (int row = 0; row < height; row++) {
     int64_t times[max_processes];
@@ -125,22 +125,27 @@ static Slowest slowest_row(const Times *runs, int frame) {
 
 // A slow machine or a slow pattern misses the blanking in every frame, which no warm-up can mend.
 // So a row is only too slow if it also takes half as long again as any in the second frame.
-static bool is_warm(const char *program, const char *pattern_name, const char *format_name, Scene scene) {
+static bool is_warm(const char *program, int processes, const char *pattern_name, const char *format_name,
+                    Scene scene) {
   static Times runs[max_processes];
   for (int i = 0; i < processes; i++) time_new_process(program, &scene, &runs[i]);
 
-  Slowest first = slowest_row(runs, 0), second = slowest_row(runs, 1);
+  Slowest first = slowest_row(runs, processes, 0), second = slowest_row(runs, processes, 1);
   bool is_cold = first.ns >= blanking_ns && 2 * first.ns >= 3 * second.ns;
-  printf("%-6s%-9s%-7s%5d ns in row %4d, then %5d ns in row %4d%s\n", pattern_name, format_name,
-         scene.is_marked ? "marked" : "plain", (int)first.ns, first.row, (int)second.ns, second.row,
-         is_cold ? ": too slow" : "");
+
+  // With few processes, noise alone can make some row look that slow, so a large sample decides.
+  if (is_cold && processes < max_processes) return is_warm(program, max_processes, pattern_name, format_name, scene);
+
+  printf("%-6s%-9s%-7s%-12s%5d ns in row %4d, then %5d ns in row %4d%s\n", pattern_name, format_name,
+         scene.is_marked ? "marked" : "plain", scene.line_count == 1 ? "one buffer" : "two buffers",
+         (int)first.ns, first.row, (int)second.ns, second.row, is_cold ? ": too slow" : "");
   return !is_cold;
 }
 
 int main(int argc, char **argv) {
   if (argc == 2 && strcmp(argv[1], "child") == 0) return scan_out();
 
-  processes = argc == 2 ? atoi(argv[1]) : 0;
+  int processes = argc == 2 ? atoi(argv[1]) : 0;
   if (processes < 1 || processes > max_processes) {
     fprintf(stderr, "usage: first_frame PROCESSES, from 1 to %d\n", max_processes);
     return 2;
@@ -150,8 +155,10 @@ int main(int argc, char **argv) {
   for (size_t p = 0; p < COUNT(patterns); p++) {
     for (size_t f = 0; f < COUNT(formats); f++) {
       for (int is_marked = 0; is_marked < 2; is_marked++) {
-        Scene scene = {.pattern = patterns[p].pattern, .format = formats[f].format, .is_marked = is_marked};
-        are_all_warm &= is_warm(argv[0], patterns[p].name, formats[f].name, scene);
+        for (int32_t line_count = 1; line_count <= 2; line_count++) {
+          Scene scene = {patterns[p].pattern, formats[f].format, is_marked, line_count};
+          are_all_warm &= is_warm(argv[0], processes, patterns[p].name, formats[f].name, scene);
+        }
       }
     }
   }

@@ -1,14 +1,21 @@
-// README.md's way to warm up, which first_frame.c times.
+// README.md's way to warm up, which first_frame.c times. test/hosts.sh checks that they're the same.
 #include "scanline.h"
 
-// Returns false if a call is refused. If you don't mark your lines, pass NULL for the marks.
-static bool warm_up(scanline_MutableBytes line, const scanline_Resolution *resolution,
-                    scanline_Format format, const scanline_Pattern *pattern,
-                    const scanline_Marks *marks) {
-  scanline_NothingOrProblem result = scanline_fill(line, 0, resolution, format, pattern);
-  if (result.kind == scanline_NothingOrProblem_ok && marks != NULL) {
-    result = scanline_mark(line, 1, resolution, format, 0, marks);
+// Takes the buffers that scanout uses in turn, and NULL for the marks if you have none. Returns
+// false if a call is refused.
+static bool warm_up(const scanline_MutableBytes *lines, int32_t line_count,
+                    const scanline_Resolution *resolution, scanline_Format format,
+                    const scanline_Pattern *pattern, const scanline_Marks *marks) {
+  // Going upward leaves the rows that scanout needs first as the freshest.
+  for (int32_t row = resolution->height - 1; row >= 0; row--) {
+    scanline_MutableBytes line = lines[row % line_count];
+    scanline_NothingOrProblem result = scanline_fill(line, row, resolution, format, pattern);
+    if (result.kind == scanline_NothingOrProblem_ok && marks != NULL) {
+      result = scanline_mark(line, row, resolution, format, 0, marks);
+    }
+
+    if (result.kind == scanline_NothingOrProblem_failed) return false;
   }
 
-  return result.kind == scanline_NothingOrProblem_ok;
+  return true;
 }
