@@ -1,7 +1,7 @@
 // Writes many pixels of a line at once.
 
 import ./pixel { Format, Length, Pixel, Position }
-import ./row { prefetch_distance, row_of, store_row, vector_size }
+import ./vector { prefetch_distance, solid_vector, store_vector, vector_size }
 
 // Two lines of this many bytes crowd the fastest cache, so it pays to fetch ahead of the stores.
 const min_prefetch_size = 20_000
@@ -123,9 +123,9 @@ simd fn tile(edit line: [u8], format: Format, start: Position, end: Position, pi
   proved require format.has_pixel(pixel)
   claim is_painted(format, old line, line, start, end, pixel)
 
-  first = row_of(format, pixel, 0)
-  second = row_of(format, pixel, 1)
-  third = row_of(format, pixel, 2)
+  first = solid_vector(format, pixel, 0)
+  second = solid_vector(format, pixel, 1)
+  third = solid_vector(format, pixel, 2)
   to = end * format.pixel_size
   is_large = line.size >= min_prefetch_size
   var at = start * format.pixel_size
@@ -137,16 +137,16 @@ simd fn tile(edit line: [u8], format: Format, start: Position, end: Position, pi
       for i in 0..3 { line.prefetch(at + prefetch_distance + i * vector_size) }
     }
 
-    store_row(edit line, at, first)
-    store_row(edit line, at + vector_size, second)
-    store_row(edit line, at + 2 * vector_size, third)
+    store_vector(edit line, at, first)
+    store_vector(edit line, at + vector_size, second)
+    store_vector(edit line, at + 2 * vector_size, third)
     at += tile_size
   }
 
   // The third vector ends with a pixel's last byte, so it's also right for the end of the run.
-  if at + vector_size < to { store_row(edit line, at, first) }
-  if at + 2 * vector_size < to { store_row(edit line, at + vector_size, second) }
-  store_row(edit line, to - vector_size, third)
+  if at + vector_size < to { store_vector(edit line, at, first) }
+  if at + 2 * vector_size < to { store_vector(edit line, at + vector_size, second) }
+  store_vector(edit line, to - vector_size, third)
   proof bytes_paint_pixels(format, old line, line, start, end, pixel)
 }
 

@@ -18,20 +18,22 @@ part proofs/target, proofs/fields, proofs/strides, proofs/reflection
 import ./exact
 import ./pixel { Format, Level, Levels, Position, same_pixels_same_bytes }
 import ./ramp { Ramp }
-import ./row { Row, byte_of, lanes, prefetch_distance, row_of, store_row, vector_size }
+import ./vector {
+  Vector, byte_of, lanes, prefetch_distance, solid_vector, store_vector, vector_size,
+}
 
 // With an even length, a ramp has an odd number of steps, so no pixel lies halfway between two
 // levels. Up to this length, a lane's remainders fit in 16 bits.
 const max_length = 16_384
 pub type EvenLength = Int where 2 <= it <= max_length and it % 2 == 0
 
-const zeros: Row = [0; lanes]
+const zeros: Vector = [0; lanes]
 
-// The remainders are only updated once in this many rows.
-const rows_per_pass = 4
+// The remainders are only updated once in this many vectors.
+const vectors_per_pass = 4
 
 // A pass that starts at the middle of the line has to fit in it.
-pub const min_size = 2 * rows_per_pass * vector_size
+pub const min_size = 2 * vectors_per_pass * vector_size
 
 // The version to read. `fill` writes the same bytes.
 fn plain_fill(edit line: [u8], format: Format, width: EvenLength, ramp: Ramp) {
@@ -61,13 +63,13 @@ pub simd fn fill(edit line: [u8], format: Format, width: EvenLength, ramp: Ramp)
     }
   }
 
-  (first, last) = (row_of(format, format.pack(start)), row_of(format, format.pack(end)))
+  (first, last) = (solid_vector(format, format.pack(start)), solid_vector(format, format.pack(end)))
   (low, high) = (low_byte_columns[Int(format)], high_byte_columns[Int(format)])
   target: ProofOnly<Target> = proof_only(Target { format, width, start, end })
 
-  // With the format fixed in each call of `run`, a row is reflected by one shuffle.
+  // With the format fixed in each call of `run`, a vector is reflected by one shuffle.
   if moves_as_one(format, start, end) is some(span) {
-    next = row_of(format, format.pack(step_toward(start, end)))
+    next = solid_vector(format, format.pack(step_toward(start, end)))
     proof whole_draws(target, span)
     walk = Walk.new(format, width, first, last, [Field.whole(first, next, span, low, high)])
     match format {
@@ -131,7 +133,7 @@ inline fn level_toward(start: Level, end: Level) -> Level {
 type Span = u16 where it <= 255
 type Column = u16 where it <= lanes
 
-// For each format, the column that each lane's low or high byte has in the line's first row.
+// For each format, the column that each lane's low or high byte has in the line's first vector.
 const low_byte_columns = columns_of(0)
 const high_byte_columns = columns_of(1)
 
@@ -150,11 +152,11 @@ fn columns_of(byte: Int) -> [[Column; lanes]; 3] {
 
 // One field of each lane. A unit is what's added to the word to move the field a level toward its
 // end.
-data Field { spans: [Span; lanes], units: Row, columns: [Column; lanes] }
+data Field { spans: [Span; lanes], units: Vector, columns: [Column; lanes] }
 
 inline fn Field.of(
-  first: Row,
-  last: Row,
+  first: Vector,
+  last: Vector,
   shift: Int,
   mask: Span,
   columns: [Column; lanes],
@@ -175,10 +177,10 @@ inline fn Field.of(
   field
 }
 
-// Each word as a single field, given a row of the color that's one level along the ramp.
+// Each word as a single field, given a vector of the color that's one level along the ramp.
 inline fn Field.whole(
-  first: Row,
-  next: Row,
+  first: Vector,
+  next: Vector,
   span: Span,
   low: [Column; lanes],
   high: [Column; lanes],
@@ -204,25 +206,25 @@ inline fn Field.whole(
 // lane is always fewer than that, so a sum of two such counts is under 2^15.
 type Parts = u16 where it < max_length
 
-// A row, and how many more parts each field can take without reaching its next level.
-data Place<n> { words: Row, slack: [Row; n] }
+// A vector, and how many more parts each field can take without reaching its next level.
+data Place<n> { words: Vector, slack: [Vector; n] }
 
 // How far some number of columns moves a lane: by whole levels, which are given as one change to
 // its word, and by some parts for each field.
-data Stride<n> { wholes: Row, parts: [Row; n] }
+data Stride<n> { wholes: Vector, parts: [Vector; n] }
 
 data Walk<n> {
   steps: Parts,
   fields: [Field; n],
   // A word and its reflection add up to this.
-  sums: Row,
+  sums: Vector,
   start: Place<n>,
-  // For one row, and two rows, and so on.
-  strides: [Stride<n>; rows_per_pass],
+  // For one vector, and two vectors, and so on.
+  strides: [Stride<n>; vectors_per_pass],
 }
 
-// A row begins with a whole pixel. So RGB888's rows overlap by a byte.
-inline fn columns_per_row(format: Format) -> Column {
+// A vector begins with a whole pixel. So RGB888's vectors overlap by a byte.
+inline fn columns_per_vector(format: Format) -> Column {
   match format {
     :rgb565 => vector_size / 2
     :rgb888 => vector_size / 3
@@ -233,8 +235,8 @@ inline fn columns_per_row(format: Format) -> Column {
 inline fn Walk.new<n>(
   format: Format,
   width: EvenLength,
-  first: Row,
-  last: Row,
+  first: Vector,
+  last: Vector,
   fields: [Field; n],
 ) -> Walk<n> {
   claim result.fields == fields and result.is_ready(format, width, first, last)
@@ -244,20 +246,20 @@ inline fn Walk.new<n>(
   for k in 0..lanes { sums[k] +%= last[k] }
 
   start = Place.first(fields, width, first)
-  row_length = columns_per_row(format)
-  var strides = [Stride.of(fields, width, row_length); rows_per_pass]
-  for j in 1..rows_per_pass {
-    invariant every i in 0..j { strides[i].spans(fields, width, (i + 1) * row_length) }
+  length = columns_per_vector(format)
+  var strides = [Stride.of(fields, width, length); vectors_per_pass]
+  for j in 1..vectors_per_pass {
+    invariant every i in 0..j { strides[i].spans(fields, width, (i + 1) * length) }
 
-    proof strides_add(fields, width, strides[j - 1], j * row_length, strides[0], row_length)
+    proof strides_add(fields, width, strides[j - 1], j * length, strides[0], length)
     strides[j] = strides[j - 1].plus(strides[0], fields, steps)
   }
 
   Walk { steps, fields, sums, start, strides }
 }
 
-// The line's first row, given a row of the start color.
-inline fn Place.first(fields: [Field; n], width: EvenLength, first: Row) -> Place<n> {
+// The line's first vector, given a vector of the start color.
+inline fn Place.first(fields: [Field; n], width: EvenLength, first: Vector) -> Place<n> {
   claim result.is_at(fields, width, first, 0)
 
   steps = Parts(width - 1)
@@ -327,8 +329,8 @@ inline fn Stride.plus(self, other: Stride<n>, fields: [Field; n], steps: Parts) 
   Stride { wholes, parts }
 }
 
-// The row that's a stride further on.
-inline fn Place.words_after(self, stride: Stride<n>, fields: [Field; n]) -> Row {
+// The vector that's a stride further on.
+inline fn Place.words_after(self, stride: Stride<n>, fields: [Field; n]) -> Vector {
   claim every k in 0..lanes {
     result[k] == wrapped(@words[k] + stride.wholes[k] + carries(fields, n, @slack, stride.parts, k))
   }
@@ -350,7 +352,7 @@ inline fn Place.words_after(self, stride: Stride<n>, fields: [Field; n]) -> Row 
 }
 
 // A field that reaches its next level gets that level's parts, which undo the wrap below zero.
-inline fn Place.slack_after(self, stride: Stride<n>, steps: Parts) -> [Row; n] {
+inline fn Place.slack_after(self, stride: Stride<n>, steps: Parts) -> [Vector; n] {
   claim every f in 0..n {
     every k in 0..lanes {
       result[f][k] == slack_left(@slack[f][k], stride.parts[f][k], steps)
@@ -368,19 +370,21 @@ inline fn Place.slack_after(self, stride: Stride<n>, steps: Parts) -> [Row; n] {
   slack
 }
 
-// Writes rows from both ends of the line, until they have met.
+// Writes vectors from both ends of the line, until they have met.
 inline fn Walk.run(self, edit line: [u8], format: Format, target: ProofOnly<Target>) {
   spec width = target.width
-  spec first = target.row_of(target.start)
+  spec first = target.solid(target.start)
   require line.size >= min_size
   proved require format == target.format, line.size == target.size()
-  proved require @is_ready(format, width, first, target.row_of(target.end)),
+  proved require @is_ready(format, width, first, target.solid(target.end)),
     target.is_drawn_by(@fields)
   claim every i in 0..line.size { line[i] == target.line_byte(i) }
 
-  row_size = Int(columns_per_row(format)) * format.pixel_size
+  // How many bytes, and how many columns, each vector starts after the one before.
+  pitch = Int(columns_per_vector(format)) * format.pixel_size
+  spec length = Int(columns_per_vector(format))
+
   var place = @start, at: Size = 0
-  spec row_length = Int(columns_per_row(format))
   spec var column = 0
   while 2 * at < line.size {
     invariant column >= 0 and at == column * format.pixel_size
@@ -389,13 +393,13 @@ inline fn Walk.run(self, edit line: [u8], format: Format, target: ProofOnly<Targ
     invariant place.is_at(@fields, width, first, column) and target.is_written(line, at)
 
     var words = place.words
-    for j in 0..rows_per_pass {
-      invariant is_row_at(words, @fields, width, first, column + j * row_length)
-      invariant target.is_written(line, at + j * row_size)
+    for j in 0..vectors_per_pass {
+      invariant is_vector_at(words, @fields, width, first, column + j * length)
+      invariant target.is_written(line, at + j * pitch)
 
-      proof row_is_right(target, @fields, words, @sums, column + j * row_length)
-      store_both(edit line, format, at + j * row_size, words, @sums, target)
-      proof place_advances(@fields, width, first, place, column, @strides[j], (j + 1) * row_length)
+      proof vector_is_right(target, @fields, words, @sums, column + j * length)
+      store_both(edit line, format, at + j * pitch, words, @sums, target)
+      proof place_advances(@fields, width, first, place, column, @strides[j], (j + 1) * length)
       words = place.words_after(@strides[j], @fields)
     }
 
@@ -405,15 +409,15 @@ inline fn Walk.run(self, edit line: [u8], format: Format, target: ProofOnly<Targ
       first,
       place,
       column,
-      @strides[rows_per_pass - 1],
-      rows_per_pass * row_length,
+      @strides[vectors_per_pass - 1],
+      vectors_per_pass * length,
     )
-    place = Place { words, slack: place.slack_after(@strides[rows_per_pass - 1], @steps) }
-    at += rows_per_pass * row_size
-    spec column += rows_per_pass * row_length
+    place = Place { words, slack: place.slack_after(@strides[vectors_per_pass - 1], @steps) }
+    at += vectors_per_pass * pitch
+    spec column += vectors_per_pass * length
   }
 
-  // Each reflected row has mended the first byte of the one before. That leaves the last one's.
+  // Each reflected vector has mended the first byte of the one before. That leaves the last one's.
   if format is :rgb888 {
     proof red_is_reflected(target, @sums[1], column)
     line[line.size - 1 - at] = u8.wrap(@sums[1]) -% line[at + 2]
@@ -424,29 +428,35 @@ inline fn Walk.run(self, edit line: [u8], format: Format, target: ProofOnly<Targ
 // signed comparison is a single instruction.
 inline fn is_short(slack: u16, parts: u16) -> Bool { i16.wrap(slack) < i16.wrap(parts) }
 
-// Writes a row `at` bytes from the start of the line, and its reflection as far from the end.
+// Writes a vector `at` bytes from the start of the line, and its reflection as far from the end.
 inline fn store_both(
   edit line: [u8],
   format: Format,
   at: Size,
-  words: Row,
-  sums: Row,
+  words: Vector,
+  sums: Vector,
   target: ProofOnly<Target>,
 ) {
   require at + vector_size <= line.size
   proved require format == target.format, line.size == target.size(), target.is_written(line, at)
   proved require target.has_bytes(words, at), target.has_reflection(words, sums, at)
-  claim target.is_written(line, at + columns_per_row(format) * format.pixel_size)
+  claim target.is_written(line, at + columns_per_vector(format) * format.pixel_size)
 
   far = line.size - vector_size - at
   line.prefetch(at + prefetch_distance)
   line.prefetch(far - prefetch_distance)
 
   store_reflection(edit line, format, far, words, sums)
-  store_row(edit line, at, words)
+  store_vector(edit line, at, words)
 }
 
-inline fn store_reflection(edit line: [u8], format: Format, far: Size, words: Row, sums: Row) {
+inline fn store_reflection(
+  edit line: [u8],
+  format: Format,
+  far: Size,
+  words: Vector,
+  sums: Vector,
+) {
   require far + vector_size <= line.size
   claim every i in 0..line.size {
     line[i]
@@ -462,20 +472,20 @@ inline fn store_reflection(edit line: [u8], format: Format, far: Size, words: Ro
   match format {
     :rgb565 => for k in 0..lanes { line.store_le16(far + 2 * k, opposite[lanes - 1 - k]) }
     :xrgb8888 => for k in 0..lanes { line.store_le16(far + 2 * k, opposite[k ^ (lanes - 2)]) }
-    :rgb888 => store_row(edit line, far, reversed_rgb888(opposite))
+    :rgb888 => store_vector(edit line, far, reversed_rgb888(opposite))
   }
 }
 
-// The 21 whole pixels go last. The byte before them is a red that this row doesn't have.
+// The 21 whole pixels go last. The byte before them is a red that this vector doesn't have.
 //
 // Without AVX2 there's no shuffle of bytes. But each low byte comes from a high one, and each high
 // byte from a low one, so two shuffles of words will do.
-inline fn reversed_rgb888(row: Row) -> Row {
-  claim every i in 0..vector_size { byte_of(result, i) == byte_of(row, source(:rgb888, i)) }
+inline fn reversed_rgb888(vector: Vector) -> Vector {
+  claim every i in 0..vector_size { byte_of(result, i) == byte_of(vector, source(:rgb888, i)) }
 
   var for_low = zeros, for_high = zeros, words = zeros
-  for k in 0..lanes { for_low[k] = row[source_rgb888(2 * k) / 2] }
-  for k in 0..lanes { for_high[k] = row[source_rgb888(2 * k + 1) / 2] }
+  for k in 0..lanes { for_low[k] = vector[source_rgb888(2 * k) / 2] }
+  for k in 0..lanes { for_high[k] = vector[source_rgb888(2 * k + 1) / 2] }
   for k in 0..lanes { words[k] = (for_low[k] >> 8) | (for_high[k] <<% 8) }
   words
 }

@@ -10,7 +10,7 @@ spec fn Field.moves(self, k: Int, from: Int, to: Int, weight: Int) -> Bool {
     and @units[k] == if from <= to { weight } else { 0x1_0000 - weight }
 }
 
-// What a field has added to lane k, in the row that starts in this column.
+// What a field has added to lane k, in the vector that starts in this column.
 spec fn Field.rise(self, width: EvenLength, column: Int, k: Int) -> Int {
   opaque
 
@@ -34,15 +34,15 @@ spec fn Target.is_drawn_at(self, fields: [Field], column: Int, k: Int) -> Bool {
 
   require 0 <= k < lanes
 
-  wrapped(@row_of(@start)[k] + rise(fields, fields.size, @width, column, k)) == @word(column, k)
+  wrapped(@solid(@start)[k] + rise(fields, fields.size, @width, column, k)) == @word(column, k)
 }
 
-// Whether these fields, added to a row of the start color, give every row of the line.
+// Whether these fields, added to a vector of the start color, give every vector of the line.
 spec fn Target.is_drawn_by(self, fields: [Field]) -> Bool {
   opaque
 
   every column in 0..@width {
-    every k in 0..lanes { not @has_row(column) or @is_drawn_at(fields, column, k) }
+    every k in 0..lanes { not @has_vector(column) or @is_drawn_at(fields, column, k) }
   }
 }
 
@@ -70,10 +70,10 @@ proof fn field_moves(
 // RGB888 and XRGB8888, with a field for each byte
 
 proof fn bytes_draw_lane(target: Target, low: Field, high: Field, column: Int, k: Int) {
-  require target.format is not :rgb565, target.has_row(column), 0 <= k < lanes
+  require target.format is not :rgb565, target.has_vector(column), 0 <= k < lanes
 
   spec (format, width, start, end) = (target.format, target.width, target.start, target.end)
-  spec (first, last) = (target.row_of(start)[k], target.row_of(end)[k])
+  spec (first, last) = (target.solid(start)[k], target.solid(end)[k])
 
   require low.moves(k, first & 255, last & 255, 1), low.columns == low_byte_columns[Int(format)]
   require high.moves(k, (first >> 8) & 255, (last >> 8) & 255, 0x100),
@@ -111,14 +111,14 @@ proof fn bytes_draw_lane(target: Target, low: Field, high: Field, column: Int, k
 proof fn bytes_draw(target: Target) {
   require target.format is not :rgb565
 
-  spec (first, last) = (target.row_of(target.start), target.row_of(target.end))
+  spec (first, last) = (target.solid(target.start), target.solid(target.end))
   spec low = Field.of(first, last, 0, 255, low_byte_columns[Int(target.format)])
   spec high = Field.of(first, last, 8, 255, high_byte_columns[Int(target.format)])
   claim target.is_drawn_by([low, high])
 
   prove every column in 0..target.width {
     every k in 0..lanes {
-      not target.has_row(column) or target.is_drawn_at([low, high], column, k)
+      not target.has_vector(column) or target.is_drawn_at([low, high], column, k)
     }
   } by {
     bytes_draw_lane(target, low, high, column, k)
@@ -148,10 +148,10 @@ proof fn channels_draw_lane(
   column: Int,
   k: Int,
 ) {
-  require target.format is :rgb565, target.has_row(column), 0 <= k < lanes
+  require target.format is :rgb565, target.has_vector(column), 0 <= k < lanes
 
   spec (width, start, end) = (target.width, target.start, target.end)
-  spec (first, last) = (target.row_of(start)[k], target.row_of(end)[k])
+  spec (first, last) = (target.solid(start)[k], target.solid(end)[k])
 
   require blue.moves(k, first & 31, last & 31, 1)
   require green.moves(k, (first >> 5) & 63, (last >> 5) & 63, 0x20)
@@ -175,7 +175,7 @@ proof fn channels_draw_lane(
 proof fn channels_draw(target: Target) {
   require target.format is :rgb565
 
-  spec (first, last) = (target.row_of(target.start), target.row_of(target.end))
+  spec (first, last) = (target.solid(target.start), target.solid(target.end))
   spec columns = low_byte_columns[Int(target.format)]
   spec blue = Field.of(first, last, 0, 31, columns)
   spec green = Field.of(first, last, 5, 63, columns)
@@ -184,7 +184,7 @@ proof fn channels_draw(target: Target) {
 
   prove every column in 0..target.width {
     every k in 0..lanes {
-      not target.has_row(column) or target.is_drawn_at([blue, green, red], column, k)
+      not target.has_vector(column) or target.is_drawn_at([blue, green, red], column, k)
     }
   } by {
     channels_draw_lane(target, blue, green, red, column, k)
@@ -223,13 +223,13 @@ spec fn Target.moves_as_one(self, next: Levels, span: Span) -> Bool {
 proof fn whole_pixel(target: Target, next: Levels, span: Span, column: Int, k: Int) {
   require target.format is :rgb565,
     target.moves_as_one(next, span),
-    target.has_row(column),
+    target.has_vector(column),
     0 <= k < lanes
 
   spec (width, start, end) = (target.width, target.start, target.end)
-  spec first = Int(target.row_of(start)[k])
+  spec first = Int(target.solid(start)[k])
   claim target.word(column, k)
-    == first + (target.row_of(next)[k] - first) * moved(span, width, k + column)
+    == first + (target.solid(next)[k] - first) * moved(span, width, k + column)
 
   word_has_levels(target, start, k)
   word_has_levels(target, next, k)
@@ -243,7 +243,7 @@ proof fn whole_pixel(target: Target, next: Levels, span: Span, column: Int, k: I
 proof fn whole_byte(target: Target, next: Levels, span: Span, column: Int, i: Int) {
   require target.format is not :rgb565,
     target.moves_as_one(next, span),
-    target.has_row(column),
+    target.has_vector(column),
     0 <= i < vector_size
 
   spec (format, x) = (target.format, column + i / target.format.pixel_size)
@@ -257,11 +257,11 @@ proof fn whole_byte(target: Target, next: Levels, span: Span, column: Int, i: In
 proof fn whole_bytes(target: Target, next: Levels, span: Span, column: Int, k: Int, x: Int) {
   require target.format is not :rgb565,
     target.moves_as_one(next, span),
-    target.has_row(column),
+    target.has_vector(column),
     0 <= k < lanes
 
   spec (format, start) = (target.format, target.start)
-  spec (first, second) = (target.row_of(start)[k], target.row_of(next)[k])
+  spec (first, second) = (target.solid(start)[k], target.solid(next)[k])
 
   require x
     == column + (if (second -% first) % 0x100 != 0 { 2 * k } else { 2 * k + 1 }) / format.pixel_size
@@ -280,9 +280,9 @@ proof fn whole_bytes(target: Target, next: Levels, span: Span, column: Int, k: I
 }
 
 proof fn whole_draws_lane(target: Target, next: Levels, field: Field, column: Int, k: Int) {
-  require target.has_row(column), 0 <= k < lanes, target.moves_as_one(next, field.spans[k])
+  require target.has_vector(column), 0 <= k < lanes, target.moves_as_one(next, field.spans[k])
 
-  spec (first, second) = (target.row_of(target.start)[k], target.row_of(next)[k])
+  spec (first, second) = (target.solid(target.start)[k], target.solid(next)[k])
 
   require field.units[k] == second -% first
   require field.columns[k]
@@ -305,8 +305,8 @@ proof fn whole_draws(target: Target, span: Span) {
 
   spec (format, next) = (target.format, step_toward(target.start, target.end))
   spec field = Field.whole(
-    target.row_of(target.start),
-    target.row_of(next),
+    target.solid(target.start),
+    target.solid(next),
     span,
     low_byte_columns[Int(format)],
     high_byte_columns[Int(format)],
@@ -315,7 +315,7 @@ proof fn whole_draws(target: Target, span: Span) {
 
   prove every column in 0..target.width {
     every k in 0..lanes {
-      not target.has_row(column) or target.is_drawn_at([field], column, k)
+      not target.has_vector(column) or target.is_drawn_at([field], column, k)
     }
   } by {
     columns_are_right(format, k)

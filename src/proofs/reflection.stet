@@ -1,4 +1,4 @@
-// Why rows from the left, and their reflections from the right, make up the whole line.
+// Why vectors from the left, and their reflections from the right, make up the whole line.
 
 part of walk
 
@@ -11,8 +11,8 @@ spec fn Target.line_byte(self, i: Int) -> Int {
   @byte(0, i)
 }
 
-// Whether this many bytes are right at each end of the line. In RGB888, the last reflected row has
-// spoiled the byte before those on the right, even if that's among those on the left.
+// Whether this many bytes are right at each end of the line. In RGB888, the last reflected vector
+// has spoiled the byte before those on the right, even if that's among those on the left.
 spec fn Target.is_written(self, line: [u8], count: Int) -> Bool {
   every i in 0..line.size {
     if (i < count or i >= line.size - count)
@@ -23,19 +23,19 @@ spec fn Target.is_written(self, line: [u8], count: Int) -> Bool {
 }
 
 // Whether these words belong `at` bytes from the start of the line.
-spec fn Target.has_bytes(self, words: Row, at: Int) -> Bool {
+spec fn Target.has_bytes(self, words: Vector, at: Int) -> Bool {
   every i in 0..vector_size { byte_of(words, i) == @line_byte(at + i) }
 }
 
 // Whether their reflection belongs as far from the end.
-spec fn Target.has_reflection(self, words: Row, sums: Row, at: Int) -> Bool {
+spec fn Target.has_reflection(self, words: Vector, sums: Vector, at: Int) -> Bool {
   every i in 0..vector_size {
     (@format is :rgb888 and i == 0)
       or reflected_byte(@format, words, sums, i) == @line_byte(@size() - vector_size - at + i)
   }
 }
 
-// The byte of a row that goes to byte number `i` when its pixels are reversed.
+// The byte of a vector that goes to byte number `i` when its pixels are reversed.
 spec fn source(format: Format, i: Int) -> Int {
   require 0 <= i < vector_size
   claim 0 <= result < vector_size
@@ -47,7 +47,7 @@ spec fn source(format: Format, i: Int) -> Int {
   }
 }
 
-spec fn reflected_byte(format: Format, words: Row, sums: Row, i: Int) -> Int {
+spec fn reflected_byte(format: Format, words: Vector, sums: Vector, i: Int) -> Int {
   require 0 <= i < vector_size
 
   from = source(format, i)
@@ -100,12 +100,12 @@ proof fn bytes_reflect(target: Target, column: Position, i: Position) {
 }
 
 proof fn words_reflect(target: Target, column: Int, k: Int) {
-  require target.has_row(column), 0 <= k < lanes
+  require target.has_vector(column), 0 <= k < lanes
 
   spec opposite =
     target.opposite_byte(column, 2 * k) + 0x100 * target.opposite_byte(column, 2 * k + 1)
   claim target.word(column, k) + opposite
-    == target.row_of(target.start)[k] + target.row_of(target.end)[k]
+    == target.solid(target.start)[k] + target.solid(target.end)[k]
 
   word_has_levels(target, target.start, k)
   word_has_levels(target, target.end, k)
@@ -128,15 +128,15 @@ proof fn byte_is_in_line(target: Target, column: Int, i: Int) {
 proof fn lane_is_right(
   target: Target,
   fields: [Field],
-  words: Row,
-  sums: Row,
+  words: Vector,
+  sums: Vector,
   column: Int,
   i: Int,
 ) {
-  spec (first, last) = (target.row_of(target.start), target.row_of(target.end))
+  spec (first, last) = (target.solid(target.start), target.solid(target.end))
 
-  require target.is_drawn_by(fields), target.has_row(column), 0 <= i < vector_size
-  require is_row_at(words, fields, target.width, first, column),
+  require target.is_drawn_by(fields), target.has_vector(column), 0 <= i < vector_size
+  require is_vector_at(words, fields, target.width, first, column),
     sums[i / 2] == first[i / 2] +% last[i / 2]
 
   spec opposite = sums[i / 2] -% words[i / 2]
@@ -150,11 +150,17 @@ proof fn lane_is_right(
   words_reflect(target, column, k)
 }
 
-proof fn row_is_right(target: Target, fields: [Field], words: Row, sums: Row, column: Int) {
-  spec (first, last) = (target.row_of(target.start), target.row_of(target.end))
+proof fn vector_is_right(
+  target: Target,
+  fields: [Field],
+  words: Vector,
+  sums: Vector,
+  column: Int,
+) {
+  spec (first, last) = (target.solid(target.start), target.solid(target.end))
 
-  require target.is_drawn_by(fields), target.has_row(column)
-  require is_row_at(words, fields, target.width, first, column)
+  require target.is_drawn_by(fields), target.has_vector(column)
+  require is_vector_at(words, fields, target.width, first, column)
   require every k in 0..lanes { sums[k] == first[k] +% last[k] }
 
   spec (format, at) = (target.format, column * target.format.pixel_size)
@@ -176,7 +182,7 @@ proof fn row_is_right(target: Target, fields: [Field], words: Row, sums: Row, co
 // In RGB888, lane 1 starts with a red.
 proof fn red_is_reflected(target: Target, sum: u16, column: Position) {
   require target.format is :rgb888, column < target.width
-  require sum == target.row_of(target.start)[1] +% target.row_of(target.end)[1]
+  require sum == target.solid(target.start)[1] +% target.solid(target.end)[1]
 
   spec (near, far) =
     (target.line_byte(3 * column + 2), target.line_byte(target.size() - 1 - 3 * column))

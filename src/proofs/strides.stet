@@ -4,7 +4,7 @@ part of walk
 
 // One field of one lane
 
-// How many more parts it can take, in the row that starts in this column.
+// How many more parts it can take, in the vector that starts in this column.
 spec fn Field.slack(self, width: EvenLength, column: Int, k: Int) -> Int {
   opaque
 
@@ -115,7 +115,7 @@ spec fn Stride.spans(self, fields: [Field; n], width: EvenLength, length: Int) -
 }
 
 // The units of those of a lane's first few fields whose parts add up to a level.
-spec fn overflow(fields: [Field], count: Int, a: [Row], b: [Row], steps: Int, k: Int) -> Int {
+spec fn overflow(fields: [Field], count: Int, a: [Vector], b: [Vector], steps: Int, k: Int) -> Int {
   require 0 <= count <= fields.size, count <= a.size, count <= b.size, 0 <= k < lanes
 
   if count == 0 { return 0 }
@@ -144,9 +144,9 @@ proof fn gains_add(
   fields: [Field],
   count: Int,
   width: EvenLength,
-  first: [Row],
+  first: [Vector],
   a: Int,
-  second: [Row],
+  second: [Vector],
   b: Int,
   k: Int,
 ) {
@@ -197,21 +197,33 @@ proof fn strides_add<n>(
 
 // Places
 
-// Whether these are the words of the row that starts in this column.
-spec fn is_row_at(words: Row, fields: [Field], width: EvenLength, first: Row, column: Int) -> Bool {
+// Whether these are the words of the vector that starts in this column.
+spec fn is_vector_at(
+  words: Vector,
+  fields: [Field],
+  width: EvenLength,
+  first: Vector,
+  column: Int,
+) -> Bool {
   every k in 0..lanes {
     words[k] == wrapped(first[k] + rise(fields, fields.size, width, column, k))
   }
 }
 
-spec fn Place.is_at(self, fields: [Field; n], width: EvenLength, first: Row, column: Int) -> Bool {
-  is_row_at(@words, fields, width, first, column) and every f in 0..n {
+spec fn Place.is_at(
+  self,
+  fields: [Field; n],
+  width: EvenLength,
+  first: Vector,
+  column: Int,
+) -> Bool {
+  is_vector_at(@words, fields, width, first, column) and every f in 0..n {
     every k in 0..lanes { @slack[f][k] == fields[f].slack(width, column, k) }
   }
 }
 
 // The units of those of a lane's first few fields that reach their next level.
-spec fn carries(fields: [Field], count: Int, slack: [Row], parts: [Row], k: Int) -> Int {
+spec fn carries(fields: [Field], count: Int, slack: [Vector], parts: [Vector], k: Int) -> Int {
   require 0 <= count <= fields.size, count <= slack.size, count <= parts.size, 0 <= k < lanes
 
   if count == 0 { return 0 }
@@ -228,9 +240,9 @@ proof fn rise_advances(
   fields: [Field],
   count: Int,
   width: EvenLength,
-  slack: [Row],
+  slack: [Vector],
   column: Int,
-  parts: [Row],
+  parts: [Vector],
   length: Int,
   k: Int,
 ) {
@@ -259,7 +271,7 @@ proof fn rise_advances(
 proof fn place_advances<n>(
   fields: [Field; n],
   width: EvenLength,
-  first: Row,
+  first: Vector,
   place: Place<n>,
   column: Int,
   stride: Stride<n>,
@@ -286,11 +298,17 @@ proof fn place_advances<n>(
 }
 
 // What `Walk.new` has worked out.
-spec fn Walk.is_ready(self, format: Format, width: EvenLength, first: Row, last: Row) -> Bool {
+spec fn Walk.is_ready(
+  self,
+  format: Format,
+  width: EvenLength,
+  first: Vector,
+  last: Vector,
+) -> Bool {
   @steps == width - 1
     and (every k in 0..lanes { @sums[k] == first[k] +% last[k] })
     and @start.is_at(@fields, width, first, 0)
-    and every j in 0..rows_per_pass {
-      @strides[j].spans(@fields, width, (j + 1) * columns_per_row(format))
+    and every j in 0..vectors_per_pass {
+      @strides[j].spans(@fields, width, (j + 1) * columns_per_vector(format))
     }
 }

@@ -13,7 +13,7 @@ spec fn Target.pixel(self, x: Int) -> Int {
   if 0 <= x < @width { exact.pixel_for(@format, @start, @end, @width, x) } else { 0 }
 }
 
-// Byte number `i` of the row that starts in this column.
+// Byte number `i` of the vector that starts in this column.
 spec fn Target.byte(self, column: Int, i: Int) -> Int {
   @format.byte_at(@pixel(column + i / @format.pixel_size), i)
 }
@@ -22,13 +22,13 @@ spec fn Target.word(self, column: Int, k: Int) -> Int {
   @byte(column, 2 * k) + 0x100 * @byte(column, 2 * k + 1)
 }
 
-// Whether the row that starts in this column ends inside the line.
-spec fn Target.has_row(self, column: Int) -> Bool {
+// Whether the vector that starts in this column ends inside the line.
+spec fn Target.has_vector(self, column: Int) -> Bool {
   0 <= column and column * @format.pixel_size + vector_size <= @width * @format.pixel_size
 }
 
-// A row that has only one color.
-spec fn Target.row_of(self, levels: Levels) -> Row { row_of(@format, @format.pack(levels)) }
+// A vector that has only one color.
+spec fn Target.solid(self, levels: Levels) -> Vector { solid_vector(@format, @format.pack(levels)) }
 
 // One channel
 
@@ -86,7 +86,7 @@ proof fn byte_is_a_ramp(target: Target, x: Position, i: Position) {
   pixel_has_levels(target, x)
 }
 
-// The channel that byte number `i` of a row has, if a channel is a byte.
+// The channel that byte number `i` of a vector has, if a channel is a byte.
 spec fn channel_of(format: Format, levels: Levels, i: Int) -> Int {
   match i % format.pixel_size {
     0 => levels.blue
@@ -96,18 +96,18 @@ spec fn channel_of(format: Format, levels: Levels, i: Int) -> Int {
   }
 }
 
-// Lane k of a row that has only one color.
+// Lane k of a vector that has only one color.
 proof fn word_has_levels(target: Target, levels: Levels, k: Int) {
   require target.format.has_levels(levels), 0 <= k < lanes
 
   spec format = target.format
-  claim target.row_of(levels)[k]
+  claim target.solid(levels)[k]
     == if format is :rgb565 {
       levels.red * 0x800 + levels.green * 0x20 + levels.blue
     } else {
       channel_of(format, levels, 2 * k) + 0x100 * channel_of(format, levels, 2 * k + 1)
     }
 
-  prove byte_of(target.row_of(levels), 2 * k) == format.byte_at(format.pack(levels), 2 * k)
-  prove byte_of(target.row_of(levels), 2 * k + 1) == format.byte_at(format.pack(levels), 2 * k + 1)
+  prove byte_of(target.solid(levels), 2 * k) == format.byte_at(format.pack(levels), 2 * k)
+  prove byte_of(target.solid(levels), 2 * k + 1) == format.byte_at(format.pack(levels), 2 * k + 1)
 }
