@@ -3,11 +3,11 @@
 // and formats for themselves, so that a slip in the library's own tables can't make them true.
 
 import ./scanline { Marks, Pattern }
-import ./src/exact
 import ./src/grid { Grid }
 import ./src/moving_box { MovingBox, Outline, offset }
 import ./src/pixel { Color, Format, Frame, Length, Levels, Position }
 import ./src/ramp { Ramp }
+import ./src/ramp/exact
 import ./src/stamp { cells_for }
 
 // Reading a pixel

@@ -135,21 +135,3 @@ pub inline fn Format.store(self, edit line: [u8], x: Position, pixel: Pixel) {
     :xrgb8888 => line.store_le32(x * 4, pixel)
   }
 }
-
-// How many pixels are worked out side by side, in vectors.
-pub const block_size = 16
-
-// Writes a block of pixels, starting in column x.
-pub inline fn Format.store_block(self, edit line: [u8], x: Position, block: [Pixel; block_size]) {
-  require (x + block_size) * @pixel_size <= line.size
-  proved require every pixel in block { @has_pixel(pixel) }
-  claim every i in 0..block_size { @pixel_at(line, x + i) == block[i] }
-  claim every earlier in 0..x { @pixel_at(line, earlier) == @pixel_at(old line, earlier) }
-
-  at = x * @pixel_size
-  match self {
-    :rgb565 => for i in 0..block_size { line.store_le16(at + i * 2, u16.wrap(block[i])) }
-    :rgb888 => for i in 0..block_size * 3 { line[at + i] = u8.wrap(block[i / 3] >> (i % 3 * 8)) }
-    :xrgb8888 => for i in 0..block_size { line.store_le32(at + i * 4, block[i]) }
-  }
-}

@@ -1,10 +1,13 @@
 // Ramps from one color to another, across or down.
+//
+// ramp/exact.stet says which pixel belongs at each place. A horizontal ramp has two fast methods of
+// writing those, ramp/even_width.stet and ramp/any_width.stet, whose proofs are in ramp/proofs/.
 
-import ./blocks
-import ./exact
 import ./pixel { Color, Format, Length, Pixel, Position, same_pixels_same_bytes }
+import ./ramp/any_width
+import ./ramp/even_width { EvenLength }
+import ./ramp/exact
 import ./runs
-import ./walk { EvenLength }
 
 // The start is at the left or the top. A ramp of a single pixel has only its start color.
 pub data Ramp { start: Color, end: Color }
@@ -38,10 +41,10 @@ pub fn Ramp.fill_horizontal(self, edit line: [u8], format: Format, width: Length
     }
   }
 
-  if line.size >= walk.min_size and EvenLength.of(width) is some(length) {
-    walk.fill(edit line, format, length, self)
+  if line.size >= even_width.min_size and EvenLength.of(width) is some(length) {
+    even_width.fill(edit line, format, length, self)
   } else {
-    blocks.fill(edit line, format, width, format.levels(@start), format.levels(@end))
+    any_width.fill(edit line, format, width, format.levels(@start), format.levels(@end))
   }
 
   prove every x in 0..width { format.pixel_at(line, x) == @pixel_for(format, width, x) }

@@ -31,7 +31,7 @@ static const Layout layouts[] = {
 static const scanline_Resolution resolutions[] = {
   {1, 1}, {2, 2}, {1, 257}, {7, 3}, {9, 17}, {15, 16}, {17, 33}, {255, 2}, {257, 255},
   {853, 481}, {1366, 767}, {1921, 31}, {4097, 5}, {65535, 3},
-  // Each format's narrowest ramp that walk.stet takes, the widest, and their neighbors.
+  // Each format's narrowest ramp that even_width.stet takes, the widest, and their neighbors.
   {126, 2}, {128, 2}, {170, 2}, {172, 2}, {254, 2}, {256, 2}, {16384, 2}, {16386, 2}, {2, 16384},
 };
 

@@ -1,6 +1,6 @@
 // Why vectors from the left, and their reflections from the right, make up the whole line.
 
-part of walk
+part of even_width
 
 spec fn Target.size(self) -> Int { @width * @format.pixel_size }
 

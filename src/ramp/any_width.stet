@@ -1,13 +1,16 @@
-// Fills a horizontal ramp of any width, a block of pixels at a time. walk.stet is faster, but only
-// takes some widths.
+// Fills a horizontal ramp of any width, a block of pixels at a time. even_width.stet is faster, but
+// only takes some widths.
 //
 // A channel's level is a quotient. Each lane of a block keeps track of that division's remainder,
 // as Bresenham's line algorithm does, so that moving on only takes adding and comparing.
 
-part proofs/blocks
+part proofs/any_width
 
 import ./exact { steps_in }
-import ./pixel { Format, Length, Level, Levels, Pixel, Position, block_size }
+import ../pixel { Format, Length, Level, Levels, Pixel, Position }
+
+// How many pixels are worked out side by side, in vectors.
+const block_size = 16
 
 // A ramp that's laid out over a line.
 type Course { format: Format, width: Length, start: Levels, end: Levels }
@@ -60,7 +63,7 @@ inline fn Course.fill(self, edit line: [u8], first: Block, stride: Stride) {
     invariant @has_block(done, block)
     invariant every x in 0..done { @format.pixel_at(line, x) == @pixel(x) }
 
-    @format.store_block(edit line, done, block.pixels)
+    store_block(edit line, @format, done, block.pixels)
     spec before = block
     block = @block_after(block, stride)
     prove every i in 0..block_size { @has_place(done + block_size + i, block.place(i)) } by {
@@ -74,6 +77,23 @@ inline fn Course.fill(self, edit line: [u8], first: Block, stride: Stride) {
     invariant every earlier in 0..x { @format.pixel_at(line, earlier) == @pixel(earlier) }
 
     @format.store(edit line, x, block.pixels[x - done])
+  }
+}
+
+// Writes a block of pixels, starting in column x.
+inline fn store_block(edit line: [u8], format: Format, x: Position, block: [Pixel; block_size]) {
+  require (x + block_size) * format.pixel_size <= line.size
+  proved require every pixel in block { format.has_pixel(pixel) }
+  claim every i in 0..block_size { format.pixel_at(line, x + i) == block[i] }
+  claim every earlier in 0..x {
+    format.pixel_at(line, earlier) == format.pixel_at(old line, earlier)
+  }
+
+  at = x * format.pixel_size
+  match format {
+    :rgb565 => for i in 0..block_size { line.store_le16(at + i * 2, u16.wrap(block[i])) }
+    :rgb888 => for i in 0..block_size * 3 { line[at + i] = u8.wrap(block[i / 3] >> (i % 3 * 8)) }
+    :xrgb8888 => for i in 0..block_size { line.store_le32(at + i * 4, block[i]) }
   }
 }
 

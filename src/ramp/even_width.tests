@@ -1,4 +1,4 @@
-import ./pixel { Color, black, white }
+import ../pixel { Color, black, white }
 
 // Compares a line with one that's worked out by dividing, a pixel at a time.
 fn agrees_with_dividing(ramp: Ramp, format: Format, width: EvenLength) -> Bool {

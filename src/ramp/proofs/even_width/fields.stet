@@ -1,6 +1,6 @@
 // Why a lane's fields add up to the ramp's word, in every column.
 
-part of walk
+part of even_width
 
 // Whether lane k takes a field from one level to another. The field's lowest bit is worth `weight`.
 spec fn Field.moves(self, k: Int, from: Int, to: Int, weight: Int) -> Bool {

@@ -1,6 +1,6 @@
 // Why adding strides, and carrying their parts, gives what dividing would.
 
-part of walk
+part of even_width
 
 // One field of one lane
 
@@ -297,8 +297,8 @@ proof fn place_advances<n>(
   }
 }
 
-// What `Walk.new` has worked out.
-spec fn Walk.is_ready(
+// What `Plan.new` has worked out.
+spec fn Plan.is_ready(
   self,
   format: Format,
   width: EvenLength,

@@ -1,4 +1,4 @@
-import ./pixel { Color, black, white }
+import ../pixel { Color, black, white }
 
 // Compares a line with one that's worked out by dividing, a pixel at a time.
 fn agrees_with_dividing(format: Format, width: Length, from: Color, to: Color) -> Bool {
@@ -18,7 +18,7 @@ test "the steepest ramps can end anywhere in a block" {
   expect agrees_with_dividing(each(Format.all), each(1..=3 * block_size), from, to)
 }
 
-test "ramps with pixels halfway between two levels, and one that's too wide to walk" {
+test "ramps with pixels halfway between two levels, and one that's too wide for even_width" {
   (from, to) = (Color { red: 9, green: 0, blue: 255 }, Color { red: 0, green: 9, blue: 0 })
   expect agrees_with_dividing(each(Format.all), each(1081, 3571, 26_448), from, to)
 }

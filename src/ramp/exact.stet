@@ -1,7 +1,7 @@
 // What a ramp has at each place along it. This is in whole numbers, since floats would round some
 // pixels to the wrong side of a band's edge.
 
-import ./pixel { Format, Length, Level, Levels, Pixel, Position }
+import ../pixel { Format, Length, Level, Levels, Pixel, Position }
 
 // How many steps there are from a ramp's first pixel to its last. A ramp of one pixel is treated as
 // the start of a ramp of two.

@@ -1,6 +1,6 @@
-// The line that a walk has to write, as levels, bytes and words.
+// The line that has to be written, as levels, bytes and words.
 
-part of walk
+part of even_width
 
 spec data Target { format: Format, width: EvenLength, start: Levels, end: Levels }
   where format.has_levels(start) and format.has_levels(end)

@@ -1,6 +1,6 @@
 // Why adding strides gives what dividing would.
 
-part of blocks
+part of any_width
 
 spec fn Course.pixel(self, x: Position) -> Int {
   require x < @width

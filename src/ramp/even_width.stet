@@ -1,4 +1,5 @@
-// Fills a horizontal ramp a vector at a time, by adding and comparing.
+// Fills a horizontal ramp of even width, a vector at a time, by adding and comparing.
+// any_width.stet is slower, but takes every width.
 //
 // In column x, a channel is (span * x + steps / 2) / steps levels from its start, where `span` is
 // the distance between its ends and `steps` is the width less one. Each lane keeps track of that
@@ -10,15 +11,18 @@
 // on words is meant to wrap. Every field of a finished word is in range.
 //
 // The proof has four parts, in this order: the line that's wanted, that a lane's fields add up to
-// it, that the walk keeps each field where dividing would put it, and that the stores cover the
+// it, that the strides keep each field where dividing would put it, and that the stores cover the
 // line.
 
-part proofs/target, proofs/fields, proofs/strides, proofs/reflection
+part proofs/even_width/line
+part proofs/even_width/fields
+part proofs/even_width/strides
+part proofs/even_width/reflection
 
 import ./exact
-import ./pixel { Format, Level, Levels, Position, same_pixels_same_bytes }
-import ./ramp { Ramp }
-import ./vector {
+import ../pixel { Format, Level, Levels, Position, same_pixels_same_bytes }
+import ../ramp { Ramp }
+import ../vector {
   Vector, byte_of, lanes, prefetch_distance, solid_vector, store_vector, vector_size,
 }
 
@@ -71,26 +75,26 @@ pub simd fn fill(edit line: [u8], format: Format, width: EvenLength, ramp: Ramp)
   if moves_as_one(format, start, end) is some(span) {
     next = solid_vector(format, format.pack(step_toward(start, end)))
     proof whole_draws(target, span)
-    walk = Walk.new(format, width, first, last, [Field.whole(first, next, span, low, high)])
+    plan = Plan.new(format, width, first, last, [Field.whole(first, next, span, low, high)])
     match format {
-      :rgb565 => walk.run(edit line, :rgb565, target)
-      :rgb888 => walk.run(edit line, :rgb888, target)
-      :xrgb8888 => walk.run(edit line, :xrgb8888, target)
+      :rgb565 => plan.run(edit line, :rgb565, target)
+      :rgb888 => plan.run(edit line, :rgb888, target)
+      :xrgb8888 => plan.run(edit line, :xrgb8888, target)
     }
   } else if format is :rgb565 {
     blue = Field.of(first, last, 0, 31, low)
     green = Field.of(first, last, 5, 63, low)
     red = Field.of(first, last, 11, 31, low)
     proof channels_draw(target)
-    Walk.new(format, width, first, last, [blue, green, red]).run(edit line, :rgb565, target)
+    Plan.new(format, width, first, last, [blue, green, red]).run(edit line, :rgb565, target)
   } else {
     bytes = [Field.of(first, last, 0, 255, low), Field.of(first, last, 8, 255, high)]
     proof bytes_draw(target)
-    walk = Walk.new(format, width, first, last, bytes)
+    plan = Plan.new(format, width, first, last, bytes)
     if format is :rgb888 {
-      walk.run(edit line, :rgb888, target)
+      plan.run(edit line, :rgb888, target)
     } else {
-      walk.run(edit line, :xrgb8888, target)
+      plan.run(edit line, :xrgb8888, target)
     }
   }
 
@@ -200,7 +204,7 @@ inline fn Field.whole(
   field
 }
 
-// Walking
+// Moving along the line
 
 // A fraction of a level is counted in parts, of which a level has `steps`. What's left over in a
 // lane is always fewer than that, so a sum of two such counts is under 2^15.
@@ -213,7 +217,8 @@ data Place<n> { words: Vector, slack: [Vector; n] }
 // its word, and by some parts for each field.
 data Stride<n> { wholes: Vector, parts: [Vector; n] }
 
-data Walk<n> {
+// What's worked out once for a line, before any of it is written.
+data Plan<n> {
   steps: Parts,
   fields: [Field; n],
   // A word and its reflection add up to this.
@@ -232,13 +237,13 @@ inline fn columns_per_vector(format: Format) -> Column {
   }
 }
 
-inline fn Walk.new<n>(
+inline fn Plan.new<n>(
   format: Format,
   width: EvenLength,
   first: Vector,
   last: Vector,
   fields: [Field; n],
-) -> Walk<n> {
+) -> Plan<n> {
   claim result.fields == fields and result.is_ready(format, width, first, last)
 
   steps = Parts(width - 1)
@@ -255,7 +260,7 @@ inline fn Walk.new<n>(
     strides[j] = strides[j - 1].plus(strides[0], fields, steps)
   }
 
-  Walk { steps, fields, sums, start, strides }
+  Plan { steps, fields, sums, start, strides }
 }
 
 // The line's first vector, given a vector of the start color.
@@ -371,7 +376,7 @@ inline fn Place.slack_after(self, stride: Stride<n>, steps: Parts) -> [Vector; n
 }
 
 // Writes vectors from both ends of the line, until they have met.
-inline fn Walk.run(self, edit line: [u8], format: Format, target: ProofOnly<Target>) {
+inline fn Plan.run(self, edit line: [u8], format: Format, target: ProofOnly<Target>) {
   spec width = target.width
   spec first = target.solid(target.start)
   require line.size >= min_size
