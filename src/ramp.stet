@@ -41,10 +41,11 @@ pub fn Ramp.fill_horizontal(self, edit line: [u8], format: Format, width: Length
     }
   }
 
+  (start, end) = (format.levels(@start), format.levels(@end))
   if line.size >= even_width.min_size and EvenLength.of(width) is some(length) {
-    even_width.fill(edit line, format, length, self)
+    even_width.fill(edit line, format, length, start, end)
   } else {
-    any_width.fill(edit line, format, width, format.levels(@start), format.levels(@end))
+    any_width.fill(edit line, format, width, start, end)
   }
 
   prove every x in 0..width { format.pixel_at(line, x) == @pixel_for(format, width, x) }

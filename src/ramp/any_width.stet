@@ -6,15 +6,12 @@
 
 part proofs/any_width
 
-import ./exact { steps_in }
 import ../pixel { Format, Length, Level, Levels, Pixel, Position }
+import ./exact { steps_in }
+import ./target { Target }
 
 // How many pixels are worked out side by side, in vectors.
 const block_size = 16
-
-// A ramp that's laid out over a line.
-type Course { format: Format, width: Length, start: Levels, end: Levels }
-  claim @format.has_levels(@start) and @format.has_levels(@end)
 
 // For each channel, a fraction of a level. It's counted in parts, of which a level has `steps`.
 data Parts { red: i32, green: i32, blue: i32 }
@@ -42,41 +39,42 @@ pub simd fn fill(edit line: [u8], format: Format, width: Length, start: Levels, 
     format.pixel_at(line, x) == exact.pixel_for(format, start, end, width, x)
   }
 
-  course = Course { format, width, start, end }
-  (first, stride) = (course.first_block(), course.stride(block_size))
+  target = Target(format, width, start, end)
+  (first, stride) = (Block.first(target), Stride.of(target, block_size))
 
   // With the format fixed in each call, the compiler can vectorize it.
   match format {
-    :rgb565 => Course { ..course, format: :rgb565 }.fill(edit line, first, stride)
-    :rgb888 => Course { ..course, format: :rgb888 }.fill(edit line, first, stride)
-    :xrgb8888 => Course { ..course, format: :xrgb8888 }.fill(edit line, first, stride)
+    :rgb565 => fill_from(edit line, Target(:rgb565, width, start, end), first, stride)
+    :rgb888 => fill_from(edit line, Target(:rgb888, width, start, end), first, stride)
+    :xrgb8888 => fill_from(edit line, Target(:xrgb8888, width, start, end), first, stride)
   }
 }
 
-inline fn Course.fill(self, edit line: [u8], first: Block, stride: Stride) {
-  require line.size == @width * @format.pixel_size
-  proved require @has_block(0, first), @is_stride(block_size, stride)
-  claim every x in 0..@width { @format.pixel_at(line, x) == @pixel(x) }
+inline fn fill_from(edit line: [u8], target: Target, first: Block, stride: Stride) {
+  require line.size == target.size()
+  proved require first.is_at(target, 0), stride.spans(target, block_size)
+  claim every x in 0..target.width { target.format.pixel_at(line, x) == target.pixel_for(x) }
 
+  Target { format, width, .. } = target
   var block = first, done: Position = 0
-  while done + block_size <= @width {
-    invariant @has_block(done, block)
-    invariant every x in 0..done { @format.pixel_at(line, x) == @pixel(x) }
+  while done + block_size <= width {
+    invariant block.is_at(target, done)
+    invariant every x in 0..done { format.pixel_at(line, x) == target.pixel_for(x) }
 
-    store_block(edit line, @format, done, block.pixels)
+    store_block(edit line, format, done, block.pixels)
     spec before = block
-    block = @block_after(block, stride)
-    prove every i in 0..block_size { @has_place(done + block_size + i, block.place(i)) } by {
-      place_advances(self, done + i, before.place(i), block_size, stride)
+    block = block.after(stride, target)
+    prove every i in 0..block_size { block.place(i).is_at(target, done + block_size + i) } by {
+      place_advances(target, done + i, before.place(i), block_size, stride)
     }
 
     done += block_size
   }
 
-  for x in done..@width {
-    invariant every earlier in 0..x { @format.pixel_at(line, earlier) == @pixel(earlier) }
+  for x in done..width {
+    invariant every earlier in 0..x { format.pixel_at(line, earlier) == target.pixel_for(earlier) }
 
-    @format.store(edit line, x, block.pixels[x - done])
+    format.store(edit line, x, block.pixels[x - done])
   }
 }
 
@@ -97,13 +95,13 @@ inline fn store_block(edit line: [u8], format: Format, x: Position, block: [Pixe
   }
 }
 
-fn Course.first_block(self) -> Block {
-  claim @has_block(0, result)
+fn Block.first(target: Target) -> Block {
+  claim result.is_at(target, 0)
 
-  stride = @stride(1)
-  slack = i32((steps_in(@width) - 1) / 2)
+  stride = Stride.of(target, 1)
+  slack = i32((steps_in(target.width) - 1) / 2)
   var place = Place {
-    pixel: @format.pack(@start),
+    pixel: target.format.pack(target.start),
     slack: Parts { red: slack, green: slack, blue: slack },
   }
 
@@ -115,21 +113,21 @@ fn Course.first_block(self) -> Block {
   }
 
   for i in 0..block_size {
-    invariant @has_place(i, place) and every j in 0..i { @has_place(j, block.place(j)) }
+    invariant place.is_at(target, i) and every j in 0..i { block.place(j).is_at(target, j) }
 
     block.set(i, place)
-    proof place_advances(self, i, place, 1, stride)
-    place = @place_after(place, stride)
+    proof place_advances(target, i, place, 1, stride)
+    place = place.after(stride, target)
   }
 
   block
 }
 
-inline fn Course.block_after(self, block: Block, stride: Stride) -> Block {
-  claim every i in 0..block_size { result.place(i) == @place_after(block.place(i), stride) }
+inline fn Block.after(self, stride: Stride, target: Target) -> Block {
+  claim every i in 0..block_size { result.place(i) == @place(i).after(stride, target) }
 
-  var next = block
-  for i in 0..block_size { next.set(i, @place_after(block.place(i), stride)) }
+  var next = self
+  for i in 0..block_size { next.set(i, @place(i).after(stride, target)) }
   next
 }
 
@@ -148,16 +146,17 @@ inline fn Block.set(edit self, i: Int, place: Place) {
   @blue[i] = place.slack.blue
 }
 
-fn Course.stride(self, columns: Int) -> Stride {
+fn Stride.of(target: Target, columns: Int) -> Stride {
   require 1 <= columns <= block_size
-  claim @is_stride(columns, result)
+  claim result.spans(target, columns)
 
-  steps = i32(steps_in(@width))
-  (red, red_parts) = divide(@start.red, @end.red, columns, steps)
-  (green, green_parts) = divide(@start.green, @end.green, columns, steps)
-  (blue, blue_parts) = divide(@start.blue, @end.blue, columns, steps)
+  Target { format, width, start, end } = target
+  steps = i32(steps_in(width))
+  (red, red_parts) = divide(start.red, end.red, columns, steps)
+  (green, green_parts) = divide(start.green, end.green, columns, steps)
+  (blue, blue_parts) = divide(start.blue, end.blue, columns, steps)
   Stride {
-    wholes: Pixel.wrap(red * red_unit(@format) + green * green_unit(@format) + blue),
+    wholes: Pixel.wrap(red * red_unit(format) + green * green_unit(format) + blue),
     parts: Parts { red: red_parts, green: green_parts, blue: blue_parts },
   }
 }
@@ -170,13 +169,13 @@ inline fn divide(start: Level, end: Level, columns: Int, steps: i32) -> (Int, i3
   (parts.floor_div(steps), parts.floor_mod(steps))
 }
 
-inline fn Course.place_after(self, place: Place, stride: Stride) -> Place {
-  steps = i32(steps_in(@width))
-  (red, red_slack) = carry(place.slack.red, stride.parts.red, steps, red_unit(@format))
-  (green, green_slack) = carry(place.slack.green, stride.parts.green, steps, green_unit(@format))
-  (blue, blue_slack) = carry(place.slack.blue, stride.parts.blue, steps, 1)
+inline fn Place.after(self, stride: Stride, target: Target) -> Place {
+  (format, steps) = (target.format, i32(steps_in(target.width)))
+  (red, red_slack) = carry(@slack.red, stride.parts.red, steps, red_unit(format))
+  (green, green_slack) = carry(@slack.green, stride.parts.green, steps, green_unit(format))
+  (blue, blue_slack) = carry(@slack.blue, stride.parts.blue, steps, 1)
   Place {
-    pixel: place.pixel +% stride.wholes +% red +% green +% blue,
+    pixel: @pixel +% stride.wholes +% red +% green +% blue,
     slack: Parts { red: red_slack, green: green_slack, blue: blue_slack },
   }
 }

@@ -19,17 +19,18 @@ part proofs/even_width/fields
 part proofs/even_width/strides
 part proofs/even_width/reflection
 
-import ./exact
 import ../pixel { Format, Level, Levels, Position, same_pixels_same_bytes }
-import ../ramp { Ramp }
 import ../vector {
   Vector, byte_of, lanes, prefetch_distance, solid_vector, store_vector, vector_size,
 }
+import ./exact
+import ./target { Target }
 
 // With an even length, a ramp has an odd number of steps, so no pixel lies halfway between two
 // levels. Up to this length, a lane's remainders fit in 16 bits.
 const max_length = 16_384
 pub type EvenLength = Int where 2 <= it <= max_length and it % 2 == 0
+type EvenTarget = Target where 2 <= it.width <= max_length and it.width % 2 == 0
 
 const zeros: Vector = [0; lanes]
 
@@ -40,24 +41,22 @@ const vectors_per_pass = 4
 pub const min_size = 2 * vectors_per_pass * vector_size
 
 // The version to read. `fill` writes the same bytes.
-fn plain_fill(edit line: [u8], format: Format, width: EvenLength, ramp: Ramp) {
+fn plain_fill(edit line: [u8], format: Format, width: EvenLength, start: Levels, end: Levels) {
   require line.size == width * format.pixel_size, line.size >= min_size
+  proved require format.has_levels(start), format.has_levels(end)
   claim every x in 0..width {
-    format.pixel_at(line, x)
-      == exact.pixel_for(format, format.levels(ramp.start), format.levels(ramp.end), width, x)
+    format.pixel_at(line, x) == exact.pixel_for(format, start, end, width, x)
   }
 
-  (start, end) = (format.levels(ramp.start), format.levels(ramp.end))
   for x in 0..width {
     format.store(edit line, x, exact.pixel_for(format, start, end, width, x))
   }
 }
 
-pub simd fn fill(edit line: [u8], format: Format, width: EvenLength, ramp: Ramp) {
+pub simd fn fill(edit line: [u8], format: Format, width: EvenLength, start: Levels, end: Levels) {
   require line.size == width * format.pixel_size, line.size >= min_size
+  proved require format.has_levels(start), format.has_levels(end)
   claim same as plain_fill
-
-  (start, end) = (format.levels(ramp.start), format.levels(ramp.end))
 
   // What the plain loop has written after each pass.
   prove every done in 0..width + 1 {
@@ -69,7 +68,7 @@ pub simd fn fill(edit line: [u8], format: Format, width: EvenLength, ramp: Ramp)
 
   (first, last) = (solid_vector(format, format.pack(start)), solid_vector(format, format.pack(end)))
   (low, high) = (low_byte_columns[Int(format)], high_byte_columns[Int(format)])
-  target: ProofOnly<Target> = proof_only(Target { format, width, start, end })
+  target: ProofOnly<EvenTarget> = proof_only(Target(format, width, start, end))
 
   // With the format fixed in each call of `run`, a vector is reflected by one shuffle.
   if moves_as_one(format, start, end) is some(span) {
@@ -376,7 +375,7 @@ inline fn Place.slack_after(self, stride: Stride<n>, steps: Parts) -> [Vector; n
 }
 
 // Writes vectors from both ends of the line, until they have met.
-inline fn Plan.run(self, edit line: [u8], format: Format, target: ProofOnly<Target>) {
+inline fn Plan.run(self, edit line: [u8], format: Format, target: ProofOnly<EvenTarget>) {
   spec width = target.width
   spec first = target.solid(target.start)
   require line.size >= min_size
@@ -440,7 +439,7 @@ inline fn store_both(
   at: Size,
   words: Vector,
   sums: Vector,
-  target: ProofOnly<Target>,
+  target: ProofOnly<EvenTarget>,
 ) {
   require at + vector_size <= line.size
   proved require format == target.format, line.size == target.size(), target.is_written(line, at)

@@ -1,15 +1,11 @@
 import ../pixel { Color, black, white }
+import ../ramp { Ramp }
+import ./helpers { agrees_with_dividing }
 
-// Compares a line with one that's worked out by dividing, a pixel at a time.
-fn agrees_with_dividing(ramp: Ramp, format: Format, width: EvenLength) -> Bool {
-  var fast = List.filled(width * format.pixel_size, u8(0xa5))
-  var plain = copy fast
-  fill(edit fast, format, width, ramp)
-  for x in 0..width {
-    format.store(edit plain, x, ramp.pixel_for(format, width, x))
-  }
-
-  fast == plain
+fn is_right(ramp: Ramp, format: Format, width: EvenLength) -> Bool {
+  agrees_with_dividing(format, width, ramp.start, ramp.end, (line, start, end) => {
+    fill(edit line, format, width, start, end)
+  })
 }
 
 fn min_width(format: Format) -> Int { min_size.ceil_div(format.pixel_size).round_up(2) }
@@ -22,7 +18,7 @@ const mixed = Ramp {
 test "the two halves meet wherever in a pass the middle falls" {
   format = each(Format.all)
   width = min_width(format) + 2 * each(0..130)
-  expect agrees_with_dividing(mixed, format, width)
+  expect is_right(mixed, format, width)
 }
 
 test "the usual ramps at the usual widths" {
@@ -34,13 +30,13 @@ test "the usual ramps at the usual widths" {
     Ramp { start: Color { ..black, blue: 255 }, end: black },
   )
 
-  expect agrees_with_dividing(ramp, each(Format.all), each(1366, 1920))
+  expect is_right(ramp, each(Format.all), each(1366, 1920))
 }
 
 test "the steepest and the widest ramps" {
   format = each(Format.all)
   ramp = Ramp { start: Color { ..white, green: 0 }, end: Color { ..black, green: 254 } }
-  expect agrees_with_dividing(ramp, format, each(min_width(format), 7680, max_length))
+  expect is_right(ramp, format, each(min_width(format), 7680, max_length))
 }
 
 test "channels that move equally far, either way, or stay still" {
@@ -51,9 +47,9 @@ test "channels that move equally far, either way, or stay still" {
     end: Color { red: red.1, green: green.1, blue: blue.1 },
   }
 
-  expect agrees_with_dividing(ramp, each(Format.all), 334)
+  expect is_right(ramp, each(Format.all), 334)
 }
 
 test "any ramp" (ramp: Ramp, format: Format, extra: u8) {
-  expect agrees_with_dividing(ramp, format, min_width(format) + 2 * Int(extra))
+  expect is_right(ramp, format, min_width(format) + 2 * Int(extra))
 }

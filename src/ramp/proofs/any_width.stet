@@ -2,12 +2,6 @@
 
 part of any_width
 
-spec fn Course.pixel(self, x: Position) -> Int {
-  require x < @width
-
-  exact.pixel_for(@format, @start, @end, @width, x)
-}
-
 spec fn slack_at(start: Level, end: Level, width: Length, x: Position) -> Int {
   require x < width
 
@@ -16,19 +10,20 @@ spec fn slack_at(start: Level, end: Level, width: Length, x: Position) -> Int {
 }
 
 // Whether this is the Place in column x. A lane that's past the line's end may hold anything.
-spec fn Course.has_place(self, x: Int, place: Place) -> Bool {
-  if 0 <= x < @width {
-    place.pixel == @pixel(x)
-      and place.slack.red == slack_at(@start.red, @end.red, @width, x)
-      and place.slack.green == slack_at(@start.green, @end.green, @width, x)
-      and place.slack.blue == slack_at(@start.blue, @end.blue, @width, x)
+spec fn Place.is_at(self, target: Target, x: Int) -> Bool {
+  Target { width, start, end, .. } = target
+  if 0 <= x < width {
+    @pixel == target.pixel_for(x)
+      and @slack.red == slack_at(start.red, end.red, width, x)
+      and @slack.green == slack_at(start.green, end.green, width, x)
+      and @slack.blue == slack_at(start.blue, end.blue, width, x)
   } else {
     true
   }
 }
 
-spec fn Course.has_block(self, x: Int, block: Block) -> Bool {
-  every i in 0..block_size { @has_place(x + i, block.place(i)) }
+spec fn Block.is_at(self, target: Target, x: Int) -> Bool {
+  every i in 0..block_size { @place(i).is_at(target, x + i) }
 }
 
 spec fn wholes_in(start: Level, end: Level, width: Length, columns: Int) -> Int {
@@ -40,14 +35,15 @@ spec fn parts_in(start: Level, end: Level, width: Length, columns: Int) -> Int {
 }
 
 // Whether this is the Stride for that many columns.
-spec fn Course.is_stride(self, columns: Int, stride: Stride) -> Bool {
-  wholes = wholes_in(@start.red, @end.red, @width, columns) * red_unit(@format)
-    + wholes_in(@start.green, @end.green, @width, columns) * green_unit(@format)
-    + wholes_in(@start.blue, @end.blue, @width, columns)
-  stride.wholes == wholes.floor_mod(0x1_0000_0000)
-    and stride.parts.red == parts_in(@start.red, @end.red, @width, columns)
-    and stride.parts.green == parts_in(@start.green, @end.green, @width, columns)
-    and stride.parts.blue == parts_in(@start.blue, @end.blue, @width, columns)
+spec fn Stride.spans(self, target: Target, columns: Int) -> Bool {
+  Target { format, width, start, end } = target
+  wholes = wholes_in(start.red, end.red, width, columns) * red_unit(format)
+    + wholes_in(start.green, end.green, width, columns) * green_unit(format)
+    + wholes_in(start.blue, end.blue, width, columns)
+  @wholes == wholes.floor_mod(0x1_0000_0000)
+    and @parts.red == parts_in(start.red, end.red, width, columns)
+    and @parts.green == parts_in(start.green, end.green, width, columns)
+    and @parts.blue == parts_in(start.blue, end.blue, width, columns)
 }
 
 proof fn channel_advances(start: Level, end: Level, width: Length, x: Position, columns: Position) {
@@ -79,18 +75,18 @@ proof fn carry_is_one_level(left: Int, levels: Int, steps: Length) {
 }
 
 proof fn place_advances(
-  course: Course,
+  target: Target,
   x: Position,
   place: Place,
   columns: Position,
   stride: Stride,
 ) {
-  require course.has_place(x, place), course.is_stride(columns, stride)
-  claim course.has_place(x + columns, course.place_after(place, stride))
+  require place.is_at(target, x), stride.spans(target, columns)
+  claim place.after(stride, target).is_at(target, x + columns)
 
-  if x + columns < course.width {
-    channel_advances(course.start.red, course.end.red, course.width, x, columns)
-    channel_advances(course.start.green, course.end.green, course.width, x, columns)
-    channel_advances(course.start.blue, course.end.blue, course.width, x, columns)
+  if x + columns < target.width {
+    channel_advances(target.start.red, target.end.red, target.width, x, columns)
+    channel_advances(target.start.green, target.end.green, target.width, x, columns)
+    channel_advances(target.start.blue, target.end.blue, target.width, x, columns)
   }
 }

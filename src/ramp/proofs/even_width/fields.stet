@@ -29,7 +29,7 @@ spec fn rise(fields: [Field], count: Int, width: EvenLength, column: Int, k: Int
 
 spec fn wrapped(n: Int) -> Int { n.floor_mod(0x1_0000) }
 
-spec fn Target.is_drawn_at(self, fields: [Field], column: Int, k: Int) -> Bool {
+spec fn EvenTarget.is_drawn_at(self, fields: [Field], column: Int, k: Int) -> Bool {
   opaque
 
   require 0 <= k < lanes
@@ -38,7 +38,7 @@ spec fn Target.is_drawn_at(self, fields: [Field], column: Int, k: Int) -> Bool {
 }
 
 // Whether these fields, added to a vector of the start color, give every vector of the line.
-spec fn Target.is_drawn_by(self, fields: [Field]) -> Bool {
+spec fn EvenTarget.is_drawn_by(self, fields: [Field]) -> Bool {
   opaque
 
   every column in 0..@width {
@@ -69,7 +69,7 @@ proof fn field_moves(
 
 // RGB888 and XRGB8888, with a field for each byte
 
-proof fn bytes_draw_lane(target: Target, low: Field, high: Field, column: Int, k: Int) {
+proof fn bytes_draw_lane(target: EvenTarget, low: Field, high: Field, column: Int, k: Int) {
   require target.format is not :rgb565, target.has_vector(column), 0 <= k < lanes
 
   spec (format, width, start, end) = (target.format, target.width, target.start, target.end)
@@ -108,7 +108,7 @@ proof fn bytes_draw_lane(target: Target, low: Field, high: Field, column: Int, k
     == low.rise(width, column, k) + high.rise(width, column, k)
 }
 
-proof fn bytes_draw(target: Target) {
+proof fn bytes_draw(target: EvenTarget) {
   require target.format is not :rgb565
 
   spec (first, last) = (target.solid(target.start), target.solid(target.end))
@@ -127,7 +127,7 @@ proof fn bytes_draw(target: Target) {
 
 // RGB565, with a field for each channel
 
-proof fn word_is_a_pixel(target: Target, column: Int, k: Int) {
+proof fn word_is_a_pixel(target: EvenTarget, column: Int, k: Int) {
   require target.format is :rgb565, 0 <= k < lanes
   claim target.word(column, k) == target.pixel(column + k)
 }
@@ -141,7 +141,7 @@ proof fn channels_come_apart(word: u16, levels: Levels) {
 }
 
 proof fn channels_draw_lane(
-  target: Target,
+  target: EvenTarget,
   blue: Field,
   green: Field,
   red: Field,
@@ -172,7 +172,7 @@ proof fn channels_draw_lane(
     == blue.rise(width, column, k) + green.rise(width, column, k) + red.rise(width, column, k)
 }
 
-proof fn channels_draw(target: Target) {
+proof fn channels_draw(target: EvenTarget) {
   require target.format is :rgb565
 
   spec (first, last) = (target.solid(target.start), target.solid(target.end))
@@ -210,7 +210,7 @@ proof fn unit_wraps(first: u16, next: u16, levels: Int) {
 }
 
 // What `moves_as_one` and `step_toward` have found.
-spec fn Target.moves_as_one(self, next: Levels, span: Span) -> Bool {
+spec fn EvenTarget.moves_as_one(self, next: Levels, span: Span) -> Bool {
   moving =
     Int(@start.red != next.red) + Int(@start.green != next.green) + Int(@start.blue != next.blue)
   @format.has_levels(next)
@@ -220,7 +220,7 @@ spec fn Target.moves_as_one(self, next: Levels, span: Span) -> Bool {
     and (@format is not :rgb888 or moving <= 1)
 }
 
-proof fn whole_pixel(target: Target, next: Levels, span: Span, column: Int, k: Int) {
+proof fn whole_pixel(target: EvenTarget, next: Levels, span: Span, column: Int, k: Int) {
   require target.format is :rgb565,
     target.moves_as_one(next, span),
     target.has_vector(column),
@@ -240,7 +240,7 @@ proof fn whole_pixel(target: Target, next: Levels, span: Span, column: Int, k: I
   level_keeps_pace(start.blue, next.blue, end.blue, span, width, column + k)
 }
 
-proof fn whole_byte(target: Target, next: Levels, span: Span, column: Int, i: Int) {
+proof fn whole_byte(target: EvenTarget, next: Levels, span: Span, column: Int, i: Int) {
   require target.format is not :rgb565,
     target.moves_as_one(next, span),
     target.has_vector(column),
@@ -254,7 +254,7 @@ proof fn whole_byte(target: Target, next: Levels, span: Span, column: Int, i: In
   byte_is_a_ramp(target, x, i)
 }
 
-proof fn whole_bytes(target: Target, next: Levels, span: Span, column: Int, k: Int, x: Int) {
+proof fn whole_bytes(target: EvenTarget, next: Levels, span: Span, column: Int, k: Int, x: Int) {
   require target.format is not :rgb565,
     target.moves_as_one(next, span),
     target.has_vector(column),
@@ -279,7 +279,7 @@ proof fn whole_bytes(target: Target, next: Levels, span: Span, column: Int, k: I
   multiply_both_sides(Int(second) - first, low + 0x100 * high, levels)
 }
 
-proof fn whole_draws_lane(target: Target, next: Levels, field: Field, column: Int, k: Int) {
+proof fn whole_draws_lane(target: EvenTarget, next: Levels, field: Field, column: Int, k: Int) {
   require target.has_vector(column), 0 <= k < lanes, target.moves_as_one(next, field.spans[k])
 
   spec (first, second) = (target.solid(target.start)[k], target.solid(next)[k])
@@ -300,7 +300,7 @@ proof fn whole_draws_lane(target: Target, next: Levels, field: Field, column: In
   unit_wraps(first, second, moved(span, target.width, x))
 }
 
-proof fn whole_draws(target: Target, span: Span) {
+proof fn whole_draws(target: EvenTarget, span: Span) {
   require moves_as_one(target.format, target.start, target.end) == span
 
   spec (format, next) = (target.format, step_toward(target.start, target.end))

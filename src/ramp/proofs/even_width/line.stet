@@ -2,10 +2,7 @@
 
 part of even_width
 
-spec data Target { format: Format, width: EvenLength, start: Levels, end: Levels }
-  where format.has_levels(start) and format.has_levels(end)
-
-spec fn Target.pixel(self, x: Int) -> Int {
+spec fn EvenTarget.pixel(self, x: Int) -> Int {
   opaque
 
   claim @format.has_pixel(result)
@@ -14,21 +11,23 @@ spec fn Target.pixel(self, x: Int) -> Int {
 }
 
 // Byte number `i` of the vector that starts in this column.
-spec fn Target.byte(self, column: Int, i: Int) -> Int {
+spec fn EvenTarget.byte(self, column: Int, i: Int) -> Int {
   @format.byte_at(@pixel(column + i / @format.pixel_size), i)
 }
 
-spec fn Target.word(self, column: Int, k: Int) -> Int {
+spec fn EvenTarget.word(self, column: Int, k: Int) -> Int {
   @byte(column, 2 * k) + 0x100 * @byte(column, 2 * k + 1)
 }
 
 // Whether the vector that starts in this column ends inside the line.
-spec fn Target.has_vector(self, column: Int) -> Bool {
+spec fn EvenTarget.has_vector(self, column: Int) -> Bool {
   0 <= column and column * @format.pixel_size + vector_size <= @width * @format.pixel_size
 }
 
 // A vector that has only one color.
-spec fn Target.solid(self, levels: Levels) -> Vector { solid_vector(@format, @format.pack(levels)) }
+spec fn EvenTarget.solid(self, levels: Levels) -> Vector {
+  solid_vector(@format, @format.pack(levels))
+}
 
 // One channel
 
@@ -52,7 +51,7 @@ proof fn level_is_exact(start: Level, end: Level, width: EvenLength, x: Position
   claim exact.level_for(start, end, width, x) == level_at(start, end, width, x)
 }
 
-proof fn pixel_has_levels(target: Target, x: Position) {
+proof fn pixel_has_levels(target: EvenTarget, x: Position) {
   require x < target.width
 
   spec (format, width, start, end) = (target.format, target.width, target.start, target.end)
@@ -76,7 +75,7 @@ proof fn pixel_has_levels(target: Target, x: Position) {
 }
 
 // With 8 bits a channel, each byte of a pixel is a ramp of its own.
-proof fn byte_is_a_ramp(target: Target, x: Position, i: Position) {
+proof fn byte_is_a_ramp(target: EvenTarget, x: Position, i: Position) {
   require target.format is not :rgb565, x < target.width
 
   spec (format, width, start, end) = (target.format, target.width, target.start, target.end)
@@ -97,7 +96,7 @@ spec fn channel_of(format: Format, levels: Levels, i: Int) -> Int {
 }
 
 // Lane k of a vector that has only one color.
-proof fn word_has_levels(target: Target, levels: Levels, k: Int) {
+proof fn word_has_levels(target: EvenTarget, levels: Levels, k: Int) {
   require target.format.has_levels(levels), 0 <= k < lanes
 
   spec format = target.format

@@ -2,10 +2,8 @@
 
 part of even_width
 
-spec fn Target.size(self) -> Int { @width * @format.pixel_size }
-
 // Byte number `i` of the line.
-spec fn Target.line_byte(self, i: Int) -> Int {
+spec fn EvenTarget.line_byte(self, i: Int) -> Int {
   opaque
 
   @byte(0, i)
@@ -13,7 +11,7 @@ spec fn Target.line_byte(self, i: Int) -> Int {
 
 // Whether this many bytes are right at each end of the line. In RGB888, the last reflected vector
 // has spoiled the byte before those on the right, even if that's among those on the left.
-spec fn Target.is_written(self, line: [u8], count: Int) -> Bool {
+spec fn EvenTarget.is_written(self, line: [u8], count: Int) -> Bool {
   every i in 0..line.size {
     if (i < count or i >= line.size - count)
         and not (@format is :rgb888 and i == line.size - 1 - count) {
@@ -23,12 +21,12 @@ spec fn Target.is_written(self, line: [u8], count: Int) -> Bool {
 }
 
 // Whether these words belong `at` bytes from the start of the line.
-spec fn Target.has_bytes(self, words: Vector, at: Int) -> Bool {
+spec fn EvenTarget.has_bytes(self, words: Vector, at: Int) -> Bool {
   every i in 0..vector_size { byte_of(words, i) == @line_byte(at + i) }
 }
 
 // Whether their reflection belongs as far from the end.
-spec fn Target.has_reflection(self, words: Vector, sums: Vector, at: Int) -> Bool {
+spec fn EvenTarget.has_reflection(self, words: Vector, sums: Vector, at: Int) -> Bool {
   every i in 0..vector_size {
     (@format is :rgb888 and i == 0)
       or reflected_byte(@format, words, sums, i) == @line_byte(@size() - vector_size - at + i)
@@ -68,7 +66,7 @@ proof fn levels_reflect(start: Level, end: Level, width: EvenLength, x: Position
   level_is_exact(start, end, width, width - 1 - x)
 }
 
-proof fn pixels_reflect(target: Target, x: Position) {
+proof fn pixels_reflect(target: EvenTarget, x: Position) {
   require x < target.width
 
   spec (format, width, start, end) = (target.format, target.width, target.start, target.end)
@@ -81,12 +79,12 @@ proof fn pixels_reflect(target: Target, x: Position) {
   levels_reflect(start.blue, end.blue, width, x)
 }
 
-// The same byte as `Target.byte` gives, but of the opposite pixel.
-spec fn Target.opposite_byte(self, column: Int, i: Int) -> Int {
+// The same byte as `EvenTarget.byte` gives, but of the opposite pixel.
+spec fn EvenTarget.opposite_byte(self, column: Int, i: Int) -> Int {
   @format.byte_at(@pixel(@width - 1 - (column + i / @format.pixel_size)), i)
 }
 
-proof fn bytes_reflect(target: Target, column: Position, i: Position) {
+proof fn bytes_reflect(target: EvenTarget, column: Position, i: Position) {
   spec (format, width, x) = (target.format, target.width, column + i / target.format.pixel_size)
 
   require format is not :rgb565, x < width
@@ -99,7 +97,7 @@ proof fn bytes_reflect(target: Target, column: Position, i: Position) {
   levels_reflect(Level(start), Level(end), width, x)
 }
 
-proof fn words_reflect(target: Target, column: Int, k: Int) {
+proof fn words_reflect(target: EvenTarget, column: Int, k: Int) {
   require target.has_vector(column), 0 <= k < lanes
 
   spec opposite =
@@ -119,14 +117,14 @@ proof fn words_reflect(target: Target, column: Int, k: Int) {
 
 // Where they go in the line
 
-proof fn byte_is_in_line(target: Target, column: Int, i: Int) {
+proof fn byte_is_in_line(target: EvenTarget, column: Int, i: Int) {
   require column >= 0, i >= 0
   claim target.byte(column, i) == target.line_byte(column * target.format.pixel_size + i)
   claim 0 <= target.byte(column, i) <= 255
 }
 
 proof fn lane_is_right(
-  target: Target,
+  target: EvenTarget,
   fields: [Field],
   words: Vector,
   sums: Vector,
@@ -151,7 +149,7 @@ proof fn lane_is_right(
 }
 
 proof fn vector_is_right(
-  target: Target,
+  target: EvenTarget,
   fields: [Field],
   words: Vector,
   sums: Vector,
@@ -180,7 +178,7 @@ proof fn vector_is_right(
 }
 
 // In RGB888, lane 1 starts with a red.
-proof fn red_is_reflected(target: Target, sum: u16, column: Position) {
+proof fn red_is_reflected(target: EvenTarget, sum: u16, column: Position) {
   require target.format is :rgb888, column < target.width
   require sum == target.solid(target.start)[1] +% target.solid(target.end)[1]
 
@@ -191,7 +189,7 @@ proof fn red_is_reflected(target: Target, sum: u16, column: Position) {
   bytes_reflect(target, column, 2)
 }
 
-proof fn bytes_show_pixels(target: Target, line: [u8]) {
+proof fn bytes_show_pixels(target: EvenTarget, line: [u8]) {
   spec (format, width) = (target.format, target.width)
 
   require line.size == target.size(), every i in 0..line.size { line[i] == target.line_byte(i) }
