@@ -2,6 +2,8 @@
 //
 // ramp/exact.stet says which pixel belongs at each place. A horizontal ramp has two fast methods of
 // writing those, ramp/even_width.stet and ramp/any_width.stet, whose proofs are in ramp/proofs/.
+// Both count a fraction of a level in parts, keep a place on the ramp, and move it on by adding a
+// stride. One does that for the 16-bit lanes of a vector, and the other for each pixel of a block.
 
 import ./pixel { Color, Format, Length, Pixel, Position, same_pixels_same_bytes }
 import ./ramp/any_width

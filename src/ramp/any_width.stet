@@ -14,17 +14,17 @@ import ./target { Target }
 const block_size = 16
 
 // For each channel, a fraction of a level. It's counted in parts, of which a level has `steps`.
-data Parts { red: i32, green: i32, blue: i32 }
+data ChannelParts { red: i32, green: i32, blue: i32 }
 
 // A pixel, and how many more parts each channel can take without reaching its next level.
-data Place { pixel: Pixel, slack: Parts }
+data PixelPlace { pixel: Pixel, slack: ChannelParts }
 
-// How far some number of columns moves a Place: by whole levels, which are given as one change to
-// its pixel, and then up by some parts. A falling channel's levels are negative, so the arithmetic
-// on pixels is meant to wrap.
-data Stride { wholes: Pixel, parts: Parts }
+// How far some number of columns moves a PixelPlace: by whole levels, which are given as one change
+// to its pixel, and then up by some parts. A falling channel's levels are negative, so the
+// arithmetic on pixels is meant to wrap.
+data PixelStride { wholes: Pixel, parts: ChannelParts }
 
-// The Places of neighboring columns, with a vector for each field.
+// The PixelPlaces of neighboring columns, with a vector for each field.
 data Block {
   pixels: [Pixel; block_size],
   red: [i32; block_size],
@@ -40,7 +40,7 @@ pub simd fn fill(edit line: [u8], format: Format, width: Length, start: Levels, 
   }
 
   target = Target(format, width, start, end)
-  (first, stride) = (Block.first(target), Stride.of(target, block_size))
+  (first, stride) = (Block.first(target), PixelStride.of(target, block_size))
 
   // With the format fixed in each call, the compiler can vectorize it.
   match format {
@@ -50,7 +50,7 @@ pub simd fn fill(edit line: [u8], format: Format, width: Length, start: Levels, 
   }
 }
 
-inline fn fill_from(edit line: [u8], target: Target, first: Block, stride: Stride) {
+inline fn fill_from(edit line: [u8], target: Target, first: Block, stride: PixelStride) {
   require line.size == target.size()
   proved require first.is_at(target, 0), stride.spans(target, block_size)
   claim every x in 0..target.width { target.format.pixel_at(line, x) == target.pixel_for(x) }
@@ -65,7 +65,7 @@ inline fn fill_from(edit line: [u8], target: Target, first: Block, stride: Strid
     spec before = block
     block = block.after(stride, target)
     prove every i in 0..block_size { block.place(i).is_at(target, done + block_size + i) } by {
-      place_advances(target, done + i, before.place(i), block_size, stride)
+      pixel_advances(target, done + i, before.place(i), block_size, stride)
     }
 
     done += block_size
@@ -98,11 +98,11 @@ inline fn store_block(edit line: [u8], format: Format, x: Position, block: [Pixe
 fn Block.first(target: Target) -> Block {
   claim result.is_at(target, 0)
 
-  stride = Stride.of(target, 1)
+  stride = PixelStride.of(target, 1)
   slack = i32((steps_in(target.width) - 1) / 2)
-  var place = Place {
+  var place = PixelPlace {
     pixel: target.format.pack(target.start),
-    slack: Parts { red: slack, green: slack, blue: slack },
+    slack: ChannelParts { red: slack, green: slack, blue: slack },
   }
 
   var block = Block {
@@ -116,14 +116,14 @@ fn Block.first(target: Target) -> Block {
     invariant place.is_at(target, i) and every j in 0..i { block.place(j).is_at(target, j) }
 
     block.set(i, place)
-    proof place_advances(target, i, place, 1, stride)
+    proof pixel_advances(target, i, place, 1, stride)
     place = place.after(stride, target)
   }
 
   block
 }
 
-inline fn Block.after(self, stride: Stride, target: Target) -> Block {
+inline fn Block.after(self, stride: PixelStride, target: Target) -> Block {
   claim every i in 0..block_size { result.place(i) == @place(i).after(stride, target) }
 
   var next = self
@@ -131,13 +131,16 @@ inline fn Block.after(self, stride: Stride, target: Target) -> Block {
   next
 }
 
-inline fn Block.place(self, i: Int) -> Place {
+inline fn Block.place(self, i: Int) -> PixelPlace {
   require 0 <= i < block_size
 
-  Place { pixel: @pixels[i], slack: Parts { red: @red[i], green: @green[i], blue: @blue[i] } }
+  PixelPlace {
+    pixel: @pixels[i],
+    slack: ChannelParts { red: @red[i], green: @green[i], blue: @blue[i] },
+  }
 }
 
-inline fn Block.set(edit self, i: Int, place: Place) {
+inline fn Block.set(edit self, i: Int, place: PixelPlace) {
   require 0 <= i < block_size
 
   @pixels[i] = place.pixel
@@ -146,37 +149,37 @@ inline fn Block.set(edit self, i: Int, place: Place) {
   @blue[i] = place.slack.blue
 }
 
-fn Stride.of(target: Target, columns: Int) -> Stride {
+fn PixelStride.of(target: Target, columns: Int) -> PixelStride {
   require 1 <= columns <= block_size
   claim result.spans(target, columns)
 
   Target { format, width, start, end } = target
   steps = i32(steps_in(width))
-  (red, red_parts) = divide(start.red, end.red, columns, steps)
-  (green, green_parts) = divide(start.green, end.green, columns, steps)
-  (blue, blue_parts) = divide(start.blue, end.blue, columns, steps)
-  Stride {
+  (red, red_parts) = wholes_and_parts(start.red, end.red, columns, steps)
+  (green, green_parts) = wholes_and_parts(start.green, end.green, columns, steps)
+  (blue, blue_parts) = wholes_and_parts(start.blue, end.blue, columns, steps)
+  PixelStride {
     wholes: Pixel.wrap(red * red_unit(format) + green * green_unit(format) + blue),
-    parts: Parts { red: red_parts, green: green_parts, blue: blue_parts },
+    parts: ChannelParts { red: red_parts, green: green_parts, blue: blue_parts },
   }
 }
 
 // Returns a channel's whole levels and its parts in this many columns.
-inline fn divide(start: Level, end: Level, columns: Int, steps: i32) -> (Int, i32) {
+inline fn wholes_and_parts(start: Level, end: Level, columns: Int, steps: i32) -> (Int, i32) {
   require 1 <= columns <= block_size, steps >= 1
 
   parts = i32((Int(end) - start) * columns)
   (parts.floor_div(steps), parts.floor_mod(steps))
 }
 
-inline fn Place.after(self, stride: Stride, target: Target) -> Place {
+inline fn PixelPlace.after(self, stride: PixelStride, target: Target) -> PixelPlace {
   (format, steps) = (target.format, i32(steps_in(target.width)))
   (red, red_slack) = carry(@slack.red, stride.parts.red, steps, red_unit(format))
   (green, green_slack) = carry(@slack.green, stride.parts.green, steps, green_unit(format))
   (blue, blue_slack) = carry(@slack.blue, stride.parts.blue, steps, 1)
-  Place {
+  PixelPlace {
     pixel: @pixel +% stride.wholes +% red +% green +% blue,
-    slack: Parts { red: red_slack, green: green_slack, blue: blue_slack },
+    slack: ChannelParts { red: red_slack, green: green_slack, blue: blue_slack },
   }
 }
 

@@ -207,24 +207,24 @@ inline fn Field.whole(
 
 // A fraction of a level is counted in parts, of which a level has `steps`. What's left over in a
 // lane is always fewer than that, so a sum of two such counts is under 2^15.
-type Parts = u16 where it < max_length
+type LaneParts = u16 where it < max_length
 
 // A vector, and how many more parts each field can take without reaching its next level.
-data Place<n> { words: Vector, slack: [Vector; n] }
+data VectorPlace<n> { words: Vector, slack: [Vector; n] }
 
 // How far some number of columns moves a lane: by whole levels, which are given as one change to
 // its word, and by some parts for each field.
-data Stride<n> { wholes: Vector, parts: [Vector; n] }
+data VectorStride<n> { wholes: Vector, parts: [Vector; n] }
 
 // What's worked out once for a line, before any of it is written.
 data Plan<n> {
-  steps: Parts,
+  steps: LaneParts,
   fields: [Field; n],
   // A word and its reflection add up to this.
   sums: Vector,
-  start: Place<n>,
+  start: VectorPlace<n>,
   // For one vector, and two vectors, and so on.
-  strides: [Stride<n>; vectors_per_pass],
+  strides: [VectorStride<n>; vectors_per_pass],
 }
 
 // A vector begins with a whole pixel. So RGB888's vectors overlap by a byte.
@@ -245,13 +245,13 @@ inline fn Plan.new<n>(
 ) -> Plan<n> {
   claim result.fields == fields and result.is_ready(format, width, first, last)
 
-  steps = Parts(width - 1)
+  steps = LaneParts(width - 1)
   var sums = first
   for k in 0..lanes { sums[k] +%= last[k] }
 
-  start = Place.first(fields, width, first)
+  start = VectorPlace.first(fields, width, first)
   length = columns_per_vector(format)
-  var strides = [Stride.of(fields, width, length); vectors_per_pass]
+  var strides = [VectorStride.of(fields, width, length); vectors_per_pass]
   for j in 1..vectors_per_pass {
     invariant every i in 0..j { strides[i].spans(fields, width, (i + 1) * length) }
 
@@ -263,10 +263,14 @@ inline fn Plan.new<n>(
 }
 
 // The line's first vector, given a vector of the start color.
-inline fn Place.first(fields: [Field; n], width: EvenLength, first: Vector) -> Place<n> {
+inline fn VectorPlace.first(
+  fields: [Field; n],
+  width: EvenLength,
+  first: Vector,
+) -> VectorPlace<n> {
   claim result.is_at(fields, width, first, 0)
 
-  steps = Parts(width - 1)
+  steps = LaneParts(width - 1)
   var words = first, slack = [zeros; n]
   for f in 0..n {
     invariant every k in 0..lanes { words[k] == wrapped(first[k] + rise(fields, f, width, 0, k)) }
@@ -279,20 +283,25 @@ inline fn Place.first(fields: [Field; n], width: EvenLength, first: Vector) -> P
 
       invariant every i in 0..k { slack[f][i] == fields[f].slack(width, 0, i) }
 
-      (levels, rest) = divide(fields[f].spans[k] * fields[f].columns[k] + steps / 2, steps)
+      (levels, rest) =
+        divide_by_inverse(fields[f].spans[k] * fields[f].columns[k] + steps / 2, steps)
       proof field_starts(fields[f], width, k, levels, rest)
       words[k] +%= levels *% fields[f].units[k]
       slack[f][k] = (steps - 1) -% rest
     }
   }
 
-  Place { words, slack }
+  VectorPlace { words, slack }
 }
 
-inline fn Stride.of(fields: [Field; n], width: EvenLength, length: Column) -> Stride<n> {
+inline fn VectorStride.of(
+  fields: [Field; n],
+  width: EvenLength,
+  length: Column,
+) -> VectorStride<n> {
   claim result.spans(fields, width, length)
 
-  steps = Parts(width - 1)
+  steps = LaneParts(width - 1)
   var wholes = zeros, parts = [zeros; n]
   for f in 0..n {
     invariant every k in 0..lanes { wholes[k] == wrapped(gain(fields, f, width, length, k)) }
@@ -306,18 +315,23 @@ inline fn Stride.of(fields: [Field; n], width: EvenLength, length: Column) -> St
 
       invariant every i in 0..k { parts[f][i] == fields[f].parts(width, length, i) }
 
-      (levels, rest) = divide(fields[f].spans[k] * length, steps)
+      (levels, rest) = divide_by_inverse(fields[f].spans[k] * length, steps)
       proof field_strides(fields[f], width, length, k, levels, rest)
       wholes[k] +%= levels *% fields[f].units[k]
       parts[f][k] = rest
     }
   }
 
-  Stride { wholes, parts }
+  VectorStride { wholes, parts }
 }
 
 // One stride and then another.
-inline fn Stride.plus(self, other: Stride<n>, fields: [Field; n], steps: Parts) -> Stride<n> {
+inline fn VectorStride.plus(
+  self,
+  other: VectorStride<n>,
+  fields: [Field; n],
+  steps: LaneParts,
+) -> VectorStride<n> {
   claim result.is_sum(self, other, fields, steps)
 
   var wholes = @wholes, parts = @parts
@@ -330,11 +344,11 @@ inline fn Stride.plus(self, other: Stride<n>, fields: [Field; n], steps: Parts) 
     }
   }
 
-  Stride { wholes, parts }
+  VectorStride { wholes, parts }
 }
 
 // The vector that's a stride further on.
-inline fn Place.words_after(self, stride: Stride<n>, fields: [Field; n]) -> Vector {
+inline fn VectorPlace.words_after(self, stride: VectorStride<n>, fields: [Field; n]) -> Vector {
   claim every k in 0..lanes {
     result[k] == wrapped(@words[k] + stride.wholes[k] + carries(fields, n, @slack, stride.parts, k))
   }
@@ -356,7 +370,7 @@ inline fn Place.words_after(self, stride: Stride<n>, fields: [Field; n]) -> Vect
 }
 
 // A field that reaches its next level gets that level's parts, which undo the wrap below zero.
-inline fn Place.slack_after(self, stride: Stride<n>, steps: Parts) -> [Vector; n] {
+inline fn VectorPlace.slack_after(self, stride: VectorStride<n>, steps: LaneParts) -> [Vector; n] {
   claim every f in 0..n {
     every k in 0..lanes {
       result[f][k] == slack_left(@slack[f][k], stride.parts[f][k], steps)
@@ -403,11 +417,11 @@ inline fn Plan.run(self, edit line: [u8], format: Format, target: ProofOnly<Even
 
       proof vector_is_right(target, @fields, words, @sums, column + j * length)
       store_both(edit line, format, at + j * pitch, words, @sums, target)
-      proof place_advances(@fields, width, first, place, column, @strides[j], (j + 1) * length)
+      proof vector_advances(@fields, width, first, place, column, @strides[j], (j + 1) * length)
       words = place.words_after(@strides[j], @fields)
     }
 
-    proof place_advances(
+    proof vector_advances(
       @fields,
       width,
       first,
@@ -416,7 +430,7 @@ inline fn Plan.run(self, edit line: [u8], format: Format, target: ProofOnly<Even
       @strides[vectors_per_pass - 1],
       vectors_per_pass * length,
     )
-    place = Place { words, slack: place.slack_after(@strides[vectors_per_pass - 1], @steps) }
+    place = VectorPlace { words, slack: place.slack_after(@strides[vectors_per_pass - 1], @steps) }
     at += vectors_per_pass * pitch
     spec column += vectors_per_pass * length
   }
@@ -503,7 +517,7 @@ inline fn source_rgb888(i: Int) -> Int {
 
 // Returns the quotient and the remainder. Vectors can't divide, but they can multiply by the
 // inverse, which gives the quotient or one less.
-inline fn divide(parts: u16, steps: Parts) -> (u16, u16) {
+inline fn divide_by_inverse(parts: u16, steps: LaneParts) -> (u16, u16) {
   require steps >= 1
   claim result.0 == parts / steps, result.1 == parts % steps
 

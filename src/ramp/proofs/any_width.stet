@@ -9,8 +9,8 @@ spec fn slack_at(start: Level, end: Level, width: Length, x: Position) -> Int {
   (exact.level_for(start, end, width, x) - start + 1) * steps - 1 - (end - start) * x - steps / 2
 }
 
-// Whether this is the Place in column x. A lane that's past the line's end may hold anything.
-spec fn Place.is_at(self, target: Target, x: Int) -> Bool {
+// Whether this is the PixelPlace in column x. A lane that's past the line's end may hold anything.
+spec fn PixelPlace.is_at(self, target: Target, x: Int) -> Bool {
   Target { width, start, end, .. } = target
   if 0 <= x < width {
     @pixel == target.pixel_for(x)
@@ -34,8 +34,8 @@ spec fn parts_in(start: Level, end: Level, width: Length, columns: Int) -> Int {
   ((end - start) * columns).floor_mod(steps_in(width))
 }
 
-// Whether this is the Stride for that many columns.
-spec fn Stride.spans(self, target: Target, columns: Int) -> Bool {
+// Whether this is the PixelStride for that many columns.
+spec fn PixelStride.spans(self, target: Target, columns: Int) -> Bool {
   Target { format, width, start, end } = target
   wholes = wholes_in(start.red, end.red, width, columns) * red_unit(format)
     + wholes_in(start.green, end.green, width, columns) * green_unit(format)
@@ -74,12 +74,12 @@ proof fn carry_is_one_level(left: Int, levels: Int, steps: Length) {
   claim levels == if left < 0 { 1 } else { 0 }
 }
 
-proof fn place_advances(
+proof fn pixel_advances(
   target: Target,
   x: Position,
-  place: Place,
+  place: PixelPlace,
   columns: Position,
-  stride: Stride,
+  stride: PixelStride,
 ) {
   require place.is_at(target, x), stride.spans(target, columns)
   claim place.after(stride, target).is_at(target, x + columns)

@@ -107,7 +107,7 @@ spec fn gain(fields: [Field], count: Int, width: EvenLength, length: Int, k: Int
 }
 
 // Whether this is the stride for that many columns.
-spec fn Stride.spans(self, fields: [Field; n], width: EvenLength, length: Int) -> Bool {
+spec fn VectorStride.spans(self, fields: [Field; n], width: EvenLength, length: Int) -> Bool {
   (every k in 0..lanes { @wholes[k] == wrapped(gain(fields, n, width, length, k)) })
     and every f in 0..n {
       every k in 0..lanes { @parts[f][k] == fields[f].parts(width, length, k) }
@@ -128,7 +128,13 @@ spec fn parts_left(a: u16, b: u16, steps: Int) -> Int {
   (a +% b) - if a +% b >= steps { steps } else { 0 }
 }
 
-spec fn Stride.is_sum(self, a: Stride<n>, b: Stride<n>, fields: [Field; n], steps: Int) -> Bool {
+spec fn VectorStride.is_sum(
+  self,
+  a: VectorStride<n>,
+  b: VectorStride<n>,
+  fields: [Field; n],
+  steps: Int,
+) -> Bool {
   (every k in 0..lanes {
     @wholes[k]
       == wrapped(a.wholes[k] + b.wholes[k] + overflow(fields, n, a.parts, b.parts, steps, k))
@@ -174,14 +180,14 @@ proof fn gains_add(
 proof fn strides_add<n>(
   fields: [Field; n],
   width: EvenLength,
-  first: Stride<n>,
+  first: VectorStride<n>,
   a: Int,
-  second: Stride<n>,
+  second: VectorStride<n>,
   b: Int,
 ) {
   require a >= 0, b >= 0, first.spans(fields, width, a), second.spans(fields, width, b)
 
-  spec sum = first.plus(second, fields, Parts(width - 1))
+  spec sum = first.plus(second, fields, LaneParts(width - 1))
   claim sum.spans(fields, width, a + b)
 
   prove every k in 0..lanes { sum.wholes[k] == wrapped(gain(fields, n, width, a + b, k)) } by {
@@ -210,7 +216,7 @@ spec fn is_vector_at(
   }
 }
 
-spec fn Place.is_at(
+spec fn VectorPlace.is_at(
   self,
   fields: [Field; n],
   width: EvenLength,
@@ -268,21 +274,21 @@ proof fn rise_advances(
   }
 }
 
-proof fn place_advances<n>(
+proof fn vector_advances<n>(
   fields: [Field; n],
   width: EvenLength,
   first: Vector,
-  place: Place<n>,
+  place: VectorPlace<n>,
   column: Int,
-  stride: Stride<n>,
+  stride: VectorStride<n>,
   length: Int,
 ) {
   require column >= 0, length >= 0
   require place.is_at(fields, width, first, column), stride.spans(fields, width, length)
 
   spec (words, slack) =
-    (place.words_after(stride, fields), place.slack_after(stride, Parts(width - 1)))
-  claim Place { words, slack }.is_at(fields, width, first, column + length)
+    (place.words_after(stride, fields), place.slack_after(stride, LaneParts(width - 1)))
+  claim VectorPlace { words, slack }.is_at(fields, width, first, column + length)
 
   prove every k in 0..lanes {
     words[k] == wrapped(first[k] + rise(fields, n, width, column + length, k))
