@@ -131,7 +131,7 @@ out/dump 1920 1080 rgb888 bars frame 160 box 64 64 8 4 ff0000 outline 4 000000 >
 ```
 
 ## Time for a line
-These are medians on a Xeon, in the slowest format and with the buffer in the cache. The library has code for three kinds of x86-64 processor, and the Xeon was made to run each, as test/hosts.sh shows. They aren't guarantees, so build hosts/c/bench.c like dump.c and run it on your own bench.
+These are medians on a Xeon, in the slowest format and with the buffer in the cache. The library has code for three kinds of x86-64 processor, and the Xeon was made to run each, as test/hosts.sh shows. They aren't guarantees, so build hosts/c/timing/bench.c like dump.c and run it on your own bench.
 
 | Pattern | Width | AVX-512 | AVX2 | Older | Standard blanking at 60 Hz |
 |-|-|-|-|-|-|
@@ -172,7 +172,7 @@ A grid with very wide lines, or a buffer that isn't aligned to 64 bytes, can tak
 
 The library is about 90 KB of code, and a call to fill or mark takes under 2 KB of stack, or 2.5 KB inside `scanline_TRY`, if you link with `-Wl,-z,now`, as above. Without that, Linux's dynamic linker looks up `memset` and `memmove` during the first calls that need them. Those calls took about 3.5 KB on the Xeon, and may take more on another processor.
 
-hosts/c/soak.c times whole frames of every pattern and format, from 1366x768 to 7680x4320, in two alternating buffers. Its 6.5 million lines take about 1.5 s on that Xeon.
+hosts/c/timing/soak.c times whole frames of every pattern and format, from 1366x768 to 7680x4320, in two alternating buffers. Its 6.5 million lines take about 1.5 s on that Xeon.
 
 ## Warming up
 A line can take over 1 µs if the code or the buffer that it needs hasn't been used lately. So **just before scanout starts, draw one whole frame of each thing that you'll show, from the bottom row up, and end with the one that you'll show first.** This draws one such frame, with its marks.
@@ -204,7 +204,7 @@ In example.c, it goes above `main`, and this goes just before the loop. If you m
 if (!warm_up(&line, 1, &resolution, scanline_Format_xrgb8888, &pattern, NULL)) return 1;
 ```
 
-Here's the slowest line of the first frame after that, for a grid with spacing 64 and line width 2, at 3840x2160 in RGB888, where the blanking is 0.9 µs. Each time is that row's median over 100 new processes on the Xeon, in a typical run, with the rows drawn back to back and the clock read for each. They aren't guarantees either, so build hosts/c/first_frame.c like dump.c, and run `out/first_frame 100` on your own bench. It times every pattern and format.
+Here's the slowest line of the first frame after that, for a grid with spacing 64 and line width 2, at 3840x2160 in RGB888, where the blanking is 0.9 µs. Each time is that row's median over 100 new processes on the Xeon, in a typical run, with the rows drawn back to back and the clock read for each. They aren't guarantees either, so build hosts/c/tests/first_frame.c like dump.c, and run `out/first_frame 100` on your own bench. It times every pattern and format.
 
 | Each row is | AVX-512 | AVX2 | Older |
 |-|-|-|-|

@@ -5,7 +5,7 @@
 set -eu
 
 stet build --lib c scanline.stet -o dist/c
-cc -O2 -iquote dist/c hosts/c/first_frame.c dist/c/libscanline.a -Wl,-z,now -o dist/first_frame
+cc -O2 -iquote dist/c hosts/c/tests/first_frame.c dist/c/libscanline.a -Wl,-z,now -o dist/first_frame
 dist/first_frame 100 > dist/first_frame.txt || { cat dist/first_frame.txt >&2; exit 1; }
 
 # The sixth word is the median of the first frame's slowest row, in nanoseconds.

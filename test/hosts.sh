@@ -10,11 +10,11 @@ compile() {
   library=dist/$2
   shift 2
   cc -O2 -Wall -Wextra -Werror -iquote "$library" "hosts/c/$name.c" "$@" \
-    "$library/libscanline.a" -Wl,-z,now -o "dist/$name"
+    "$library/libscanline.a" -Wl,-z,now -o "dist/${name##*/}"
 }
 
 check_build() {
-  for program in check ramps marks stack pace first_frame; do compile $program "$@"; done
+  for program in check ramps marks stack pace first_frame; do compile tests/$program "$@"; done
   dist/check
   dist/ramps 1
   dist/marks
@@ -29,13 +29,13 @@ check_build c
 if [ "$(uname -m)" = x86_64 ]; then
   stet build --lib c scanline.stet --no-avx512 -o dist/avx2
   check_build avx2
-  check_build c hosts/c/no_avx2.c -Wl,--wrap=scanline_stet_set_processor_level
+  check_build c hosts/c/support/no_avx2.c -Wl,--wrap=scanline_stet_set_processor_level
 fi
 
 compile dump c
-compile wide c
-compile bench c  # Times vary by machine, so these two are only run by hand.
-compile soak c
+compile tests/wide c
+compile timing/bench c  # Times vary by machine, so these two are only run by hand.
+compile timing/soak c
 
 dist/wide 16777259  # slow/widest.sh goes up to the limit.
 

@@ -2,7 +2,7 @@
 // frame's slowest row by its median. It fails if warming up leaves a row of the first frame too slow.
 // The argument is how many processes to take the medians over.
 #include "scanline.h"
-#include "warm_up.h"
+#include "../warm_up.h"
 
 #include <stdio.h>
 #include <stdlib.h>
