@@ -1,6 +1,6 @@
 // Checks whole frames at awkward resolutions. Each line ends where readable memory does, so
 // touching one byte too many is a crash.
-#include "scanline.h"
+#include "../support/testing.h"
 
 #include <signal.h>
 #include <stdio.h>
@@ -11,22 +11,7 @@
 #include <sys/wait.h>
 #include <unistd.h>
 
-#define COUNT(array) (sizeof(array) / sizeof *(array))
-#define CHECK(condition) ((condition) ? (void)0 : report(#condition, __LINE__))
-
 enum { max_line_size = 1 << 18 };
-
-typedef struct {
-  scanline_Format format;
-  int size;
-  int shift[3], max_level[3];  // These are for red, green and blue.
-} Layout;
-
-static const Layout layouts[] = {
-  {scanline_Format_rgb565, 2, {11, 5, 0}, {31, 63, 31}},
-  {scanline_Format_rgb888, 3, {16, 8, 0}, {255, 255, 255}},
-  {scanline_Format_xrgb8888, 4, {16, 8, 0}, {255, 255, 255}},
-};
 
 static const scanline_Resolution resolutions[] = {
   {1, 1}, {2, 2}, {1, 257}, {7, 3}, {9, 17}, {15, 16}, {17, 33}, {255, 2}, {257, 255},
@@ -38,14 +23,13 @@ static const scanline_Resolution resolutions[] = {
 static const scanline_Color black = {0, 0, 0}, white = {255, 255, 255};
 
 // What's being checked.
+static scanline_Format format;
 static Layout layout;
 static scanline_Resolution resolution;
 static uint8_t *memory_end;
 
-static void report(const char *condition, int line) {
-  fprintf(stderr, "check.c:%d: %s is false at %dx%d, with %d bytes a pixel\n", line, condition,
-          resolution.width, resolution.height, layout.size);
-  exit(1);
+static void print_case(void) {
+  fprintf(stderr, "at %dx%d in %s\n", resolution.width, resolution.height, layouts[format].name);
 }
 
 static scanline_MutableBytes dirty_buffer(size_t size) {
@@ -58,12 +42,12 @@ static uint32_t *frame_of(scanline_Pattern pattern) {
   CHECK(frame != NULL);
 
   for (int row = 0; row < resolution.height; row++) {
-    scanline_MutableBytes line = dirty_buffer((size_t)resolution.width * layout.size);
-    scanline_NothingOrProblem result = scanline_fill(line, row, &resolution, layout.format, &pattern);
-    CHECK(result.kind == scanline_NothingOrProblem_ok);
+    scanline_MutableBytes line = dirty_buffer((size_t)resolution.width * layout.pixel_size);
+    scanline_NothingOrProblem result = scanline_fill(line, row, &resolution, format, &pattern);
+    CHECK(is_ok(result));
 
     for (size_t i = 0; i < line.size; i++) {
-      frame[row * resolution.width + i / layout.size] |= (uint32_t)line.data[i] << i % layout.size * 8;
+      frame[row * resolution.width + i / layout.pixel_size] |= (uint32_t)line.data[i] << i % layout.pixel_size * 8;
     }
   }
 
@@ -145,27 +129,27 @@ static void check_ramps(scanline_Color start, scanline_Color end) {
 
 static void check_refusals(void) {
   scanline_Pattern bars = {.kind = scanline_Pattern_bars}, unknown = {.kind = 99};
-  size_t size = (size_t)resolution.width * layout.size;
+  size_t size = (size_t)resolution.width * layout.pixel_size;
   scanline_MutableBytes line = dirty_buffer(size), short_line = dirty_buffer(size - 1);
 
-  scanline_NothingOrProblem result = scanline_fill(short_line, 0, &resolution, layout.format, &bars);
+  scanline_NothingOrProblem result = scanline_fill(short_line, 0, &resolution, format, &bars);
   CHECK(result.kind == scanline_NothingOrProblem_failed && result.failed == scanline_Problem_short_buffer);
-  result = scanline_fill((scanline_MutableBytes){NULL, 0}, 0, &resolution, layout.format, &bars);
+  result = scanline_fill((scanline_MutableBytes){NULL, 0}, 0, &resolution, format, &bars);
   CHECK(result.kind == scanline_NothingOrProblem_failed && result.failed == scanline_Problem_short_buffer);
-  result = scanline_fill(line, resolution.height, &resolution, layout.format, &bars);
+  result = scanline_fill(line, resolution.height, &resolution, format, &bars);
   CHECK(result.kind == scanline_NothingOrProblem_failed && result.failed == scanline_Problem_bad_row);
 
   // A bad grid comes after a bad resolution and before a short buffer.
   scanline_Pattern bad_grid = {.kind = scanline_Pattern_grid, .grid = {.spacing = 0, .line_width = 1}};
   scanline_Resolution no_width = {.width = 0, .height = resolution.height};
-  result = scanline_fill(short_line, 0, &resolution, layout.format, &bad_grid);
+  result = scanline_fill(short_line, 0, &resolution, format, &bad_grid);
   CHECK(result.kind == scanline_NothingOrProblem_failed && result.failed == scanline_Problem_bad_grid);
-  result = scanline_fill(short_line, 0, &no_width, layout.format, &bad_grid);
+  result = scanline_fill(short_line, 0, &no_width, format, &bad_grid);
   CHECK(result.kind == scanline_NothingOrProblem_failed && result.failed == scanline_Problem_bad_resolution);
 
   // A code that isn't in the header stops the call.
   CHECK(scanline_TRY(NULL, scanline_fill(line, 0, &resolution, 99, &bars)) == scanline_PANICKED);
-  CHECK(scanline_TRY(NULL, scanline_fill(line, 0, &resolution, layout.format, &unknown)) == scanline_PANICKED);
+  CHECK(scanline_TRY(NULL, scanline_fill(line, 0, &resolution, format, &unknown)) == scanline_PANICKED);
 
   for (size_t i = 0; i < size; i++) CHECK(line.data[i] == 0xa5);
 }
@@ -181,7 +165,7 @@ typedef struct {
 
 static scanline_NothingOrProblem fill_among(Arguments *arguments, size_t start, size_t size) {
   scanline_MutableBytes line = {.data = (uint8_t *)arguments + start, .size = size};
-  return scanline_fill(line, 0, &arguments->resolution, layout.format, &arguments->pattern);
+  return scanline_fill(line, 0, &arguments->resolution, format, &arguments->pattern);
 }
 
 static bool is_stopped(Arguments *arguments, size_t start, size_t size) {
@@ -221,7 +205,7 @@ static void check_overlaps(void) {
   original.pattern.kind = scanline_Pattern_vertical_ramp;
   original.pattern.vertical_ramp = (scanline_Ramp){.start = black, .end = white};
 
-  size_t line_size = (size_t)resolution.width * layout.size, size = line_size + 8;
+  size_t line_size = (size_t)resolution.width * layout.pixel_size, size = line_size + 8;
   for (size_t start = 0; start + size <= sizeof original; start++) {
     bool is_overlap = overlaps(start, size, offsetof(Arguments, resolution), sizeof original.resolution)
                    || overlaps(start, size, offsetof(Arguments, pattern), sizeof original.pattern);
@@ -264,17 +248,12 @@ static void check_messages(void) {
 }
 
 int main(void) {
-  size_t page_size = (size_t)sysconf(_SC_PAGESIZE);
-  uint8_t *memory =
-    mmap(NULL, max_line_size + page_size, PROT_READ | PROT_WRITE, MAP_PRIVATE | MAP_ANONYMOUS, -1, 0);
-  CHECK(memory != MAP_FAILED);
-  memory_end = memory + max_line_size;
-  CHECK(mprotect(memory_end, page_size, PROT_NONE) == 0);
+  memory_end = guarded_end(max_line_size);
 
-  for (size_t i = 0; i < COUNT(layouts); i++) {
-    for (size_t j = 0; j < COUNT(resolutions); j++) {
-      layout = layouts[i];
-      resolution = resolutions[j];
+  for (format = 0; format < format_count; format++) {
+    layout = layouts[format];
+    for (size_t i = 0; i < COUNT(resolutions); i++) {
+      resolution = resolutions[i];
 
       check_bars();
       check_grid(2, 1);

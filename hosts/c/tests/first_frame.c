@@ -1,17 +1,14 @@
 // Times each row of the first two frames after warming up, in many new processes, and prints each
 // frame's slowest row by its median. It fails if warming up leaves a row of the first frame too slow.
 // The argument is how many processes to take the medians over.
-#include "scanline.h"
+#include "../support/timing.h"
 #include "../warm_up.h"
 
 #include <stdio.h>
 #include <stdlib.h>
 #include <string.h>
 #include <sys/wait.h>
-#include <time.h>
 #include <unistd.h>
-
-#define COUNT(array) (sizeof(array) / sizeof *(array))
 
 enum { width = 3840, height = 2160, blanking_ns = 900, frames = 2, max_processes = 400 };
 
@@ -21,12 +18,6 @@ static const struct { const char *name; scanline_Pattern pattern; } patterns[] =
   {"hramp", {.kind = scanline_Pattern_horizontal_ramp, .horizontal_ramp = {{255, 0, 10}, {0, 255, 250}}}},
   // Its first row is black, which is painted another way than the colors that follow.
   {"vramp", {.kind = scanline_Pattern_vertical_ramp, .vertical_ramp = {{0, 0, 0}, {255, 128, 10}}}},
-};
-
-static const struct { const char *name; scanline_Format format; } formats[] = {
-  {"rgb565", scanline_Format_rgb565},
-  {"rgb888", scanline_Format_rgb888},
-  {"xrgb8888", scanline_Format_xrgb8888},
 };
 
 // These are the marks of README.md's example.
@@ -47,13 +38,7 @@ typedef struct {
 
 typedef struct { int64_t ns[frames][height]; } Times;
 
-typedef struct { int row; int64_t ns; } Slowest;
-
-static int64_t now_ns(void) {
-  struct timespec time;
-  clock_gettime(CLOCK_MONOTONIC, &time);
-  return (int64_t)time.tv_sec * 1000000000 + time.tv_nsec;
-}
+typedef struct { int row; double ns; } Slowest;
 
 // What each new process does. It reads a scene, and writes its times.
 static int scan_out(void) {
@@ -75,9 +60,9 @@ static int scan_out(void) {
     for (int row = 0; row < height; row++) {
       scanline_MutableBytes line = lines[row % scene.line_count];
       int64_t start = now_ns();
-      if (scanline_fill(line, row, &resolution, scene.format, &scene.pattern).kind != scanline_NothingOrProblem_ok) abort();
+      if (!is_ok(scanline_fill(line, row, &resolution, scene.format, &scene.pattern))) abort();
       if (scene.is_marked
-          && scanline_mark(line, row, &resolution, scene.format, frame, &marks).kind != scanline_NothingOrProblem_ok) abort();
+          && !is_ok(scanline_mark(line, row, &resolution, scene.format, frame, &marks))) abort();
       times.ns[frame][row] = now_ns() - start;
     }
   }
@@ -107,17 +92,13 @@ static void time_new_process(const char *program, const Scene *scene, Times *tim
   fclose(results);
 }
 
-static int compare(const void *a, const void *b) {
-  return (*(const int64_t *)a > *(const int64_t *)b) - (*(const int64_t *)a < *(const int64_t *)b);
-}
-
 static Slowest slowest_row(const Times *runs, int processes, int frame) {
   Slowest slowest = {0};
   for (int row = 0; row < height; row++) {
-    int64_t times[max_processes];
-    for (int i = 0; i < processes; i++) times[i] = runs[i].ns[frame][row];
-    qsort(times, (size_t)processes, sizeof *times, compare);
-    if (times[processes / 2] > slowest.ns) slowest = (Slowest){.row = row, .ns = times[processes / 2]};
+    double times[max_processes];
+    for (int i = 0; i < processes; i++) times[i] = (double)runs[i].ns[frame][row];
+    double ns = median(times, (size_t)processes);
+    if (ns > slowest.ns) slowest = (Slowest){.row = row, .ns = ns};
   }
 
   return slowest;
@@ -125,8 +106,7 @@ static Slowest slowest_row(const Times *runs, int processes, int frame) {
 
 // A slow machine or a slow pattern misses the blanking in every frame, which no warm-up can mend.
 // So a row is only too slow if it also takes half as long again as any in the second frame.
-static bool is_warm(const char *program, int processes, const char *pattern_name, const char *format_name,
-                    Scene scene) {
+static bool is_warm(const char *program, int processes, const char *pattern_name, Scene scene) {
   static Times runs[max_processes];
   for (int i = 0; i < processes; i++) time_new_process(program, &scene, &runs[i]);
 
@@ -134,9 +114,9 @@ static bool is_warm(const char *program, int processes, const char *pattern_name
   bool is_cold = first.ns >= blanking_ns && 2 * first.ns >= 3 * second.ns;
 
   // With few processes, noise alone can make some row look that slow, so a large sample decides.
-  if (is_cold && processes < max_processes) return is_warm(program, max_processes, pattern_name, format_name, scene);
+  if (is_cold && processes < max_processes) return is_warm(program, max_processes, pattern_name, scene);
 
-  printf("%-6s%-9s%-7s%-12s%5d ns in row %4d, then %5d ns in row %4d%s\n", pattern_name, format_name,
+  printf("%-6s%-9s%-7s%-12s%5d ns in row %4d, then %5d ns in row %4d%s\n", pattern_name, layouts[scene.format].name,
          scene.is_marked ? "marked" : "plain", scene.line_count == 1 ? "one buffer" : "two buffers",
          (int)first.ns, first.row, (int)second.ns, second.row, is_cold ? ": too slow" : "");
   return !is_cold;
@@ -153,11 +133,11 @@ int main(int argc, char **argv) {
 
   bool are_all_warm = true;
   for (size_t p = 0; p < COUNT(patterns); p++) {
-    for (size_t f = 0; f < COUNT(formats); f++) {
+    for (scanline_Format format = 0; format < format_count; format++) {
       for (int is_marked = 0; is_marked < 2; is_marked++) {
         for (int32_t line_count = 1; line_count <= 2; line_count++) {
-          Scene scene = {patterns[p].pattern, formats[f].format, is_marked, line_count};
-          are_all_warm &= is_warm(argv[0], processes, patterns[p].name, formats[f].name, scene);
+          Scene scene = {patterns[p].pattern, format, is_marked, line_count};
+          are_all_warm &= is_warm(argv[0], processes, patterns[p].name, scene);
         }
       }
     }

@@ -1,13 +1,10 @@
 // Checks random calls of scanline_mark against a plain model, on lines of random bytes. Each buffer
 // ends where readable memory does, so touching one byte too many is a crash.
-#include "scanline.h"
+#include "../support/testing.h"
 
 #include <stdio.h>
 #include <stdlib.h>
 #include <string.h>
-#include <sys/mman.h>
-
-#define CHECK(condition) ((condition) ? (void)0 : report(#condition, __LINE__))
 
 enum { calls = 50000, max_size = 1 << 16, accepted = -1 };
 
@@ -19,10 +16,7 @@ static scanline_Marks marks;
 static int32_t row;
 static int64_t frame;
 
-static void report(const char *condition, int line) {
-  fprintf(stderr, "marks.c:%d: %s is false in call %d\n", line, condition, call);
-  exit(1);
-}
+static void print_case(void) { fprintf(stderr, "in call %d\n", call); }
 
 static uint64_t random_bits(void) {
   static uint64_t state = 1;
@@ -45,7 +39,7 @@ static void choose_call(void) {
   int32_t width = 1 + random_bits() % (call % 2 ? 200 : 16000);
   int32_t height = 1 + random_bits() % (call % 3 ? 30 : 200000);
   resolution = (scanline_Resolution){.width = call % 97 ? width : 0, .height = call % 89 ? height : 0};
-  format = random_bits() % 3;
+  format = random_bits() % format_count;
   row = around(0, height - 1);
   frame = call % 83 ? (int64_t)(random_bits() >> (1 + random_bits() % 63)) : -1 - call % 2 * INT64_MAX;
 
@@ -67,6 +61,8 @@ static void choose_call(void) {
 
 // The model
 
+static size_t line_size(void) { return (size_t)resolution.width * layouts[format].pixel_size; }
+
 static int64_t stamp_width(void) { return marks.stamp.is_some ? 34 * (int64_t)marks.stamp.value.cell_width : 0; }
 
 static int expected_answer(size_t size) {
@@ -85,7 +81,7 @@ static int expected_answer(size_t size) {
     return scanline_Problem_bad_box;
   }
 
-  return size < (size_t)resolution.width * (2 + format) ? scanline_Problem_short_buffer : accepted;
+  return size < line_size() ? scanline_Problem_short_buffer : accepted;
 }
 
 // Takes the box through the frames in one direction. Once it's back at its start, it repeats itself.
@@ -106,7 +102,8 @@ static void put(uint8_t *line, int64_t x, scanline_Color color) {
     ? (uint32_t)(color.red << 16 | color.green << 8 | color.blue)
     : (uint32_t)(color.red / 255.0 * 31 + 0.5) << 11 | (uint32_t)(color.green / 255.0 * 63 + 0.5) << 5
       | (uint32_t)(color.blue / 255.0 * 31 + 0.5);
-  for (int i = 0; i < 2 + format; i++) line[x * (2 + format) + i] = pixel >> 8 * i;
+  int pixel_size = layouts[format].pixel_size;
+  for (int i = 0; i < pixel_size; i++) line[x * pixel_size + i] = pixel >> 8 * i;
 }
 
 static void plain_stamp(uint8_t *line) {
@@ -149,19 +146,17 @@ static void check_random_calls(void) {
   static uint8_t picture[max_size], expected[max_size];
   for (size_t i = 0; i < max_size; i++) picture[i] = random_bits();
 
-  uint8_t *memory = mmap(NULL, 2 * max_size, PROT_READ | PROT_WRITE, MAP_PRIVATE | MAP_ANONYMOUS, -1, 0);
-  CHECK(memory != MAP_FAILED && mprotect(memory + max_size, max_size, PROT_NONE) == 0);
-
+  uint8_t *memory_end = guarded_end(max_size);
   int refusals[scanline_Problem_bad_box + 1] = {0}, changed = 0;
   for (call = 0; call < calls; call++) {
     choose_call();
-    size_t size = (size_t)resolution.width * (2 + format);
+    size_t size = line_size();
     if (call % 5 == 0) size += random_bits() % 70;
     if (call % 41 == 0 && size > 0) size--;
 
-    scanline_MutableBytes line = {.data = memcpy(memory + max_size - size, picture, size), .size = size};
+    scanline_MutableBytes line = {.data = memcpy(memory_end - size, picture, size), .size = size};
     scanline_NothingOrProblem result = scanline_mark(line, row, &resolution, format, frame, &marks);
-    int answer = result.kind == scanline_NothingOrProblem_ok ? accepted : result.failed;
+    int answer = is_ok(result) ? accepted : result.failed;
     CHECK(answer == expected_answer(size));
 
     memcpy(expected, picture, size);

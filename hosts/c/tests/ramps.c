@@ -1,7 +1,7 @@
 // Compares the built library's ramps with a plain loop. Stet's own tests run vector code a
 // lane at a time, so this is what tries the real instructions. The argument is how many ramps to try
 // at each length.
-#include "scanline.h"
+#include "../support/common.h"
 
 #include <stdio.h>
 #include <stdlib.h>
@@ -62,7 +62,7 @@ static void check_line(scanline_Pattern pattern, scanline_Format format, scanlin
   }
 
   scanline_MutableBytes line = {.data = got + start, .size = size - start};
-  if (scanline_fill(line, row, &resolution, format, &pattern).kind != scanline_NothingOrProblem_ok
+  if (!is_ok(scanline_fill(line, row, &resolution, format, &pattern))
       || memcmp(got, expected, size) != 0) {
     fprintf(stderr, "ramps.c: pattern %d from %02x%02x%02x to %02x%02x%02x is wrong in row %d of %dx%d, in format %d\n",
             pattern.kind, ramp.start.red, ramp.start.green, ramp.start.blue, ramp.end.red, ramp.end.green,
@@ -80,7 +80,7 @@ int main(int argc, char **argv) {
 
   for (int length = 1; length <= max_length; length++) {
     for (int i = 0; i < count; i++) {
-      scanline_Format format = random_byte() % 3;
+      scanline_Format format = random_byte() % format_count;
       scanline_Ramp ramp = random_ramp();
       int row = (random_byte() << 8 | random_byte()) % length;
       scanline_Resolution resolution = {.width = length, .height = length};

@@ -1,13 +1,11 @@
 // Checks how much stack a call takes, for each pattern, mark and format at widths that reach each method.
 // Each call runs on a painted stack, and the lowest byte that changed shows how deep it went. Link
 // it as README.md shows, since the first calls count too.
-#include "scanline.h"
+#include "../support/common.h"
 
 #include <stdio.h>
 #include <stdlib.h>
 #include <ucontext.h>
-
-#define COUNT(array) (sizeof(array) / sizeof *(array))
 
 enum { limit = 2048, limit_with_try = 2560, max_width = 16386 };
 
@@ -53,7 +51,7 @@ static void call(void) {
   scanline_MutableBytes line = {.data = buffer, .size = sizeof buffer};
   scanline_NothingOrProblem result = pattern != NULL ? scanline_fill(line, 5, &resolution, format, pattern)
                                                      : scanline_mark(line, 5, &resolution, format, 1, marks);
-  if (result.kind != scanline_NothingOrProblem_ok) abort();
+  if (!is_ok(result)) abort();
 }
 
 static void call_with_try(void) {
@@ -83,7 +81,7 @@ static size_t depth(void (*function)(void), size_t offset) {
 }
 
 static void raise_peak(size_t *peak, void (*function)(void)) {
-  for (format = 0; format <= scanline_Format_xrgb8888; format++) {
+  for (format = 0; format < format_count; format++) {
     // Vector code aligns its frame, so what it takes depends on where it starts.
     for (size_t offset = 0; offset < 64; offset += 16) {
       size_t used = depth(function, offset) - depth(no_call, offset);

@@ -1,20 +1,15 @@
 // Checks one very wide line of each pattern and mark, in each format. The width is the only argument.
-#include "scanline.h"
+#include "../support/testing.h"
 
 #include <stdio.h>
 #include <stdlib.h>
-
-#define CHECK(condition) ((condition) ? (void)0 : report(#condition, __LINE__))
 
 static int32_t width;
 static scanline_Format format;
 static int64_t pixel_size;
 static uint8_t *line;
 
-static void report(const char *condition, int source_line) {
-  fprintf(stderr, "wide.c:%d: %s is false in format %d\n", source_line, condition, format);
-  exit(1);
-}
+static void print_case(void) { fprintf(stderr, "in %s\n", layouts[format].name); }
 
 // Fills the middle row of three.
 static void fill(scanline_Pattern pattern) {
@@ -22,7 +17,7 @@ static void fill(scanline_Pattern pattern) {
   scanline_MutableBytes buffer = {.data = line, .size = (size_t)(width * pixel_size)};
 
   line[buffer.size] = 0xa5;
-  CHECK(scanline_fill(buffer, 1, &resolution, format, &pattern).kind == scanline_NothingOrProblem_ok);
+  CHECK(is_ok(scanline_fill(buffer, 1, &resolution, format, &pattern)));
   CHECK(line[buffer.size] == 0xa5);
 }
 
@@ -31,7 +26,7 @@ static void mark(scanline_Marks marks) {
   scanline_Resolution resolution = {.width = width, .height = 3};
   scanline_MutableBytes buffer = {.data = line, .size = (size_t)(width * pixel_size)};
 
-  CHECK(scanline_mark(buffer, 1, &resolution, format, INT64_MAX, &marks).kind == scanline_NothingOrProblem_ok);
+  CHECK(is_ok(scanline_mark(buffer, 1, &resolution, format, INT64_MAX, &marks)));
   CHECK(line[buffer.size] == 0xa5);
 }
 
@@ -107,7 +102,7 @@ int main(int argc, char **argv) {
   line = malloc((size_t)width * 4 + 1);
   CHECK(line != NULL);
 
-  for (format = scanline_Format_rgb565; format <= scanline_Format_xrgb8888; format++) {
+  for (format = 0; format < format_count; format++) {
     pixel_size = scanline_pixel_size(format);
     check_format();
   }

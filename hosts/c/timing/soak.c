@@ -1,20 +1,11 @@
 // A bench's soak run: whole frames, one call per row, into two alternating line buffers. It prints
 // the average time for a line. The optional argument is the number of frames of each pattern.
-#include "scanline.h"
+#include "../support/timing.h"
 
 #include <stdio.h>
 #include <stdlib.h>
-#include <time.h>
-
-#define COUNT(array) (sizeof(array) / sizeof *(array))
 
 static const scanline_Resolution resolutions[] = {{1366, 768}, {1920, 1080}, {3840, 2160}, {7680, 4320}};
-
-static const struct { const char *name; scanline_Format format; } formats[] = {
-  {"rgb565", scanline_Format_rgb565},
-  {"rgb888", scanline_Format_rgb888},
-  {"xrgb8888", scanline_Format_xrgb8888},
-};
 
 static const struct { const char *name; scanline_Ramp ramp; } ramps[] = {
   {"gray", {{0, 0, 0}, {255, 255, 255}}},
@@ -28,28 +19,22 @@ static int frames = 20;
 static double total_ns;
 static uint32_t checksum;
 
-static double now_ns(void) {
-  struct timespec time;
-  clock_gettime(CLOCK_MONOTONIC, &time);
-  return (double)time.tv_sec * 1e9 + (double)time.tv_nsec;
-}
-
 // Returns the average time for a line.
 static double soak(scanline_Resolution resolution, scanline_Format format, scanline_Pattern pattern) {
   size_t size = (size_t)resolution.width * (size_t)scanline_pixel_size(format);
   uint8_t *buffers[2] = {malloc(size), malloc(size)};
   if (buffers[0] == NULL || buffers[1] == NULL) abort();
 
-  double start = now_ns();
+  int64_t start = now_ns();
   for (int frame = 0; frame < frames; frame++) {
     for (int32_t row = 0; row < resolution.height; row++) {
       scanline_MutableBytes line = {.data = buffers[row % 2], .size = size};
-      if (scanline_fill(line, row, &resolution, format, &pattern).kind != scanline_NothingOrProblem_ok) abort();
+      if (!is_ok(scanline_fill(line, row, &resolution, format, &pattern))) abort();
       checksum = checksum * 31 + line.data[row];
     }
   }
 
-  double elapsed = now_ns() - start;
+  double elapsed = (double)(now_ns() - start);
   total_ns += elapsed;
   free(buffers[0]);
   free(buffers[1]);
@@ -58,8 +43,8 @@ static double soak(scanline_Resolution resolution, scanline_Format format, scanl
 
 static void soak_pattern(const char *kind, const char *name, scanline_Pattern pattern) {
   printf("%-6s%-6s", kind, name);
-  for (size_t f = 0; f < COUNT(formats); f++) {
-    for (size_t r = 0; r < COUNT(resolutions); r++) printf("%6.0f", soak(resolutions[r], formats[f].format, pattern));
+  for (scanline_Format format = 0; format < format_count; format++) {
+    for (size_t r = 0; r < COUNT(resolutions); r++) printf("%6.0f", soak(resolutions[r], format, pattern));
   }
 
   putchar('\n');
@@ -73,9 +58,12 @@ int main(int argc, char **argv) {
   }
 
   printf("%-12s", "ns a line");
-  for (size_t f = 0; f < COUNT(formats); f++) printf("%*s", 6 * (int)COUNT(resolutions), formats[f].name);
+  for (scanline_Format format = 0; format < format_count; format++) {
+    printf("%*s", 6 * (int)COUNT(resolutions), layouts[format].name);
+  }
+
   printf("\n%-12s", "at width");
-  for (size_t f = 0; f < COUNT(formats); f++) {
+  for (scanline_Format format = 0; format < format_count; format++) {
     for (size_t r = 0; r < COUNT(resolutions); r++) printf("%6d", resolutions[r].width);
   }
 
