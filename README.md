@@ -131,7 +131,7 @@ out/dump 1920 1080 rgb888 bars frame 160 box 64 64 8 4 ff0000 outline 4 000000 >
 ```
 
 ## Time for a line
-These are medians on a Xeon, in the slowest format and with the buffer in the cache. The library has code for three kinds of x86-64 processor, and the Xeon was made to run each, as test/hosts.sh shows. They aren't guarantees, so build hosts/c/timing/bench.c like dump.c and run it on your own bench.
+These are medians on a Xeon, in the slowest format and with the buffer in the cache. The library has code for three kinds of x86-64 processor, and the Xeon was made to run each, as test/support/build.sh shows. They aren't guarantees, so build hosts/c/timing/bench.c like dump.c and run it on your own bench.
 
 | Pattern | Width | AVX-512 | AVX2 | Older | Standard blanking at 60 Hz |
 |-|-|-|-|-|-|
@@ -237,7 +237,7 @@ For every resolution, format, frame number and choice of marks (the claims are o
 The proofs are about the Stet code, and assume that the buffer really has the size that you give. Three mistakes are outside them, and are checked on every call: an unknown format, an unknown pattern kind, and a buffer that overlaps another argument. Each aborts the program, unless the call is inside `scanline_TRY`.
 
 ## What's only tested
-test/hosts.sh tests the built library from C. On x86-64, it runs the first six of these on the code for older processors, and on the code for AVX2 and for AVX-512 if the machine has them.
+The scripts in test/ test the built library from C. On x86-64, they run the first six of these on the code for older processors, and on the code for AVX2 and for AVX-512 if the machine has them.
 - Frames at awkward resolutions, and a random ramp at each length up to 16,500 against a plain loop.
 - Random marks on lines of random bytes, against a plain model.
 - That a bad code or an overlap stops a call before any write, the answers of `describe` and `pixel_size`, and that the first four problems keep their codes.

@@ -285,7 +285,7 @@ spec fn tint(format: Format, pixel: Int) -> Int {
   max(red, max(green, blue)) - min(red, min(green, blue))
 }
 
-// The limits are the ones in README.md. test/hosts.sh checks that each of those is reached.
+// The limits are the ones in README.md. test/readme.sh checks that each of those is reached.
 pub proof fn gray_ramps_keep_to_their_tints(
   start: u8,
   end: u8,

@@ -1,4 +1,4 @@
-// README.md's way to warm up, which first_frame.c times. test/hosts.sh checks that they're the same.
+// README.md's way to warm up, which first_frame.c times. test/readme.sh checks that they're the same.
 #include "scanline.h"
 
 // Takes the buffers that scanout uses in turn, and NULL for the marks if you have none. Returns
