@@ -1,6 +1,7 @@
 // Times each row of the first two frames after warming up, in many new processes, and prints each
 // frame's slowest row by its median. It fails if warming up leaves a row of the first frame too slow.
-// The argument is how many processes to take the medians over.
+// The first argument is how many processes to take the medians over. If a pattern and a format follow,
+// it also fails unless every row of their first frames fits the blanking, which depends on the machine.
 #include "../support/timing.h"
 #include "../warm_up.h"
 
@@ -105,43 +106,56 @@ static Slowest slowest_row(const Times *runs, int processes, int frame) {
 }
 
 // A slow machine or a slow pattern misses the blanking in every frame, which no warm-up can mend.
-// So a row is only too slow if it also takes half as long again as any in the second frame.
-static bool is_warm(const char *program, int processes, const char *pattern_name, Scene scene) {
+// So unless it must fit, a row is only too slow if it also takes half as long again as any in the
+// second frame.
+static bool is_in_time(const char *program, int processes, const char *pattern_name, Scene scene, bool must_fit) {
   static Times runs[max_processes];
   for (int i = 0; i < processes; i++) time_new_process(program, &scene, &runs[i]);
 
   Slowest first = slowest_row(runs, processes, 0), second = slowest_row(runs, processes, 1);
-  bool is_cold = first.ns >= blanking_ns && 2 * first.ns >= 3 * second.ns;
+  bool fits = first.ns < blanking_ns, is_cold = !fits && 2 * first.ns >= 3 * second.ns;
 
-  // With few processes, noise alone can make some row look that slow, so a large sample decides.
-  if (is_cold && processes < max_processes) return is_warm(program, max_processes, pattern_name, scene);
+  // With few processes, noise alone can make some row look that cold, so a large sample decides.
+  if (is_cold && processes < max_processes) return is_in_time(program, max_processes, pattern_name, scene, must_fit);
 
+  bool is_too_slow = must_fit ? !fits : is_cold;
   printf("%-6s%-9s%-7s%-12s%5d ns in row %4d, then %5d ns in row %4d%s\n", pattern_name, layouts[scene.format].name,
          scene.is_marked ? "marked" : "plain", scene.line_count == 1 ? "one buffer" : "two buffers",
-         (int)first.ns, first.row, (int)second.ns, second.row, is_cold ? ": too slow" : "");
-  return !is_cold;
+         (int)first.ns, first.row, (int)second.ns, second.row, is_too_slow ? ": too slow" : "");
+  return !is_too_slow;
+}
+
+static _Noreturn void usage(void) {
+  fprintf(stderr,
+          "usage: first_frame PROCESSES [PATTERN FORMAT]\n"
+          "  PROCESSES  from 1 to %d\n"
+          "  PATTERN    bars | grid | hramp | vramp\n"
+          "  FORMAT     rgb565 | rgb888 | xrgb8888\n",
+          max_processes);
+  exit(2);
 }
 
 int main(int argc, char **argv) {
   if (argc == 2 && strcmp(argv[1], "child") == 0) return scan_out();
 
-  int processes = argc == 2 ? atoi(argv[1]) : 0;
-  if (processes < 1 || processes > max_processes) {
-    fprintf(stderr, "usage: first_frame PROCESSES, from 1 to %d\n", max_processes);
-    return 2;
-  }
+  int processes = argc == 2 || argc == 4 ? atoi(argv[1]) : 0;
+  if (processes < 1 || processes > max_processes) usage();
 
-  bool are_all_warm = true;
+  bool are_all_in_time = true, was_named = false;
   for (size_t p = 0; p < COUNT(patterns); p++) {
     for (scanline_Format format = 0; format < format_count; format++) {
+      bool must_fit = argc == 4 && strcmp(argv[2], patterns[p].name) == 0 && strcmp(argv[3], layouts[format].name) == 0;
+      was_named |= must_fit;
       for (int is_marked = 0; is_marked < 2; is_marked++) {
         for (int32_t line_count = 1; line_count <= 2; line_count++) {
           Scene scene = {patterns[p].pattern, format, is_marked, line_count};
-          are_all_warm &= is_warm(argv[0], processes, patterns[p].name, scene);
+          are_all_in_time &= is_in_time(argv[0], processes, patterns[p].name, scene, must_fit);
         }
       }
     }
   }
 
-  return !are_all_warm;
+  // A misspelled name mustn't pass for a frame that fits.
+  if (argc == 4 && !was_named) usage();
+  return !are_all_in_time;
 }
