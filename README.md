@@ -240,7 +240,7 @@ The proofs are about the Stet code, and assume that the buffer really has the si
 The scripts in test/ test the built library from C. On x86-64, they run the first six of these on the code for older processors, and on the code for AVX2 and for AVX-512 if the machine has them.
 - Frames at awkward resolutions, and a random ramp at each length up to 16,500 against a plain loop.
 - Random marks on lines of random bytes, against a plain model.
-- That a bad code or an overlap stops a call before any write, the answers of `describe` and `pixel_size`, and that the first four problems keep their codes.
+- That a bad code or an overlap stops a call before any write, the answers of `describe` and `pixel_size`, and that problems, formats and patterns keep their codes.
 - How much stack a call takes.
 - That no format takes over ten times as long as another to fill.
 - That after the warm-up above, no row of the first frame both misses the blanking and takes 1.5 times as long as the second frame's slowest. That's by medians at 3840x2160, for each pattern and format, with and without marks, in one buffer or two.

@@ -389,6 +389,15 @@ test "the box changes only its own pixels" (format: Format) {
   expect marked(small_box, format, size_of(12, 5), 3, row) == expected
 }
 
+test "marking a line again doesn't erase the earlier box" {
+  marks = Marks { box: MovingBox { ..box_of(3, 2, 2, 1), color: Color { ..black, red: 255 } } }
+  var line = List.filled(36, u8(0xa5))
+  for frame in [0, 3] { mark(edit line, 2, size_of(12, 5), :rgb888, frame, marks) }
+
+  expect line.chunks(3).map(word)
+    == List.filled_by(12, x => if x is 1..=3 | 7..=9 { 0xff0000 } else { 0xa5a5a5 })
+}
+
 test "each direction turns by itself" {
   (frame, expected) =
     each((231, (1849, 925)), (232, (1841, 929)), (254, (1665, 1009)), (462, (1, 177)))

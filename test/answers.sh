@@ -10,4 +10,5 @@ for processor in $processors; do
 done
 
 build_library
+run_c_test warming_up
 run_c_test wide 16777259  # slow/widest.sh goes up to the limit.

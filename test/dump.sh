@@ -2,21 +2,30 @@
 # Tests the pictures that dump.c writes, and what it does with bad arguments.
 . test/support/pictures.sh
 
-expect_exit() {
+# Checks that dump exits with some status, writes no picture, and prints an error that matches a
+# pattern.
+expect_error() {
   expected=$1
-  shift
+  pattern=$2
+  shift 2
   status=0
-  dump "$@" > /dev/null 2>&1 || status=$?
+  dump "$@" > "$work/frame.ppm" 2> "$work/error.txt" || status=$?
   test "$status" = "$expected" || fail "dump $*: exited with $status"
+  test ! -s "$work/frame.ppm" || fail "dump $*: wrote a picture"
+  case $(cat "$work/error.txt") in
+    $pattern) ;;
+    *) fail "dump $*: printed $(cat "$work/error.txt")" ;;
+  esac
 }
 
-# Checks that dump prints a reason and no picture.
-expect_refusal() {
-  reason=$1
-  shift
-  expect_exit 1 "$@"
-  got=$(dump "$@" 2>&1) || true
-  test "$got" = "dump: $reason" || fail "dump $*: printed $got"
+expect_usage() { expect_error 2 "usage: dump *" "$@"; }
+
+expect_full_device() {
+  status=0
+  dump "$@" > /dev/full 2> "$work/error.txt" || status=$?
+  test "$status" = 1 || fail "dump $* > /dev/full: exited with $status"
+  head -n 1 "$work/error.txt" | grep -q "^dump: can't write the frame" ||
+    fail "dump $* > /dev/full: printed $(cat "$work/error.txt")"
 }
 
 # Checks a large frame against the pixels on standard input.
@@ -38,6 +47,9 @@ for format in rgb565 rgb888 xrgb8888; do
   expect_frame "ff0000 ff0000 0000ff 0000ff" 2 2 $format vramp ff0000 0000ff
 done
 
+expect_frame "ffffff ffff00 00ff00 ff00ff 0000ff" 5 1 rgb888 bars
+expect_frame "ffffff ffff00 00ffff 00ff00 ff00ff ff0000 0000ff" 7 1 rgb565 bars
+expect_frame "ff8000 809601 00ab01" 3 1 rgb888 hramp FF8000 00aB01
 expect_frame "000000 555555 aaaaaa ffffff" 4 1 rgb888 hramp 000000 ffffff
 expect_frame "0000ff 5255ad adaa52 ffff00" 4 1 rgb565 hramp 0000ff ffff00
 
@@ -111,41 +123,51 @@ expect_frame "000000 000000 000000 000000 000000 ff0000 ffff00 000000 000000 000
 
 # Marks that don't fit
 
-expect_refusal "a stamp's cell width must be at least 1, and it must fit inside the frame's edges" \
-  35 8 rgb888 bars stamp 1
-expect_refusal "a box's size must be at least 1 and its steps and outline thickness at least 0, with room for a step" \
-  12 5 rgb888 bars box 3 2 8 1 ff0000
-expect_exit 1 12 5 rgb888 bars box 3 2 8 1 ff0000 outline 1 ffff00
-expect_exit 0 36 8 rgb888 bars frame 0 stamp 1
+bad_stamp="dump: a stamp's cell width must be at least 1, and it must fit inside the frame's edges"
+bad_box="dump: a box's size must be at least 1 and its steps and outline thickness at least 0, with room for a step"
+expect_error 1 "$bad_stamp" 35 8 rgb888 bars stamp 1
+expect_error 1 "$bad_box" 12 5 rgb888 bars box 3 2 8 1 ff0000
+expect_error 1 "$bad_box" 12 5 rgb888 bars box 3 2 8 1 ff0000 outline 1 ffff00
+dump 36 8 rgb888 bars frame 0 stamp 1 > /dev/null  # This one only just fits.
+
+# A full device
+
+# A small picture isn't written until the end, and a large one is written on the way.
+expect_full_device 4 4 rgb888 bars
+expect_full_device 1920 1080 rgb888 bars
 
 # Bad usage
 
-expect_exit 2
-expect_exit 2 0 4 rgb888 bars
-expect_exit 2 4 2147483648 rgb888 bars
-expect_exit 2 4 4 yuv bars
-expect_exit 2 4 4 rgb888 grid 4
-expect_exit 2 4 4 rgb888 hramp 000000 white
+expect_usage
+expect_usage 0 4 rgb888 bars
+expect_usage 4 2147483648 rgb888 bars
+expect_usage 4 4 yuv bars
+expect_usage 4 4 rgb888 grid 4
+expect_usage 4 4 rgb888 grid 0 1
+expect_usage 4 4 rgb888 grid 4 0
+expect_usage 4 4 rgb888 hramp 000000 white
+expect_usage 4 4 rgb888 hramp 0xffff 000000
+expect_usage 4 4 rgb888 dramp 000000 ffffff
 
-expect_exit 2 36 8 rgb888 bars 1
-expect_exit 2 36 8 rgb888 bars frame
-expect_exit 2 36 8 rgb888 bars frame ""
-expect_exit 2 36 8 rgb888 bars frame -1
-expect_exit 2 36 8 rgb888 bars frame 9223372036854775808
-expect_exit 2 36 8 rgb888 bars frame 1 frame 2
-expect_exit 2 36 8 rgb888 bars stamp 0
-expect_exit 2 36 8 rgb888 bars stamp 1 frame 2
-expect_exit 2 40 8 rgb888 bars box 1 1 0 0 ff0000 stamp 1
-expect_exit 2 36 8 rgb888 bars box 1 1 0 0
-expect_exit 2 36 8 rgb888 bars box 0 1 0 0 ff0000
-expect_exit 2 36 8 rgb888 bars box 1 1 -1 0 ff0000
-expect_exit 2 36 8 rgb888 bars box 1 1 0 2147483648 ff0000
+expect_usage 36 8 rgb888 bars 1
+expect_usage 36 8 rgb888 bars frame
+expect_usage 36 8 rgb888 bars frame ""
+expect_usage 36 8 rgb888 bars frame -1
+expect_usage 36 8 rgb888 bars frame 9223372036854775808
+expect_usage 36 8 rgb888 bars frame 1 frame 2
+expect_usage 36 8 rgb888 bars stamp 0
+expect_usage 36 8 rgb888 bars stamp 1 frame 2
+expect_usage 40 8 rgb888 bars box 1 1 0 0 ff0000 stamp 1
+expect_usage 36 8 rgb888 bars box 1 1 0 0
+expect_usage 36 8 rgb888 bars box 0 1 0 0 ff0000
+expect_usage 36 8 rgb888 bars box 1 1 -1 0 ff0000
+expect_usage 36 8 rgb888 bars box 1 1 0 2147483648 ff0000
 
-expect_exit 2 853 481 rgb888 bars outline 3 ffff00
-expect_exit 2 853 481 rgb888 bars frame 10 box 40 30 9 7 ff0000 outline -1 ffff00
-expect_exit 2 36 8 rgb888 bars stamp 1 outline 0 ffff00
-expect_exit 2 36 8 rgb888 bars outline 1 ffff00 box 1 1 0 0 ff0000
-expect_exit 2 36 8 rgb888 bars box 1 1 0 0 ff0000 outline 1
-expect_exit 2 36 8 rgb888 bars box 1 1 0 0 ff0000 outline 0 yellow
-expect_exit 2 36 8 rgb888 bars box 1 1 0 0 ff0000 outline 2147483648 ffff00
-expect_exit 2 36 8 rgb888 bars box 1 1 0 0 ff0000 outline 1 ffff00 outline 1 ffff00
+expect_usage 853 481 rgb888 bars outline 3 ffff00
+expect_usage 853 481 rgb888 bars frame 10 box 40 30 9 7 ff0000 outline -1 ffff00
+expect_usage 36 8 rgb888 bars stamp 1 outline 0 ffff00
+expect_usage 36 8 rgb888 bars outline 1 ffff00 box 1 1 0 0 ff0000
+expect_usage 36 8 rgb888 bars box 1 1 0 0 ff0000 outline 1
+expect_usage 36 8 rgb888 bars box 1 1 0 0 ff0000 outline 0 yellow
+expect_usage 36 8 rgb888 bars box 1 1 0 0 ff0000 outline 2147483648 ffff00
+expect_usage 36 8 rgb888 bars box 1 1 0 0 ff0000 outline 1 ffff00 outline 1 ffff00

@@ -231,8 +231,20 @@ static bool says(scanline_Problem problem, const char *message) {
 
 // Programs that are already built, and their logs, have these numbers.
 _Static_assert(scanline_Problem_bad_resolution == 0 && scanline_Problem_bad_row == 1
-               && scanline_Problem_bad_grid == 2 && scanline_Problem_short_buffer == 3,
+               && scanline_Problem_bad_grid == 2 && scanline_Problem_short_buffer == 3
+               && scanline_Problem_bad_frame == 4 && scanline_Problem_bad_stamp == 5
+               && scanline_Problem_bad_box == 6,
                "a problem's code has changed");
+_Static_assert(scanline_Format_rgb565 == 0 && scanline_Format_rgb888 == 1 && scanline_Format_xrgb8888 == 2,
+               "a format's code has changed");
+_Static_assert(scanline_Pattern_bars == 0 && scanline_Pattern_grid == 1 && scanline_Pattern_horizontal_ramp == 2
+               && scanline_Pattern_vertical_ramp == 3,
+               "a pattern's code has changed");
+
+static void check_pixel_sizes(void) {
+  for (scanline_Format code = 0; code < format_count; code++) CHECK(scanline_pixel_size(code) == layouts[code].pixel_size);
+  CHECK(scanline_TRY(NULL, scanline_pixel_size(3)) == scanline_PANICKED);
+}
 
 static void check_messages(void) {
   CHECK(says(scanline_Problem_bad_resolution, "the width and the height must be at least 1"));
@@ -248,8 +260,10 @@ static void check_messages(void) {
 }
 
 int main(void) {
-  memory_end = guarded_end(max_line_size);
+  check_messages();
+  check_pixel_sizes();
 
+  memory_end = guarded_end(max_line_size);
   for (format = 0; format < format_count; format++) {
     layout = layouts[format];
     for (size_t i = 0; i < COUNT(resolutions); i++) {
@@ -270,6 +284,5 @@ int main(void) {
     check_overlaps();
   }
 
-  check_messages();
   return 0;
 }
