@@ -2,8 +2,9 @@
 // `Pattern.pixel_for` and `Marks.pixel_for` give, and these say what that is. They spell out colors
 // and formats for themselves, so that a slip in the library's own tables can't make them true.
 
-import ./scanline { Marks, Pattern }
+import ./scanline { Pattern }
 import ./src/grid { Grid }
+import ./src/marks { Marks }
 import ./src/moving_box { MovingBox, Outline, offset }
 import ./src/pixel { Color, Format, Frame, Length, Levels, Position }
 import ./src/ramp { Ramp }

@@ -1,5 +1,6 @@
-import ./src/moving_box { Outline }
+import ./src/moving_box { MovingBox, Outline }
 import ./src/pixel { Color, black, white }
+import ./src/stamp { Stamp }
 
 // Small enough that a generated test can fill whole lines.
 type Width = i32 where 1 <= it <= 300
