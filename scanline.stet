@@ -175,10 +175,5 @@ export fn mark(
 
   edit line = buffer[..line_size]
   if marks.stamp is some(stamp) { stamp.draw(edit line, format, width, height, row, frame) }
-  if marks.box is some(box) {
-    box.draw(edit line, format, area, row, frame)
-
-    // Testing the thickness here saves a plain box the time of a call.
-    if box.outline.thickness > 0 { box.draw_outline(edit line, format, area, row, frame) }
-  }
+  if marks.box is some(box) { box.draw(edit line, format, area, row, frame) }
 }

@@ -58,10 +58,5 @@ pub spec fn Marks.pixel_for(
     return pixel
   }
 
-  if @box is some(box)
-      and box.outline_pixel_for(format, @box_area(width, height), x, row, frame) is some(pixel) {
-    return pixel
-  }
-
   if @stamp is some(stamp) { stamp.pixel_for(format, height, x, row, frame) } else { none }
 }

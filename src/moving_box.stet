@@ -58,7 +58,7 @@ pub fn offset(step: Position, room: Position, frame: Frame) -> Position {
   min(phase, 2 * steps_out - phase) * step
 }
 
-// What the box has at one place, or none if it isn't there.
+// What the box or its outline has at one place, or none if neither is there.
 pub spec fn MovingBox.pixel_for(
   self,
   format: Format,
@@ -69,11 +69,21 @@ pub spec fn MovingBox.pixel_for(
 ) -> Int? {
   require @fits(area)
 
-  (left, top) = (@left(area, frame), @top(area, frame))
-  if not (left <= x < left + @width and top <= row < top + @height) { return none }
-  format.encode(@color)
+  across = distance_to(@left(area, frame), @width, x)
+  down = distance_to(@top(area, frame), @height, row)
+  if max(across, down) == 0 { return format.encode(@color) }
+
+  is_in_area = area.left <= x < area.right and area.top <= row < area.bottom
+  if not (is_in_area and max(across, down) <= @outline.thickness) { return none }
+  format.encode(@outline.color)
 }
 
+// How far a column or a row is from the nearest of the `size` that begin at `start`.
+spec fn distance_to(start: Int, size: Int, at: Int) -> Int {
+  if at < start { start - at } else if at < start + size { 0 } else { at - (start + size - 1) }
+}
+
+// Draws one row of the box and its outline.
 pub fn MovingBox.draw(
   self,
   edit line: [u8],
@@ -88,64 +98,28 @@ pub fn MovingBox.draw(
       == (@pixel_for(format, area, x, row, frame) else format.pixel_at(old line, x))
   }
 
-  top = @top(area, frame)
-  if not top <= row < top + @height { return }
-
-  left = @left(area, frame)
-  runs.paint(edit line, format, left, left + @width, format.encode(@color))
-}
-
-// What the outline has at one place, or none if it isn't there.
-pub spec fn MovingBox.outline_pixel_for(
-  self,
-  format: Format,
-  area: Area,
-  x: Position,
-  row: Position,
-  frame: Frame,
-) -> Int? {
-  require @fits(area)
-
-  if not (area.left <= x < area.right and area.top <= row < area.bottom) { return none }
-
-  across = distance_to(@left(area, frame), @width, x)
-  down = distance_to(@top(area, frame), @height, row)
-  if not 1 <= max(across, down) <= @outline.thickness { return none }
-  format.encode(@outline.color)
-}
-
-// How far a column or a row is from the nearest of the `size` that begin at `start`.
-spec fn distance_to(start: Int, size: Int, at: Int) -> Int {
-  if at < start { start - at } else if at < start + size { 0 } else { at - (start + size - 1) }
-}
-
-pub fn MovingBox.draw_outline(
-  self,
-  edit line: [u8],
-  format: Format,
-  area: Area,
-  row: Position,
-  frame: Frame,
-) {
-  require @fits(area), area.right * format.pixel_size <= line.size
-  claim every x in 0..0x8000_0000 {
-    format.pixel_at(line, x)
-      == (@outline_pixel_for(format, area, x, row, frame) else format.pixel_at(old line, x))
-  }
-
   thickness = Int(@outline.thickness)
   top = @top(area, frame)
   bottom = top + @height
-  if not max(top - thickness, area.top) <= row < min(bottom + thickness, area.bottom) { return }
+  if not top - thickness <= row < bottom + thickness { return }
 
   left = @left(area, frame)
   right = left + @width
-  (start, end) = (max(left - thickness, area.left), min(right + thickness, area.right))
-  ink = format.encode(@outline.color)
-  if top <= row < bottom {
+  if thickness > 0 {
+    // The box is always inside its area, but the outline is cut off there.
+    if not area.top <= row < area.bottom { return }
+    (start, end) = (max(left - thickness, area.left), min(right + thickness, area.right))
+    ink = format.encode(@outline.color)
+
+    // A row above or below the box has one run of the outline, and any other has two sides.
+    if not top <= row < bottom {
+      runs.paint(edit line, format, start, end, ink)
+      return
+    }
+
     runs.paint(edit line, format, start, left, ink)
     runs.paint(edit line, format, right, end, ink)
-  } else {
-    runs.paint(edit line, format, start, end, ink)
   }
+
+  runs.paint(edit line, format, left, right, format.encode(@color))
 }
