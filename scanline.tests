@@ -7,18 +7,52 @@ type Width = i32 where 1 <= it <= 300
 
 type ValidPattern = Pattern where not (it is :grid(grid) and not grid.is_valid())
 
-// Fills a row, and reads it back as a number for each pixel.
-fn row_of(pattern: Pattern, format: Format, width: i32, height: i32, row: i32) -> List<Int> {
+// Takes Ints, so that a test needn't convert the numbers that it works out.
+fn resolution_of(width: Int, height: Int) -> Resolution {
+  Resolution { width: i32(width), height: i32(height) }
+}
+
+// Makes a call on a line whose bytes are all A5, and reads it back as a number for each pixel.
+fn pixels_after(format: Format, width: Int, call: fn(edit [u8]) fails Problem) -> List<Int> {
   size = pixel_size(format)
-  var line = List.filled(Int(width) * size, u8(0xa5))
-  fill(edit line, row, Resolution { width, height }, format, pattern)
+  var line = List.filled(width * size, u8(0xa5))
+  call(edit line)
   line.chunks(size).map(word)
+}
+
+fn filled(pattern: Pattern, format: Format, resolution: Resolution, row: Int) -> List<Int> {
+  pixels_after(format, resolution.width, line => {
+    fill(edit line, i32(row), resolution, format, pattern)
+  })
+}
+
+fn marked(marks: Marks, format: Format, resolution: Resolution, frame: Int, row: Int) -> List<Int> {
+  pixels_after(format, resolution.width, line => {
+    mark(edit line, i32(row), resolution, format, frame, marks)
+  })
 }
 
 fn word(bytes: [u8]) -> Int {
   var value = 0
   for byte in reverse bytes { value = value * 256 + byte }
   value
+}
+
+// Makes a call on a buffer of this many bytes, which has to refuse it and leave the buffer alone.
+fn expect_refused(problem: Problem, size: Int, call: fn(edit [u8]) fails Problem) {
+  var buffer = List.filled(size, u8(0xa5))
+  expect call(edit buffer) fails (problem)
+  expect buffer.all(byte => byte == 0xa5)
+}
+
+// The same for the first problem that's present. If none is, the call has to succeed.
+fn expect_first_problem(problems: [(Bool, Problem)], size: Int, call: fn(edit [u8]) fails Problem) {
+  if problems.first_where(((is_present, _)) => is_present) is some((_, problem)) {
+    expect_refused(problem, size, call)
+  } else {
+    var buffer = List.filled(size, u8(0xa5))
+    expect call(edit buffer) succeeds
+  }
 }
 
 // What any pattern does with the buffer
@@ -37,10 +71,9 @@ test "a line is refused, and the buffer is left alone" (format: Format, pattern:
     (0x7fff_ffff, 3, 2, size, Problem.short_buffer),
   )
 
-  var buffer = List.filled(buffer_size, u8(0xa5))
-  resolution = Resolution { width: i32(width), height: i32(height) }
-  expect fill(edit buffer, i32(row), resolution, format, pattern) fails (problem)
-  expect buffer.all(byte => byte == 0xa5)
+  expect_refused(problem, buffer_size, buffer => {
+    fill(edit buffer, i32(row), resolution_of(width, height), format, pattern)
+  })
 }
 
 test "a call with several problems names the first" {
@@ -52,15 +85,10 @@ test "a call with several problems names the first" {
     (buffer_size == 7, Problem.short_buffer),
   ]
 
-  var buffer = List.filled(buffer_size, u8(0xa5))
-  resolution = Resolution { width: i32(width), height: 3 }
   pattern = Pattern.grid(Grid { spacing: i32(spacing), line_width: 1 })
-  if problems.first_where(((is_present, _)) => is_present) is some((_, problem)) {
-    expect fill(edit buffer, i32(row), resolution, :rgb565, pattern) fails (problem)
-    expect buffer.all(byte => byte == 0xa5)
-  } else {
-    expect fill(edit buffer, i32(row), resolution, :rgb565, pattern) succeeds
-  }
+  expect_first_problem(problems, buffer_size, buffer => {
+    fill(edit buffer, i32(row), resolution_of(width, 3), :rgb565, pattern)
+  })
 }
 
 test describe {
@@ -76,8 +104,8 @@ test describe {
 test "a whole line is written, and no more" (format: Format, pattern: ValidPattern, width: Width) {
   size = Int(width) * pixel_size(format)
   var zeros = List.filled(size + 70, u8(0)), ones = List.filled(size + 70, u8(0xff))
-  fill(edit zeros, 4, Resolution { width, height: 9 }, format, pattern)
-  fill(edit ones, 4, Resolution { width, height: 9 }, format, pattern)
+  fill(edit zeros, 4, resolution_of(width, 9), format, pattern)
+  fill(edit ones, 4, resolution_of(width, 9), format, pattern)
 
   expect zeros[..size] == ones[..size]
   expect zeros[size..].all(byte => byte == 0)
@@ -88,13 +116,16 @@ test "a whole line is written, and no more" (format: Format, pattern: ValidPatte
 
 const bar_pixels: List<Int> = [0xffffff, 0xffff00, 0xffff, 0xff00, 0xff00ff, 0xff0000, 0xff, 0]
 
-expect row_of(:bars, :xrgb8888, 8, 1, 0) == bar_pixels
-expect row_of(:bars, :rgb565, 8, 1, 0) == [0xffff, 0xffe0, 0x7ff, 0x7e0, 0xf81f, 0xf800, 0x1f, 0]
-expect row_of(:bars, :rgb888, 3, 1, 0) == [0xffffff, 0xffff, 0xff0000]
-expect row_of(:bars, :rgb888, 1, 1, 0) == [0xffffff]
+expect filled(:bars, :xrgb8888, resolution_of(8, 1), 0) == bar_pixels
+
+expect filled(:bars, :rgb565, resolution_of(8, 1), 0)
+  == [0xffff, 0xffe0, 0x7ff, 0x7e0, 0xf81f, 0xf800, 0x1f, 0]
+
+expect filled(:bars, :rgb888, resolution_of(3, 1), 0) == [0xffffff, 0xffff, 0xff0000]
+expect filled(:bars, :rgb888, resolution_of(1, 1), 0) == [0xffffff]
 
 test "the bars come in order, and their widths differ by at most a pixel" (width: Width) {
-  line = row_of(:bars, each(Format.rgb888, Format.xrgb8888), width, 2, 1)
+  line = filled(:bars, each(Format.rgb888, Format.xrgb8888), resolution_of(width, 2), 1)
   widths = bar_pixels.map(bar => line.count(pixel => pixel == bar))
 
   expect line == bar_pixels.flat_map(bar => line.filter(pixel => pixel == bar))
@@ -106,7 +137,7 @@ test "the bars come in order, and their widths differ by at most a pixel" (width
 // Draws a frame with # for white and . for black.
 fn picture(grid: Grid, width: i32, height: i32) -> List<Text> {
   List.filled_by(Int(height), row => {
-    pixels = row_of(:grid(grid), :rgb888, width, height, i32(row))
+    pixels = filled(:grid(grid), :rgb888, resolution_of(width, height), row)
     pixels
       .map(pixel => match pixel {
         0xffffff => "#"
@@ -167,17 +198,16 @@ test "a row crosses a line at each multiple of the spacing" (
   }
 
   // If the lines leave any gap, this row is in it.
-  expect row_of(:grid(Grid { spacing, line_width }), format, width, 1000, line_width) == expected
+  expect filled(:grid(Grid { spacing, line_width }), format, resolution_of(width, 1000), line_width)
+    == expected
 }
 
 test "a grid with no spacing or no line width is refused" {
   grid =
     each(Grid { spacing: each(0, -1), line_width: 1 }, Grid { spacing: 4, line_width: each(0, -1) })
-  var buffer = [u8(0xa5); 8]
-  resolution = Resolution { width: 4, height: 3 }
-
-  expect fill(edit buffer, 0, resolution, :rgb565, :grid(grid)) fails :bad_grid
-  expect buffer == [0xa5; 8]
+  expect_refused(:bad_grid, 8, buffer => {
+    fill(edit buffer, 0, resolution_of(4, 3), :rgb565, :grid(grid))
+  })
 }
 
 // Ramps
@@ -194,7 +224,7 @@ fn channels(format: Format, pixel: Int) -> [Int; 3] {
 }
 
 fn across(ramp: Ramp, format: Format, width: i32) -> List<Int> {
-  row_of(:horizontal_ramp(ramp), format, width, 1, 0)
+  filled(:horizontal_ramp(ramp), format, resolution_of(width, 1), 0)
 }
 
 expect across(to_white, :rgb888, 1) == [0]
@@ -229,7 +259,8 @@ test "a ramp goes from end to end, and never backward" (ramp: Ramp, format: Form
 
 test "a vertical ramp is a horizontal one on its side" (ramp: Ramp, format: Format, height: Width) {
   for row, pixel in across(ramp, format, height) {
-    expect row_of(:vertical_ramp(ramp), format, 3, height, i32(row)) == [pixel, pixel, pixel]
+    expect filled(:vertical_ramp(ramp), format, resolution_of(3, height), row)
+      == [pixel, pixel, pixel]
   }
 }
 
@@ -240,7 +271,10 @@ fn band_widths(pixels: [Int]) -> List<Int> {
 // Every band's edge falls on a pixel that's exactly halfway between two levels.
 test "a ramp whose levels divide its length has equal bands" {
   ramp = Ramp { start: Color { red: 9, green: 9, blue: 9 }, end: black }
-  down = List.filled_by(1081, row => row_of(:vertical_ramp(ramp), :rgb888, 1, 1081, i32(row))[0])
+  down = List.filled_by(
+    1081,
+    row => filled(:vertical_ramp(ramp), :rgb888, resolution_of(1, 1081), row)[0],
+  )
 
   expect band_widths(each(across(ramp, :rgb888, 1081), down))
     == [61, 120, 120, 120, 120, 120, 120, 120, 120, 60]
@@ -257,33 +291,24 @@ test "a gray ramp in RGB565 is straight in each channel, even where that tints i
 }
 
 // This row's place on the straight line is 251.49998.
-expect row_of(:vertical_ramp(to_white), :rgb888, 1, 26_448, 26_084) == [0xfbfbfb]
+expect filled(:vertical_ramp(to_white), :rgb888, resolution_of(1, 26_448), 26_084) == [0xfbfbfb]
 
 // At these heights, a level times the height doesn't fit in 32 bits, or only just does.
 test "the tallest ramps still reach their ends" (ramp: Ramp, format: Format) {
   height = i32(each(16_777_218, 1_000_000_007, 0x7fff_ffff))
   pattern = Pattern.vertical_ramp(ramp)
 
-  expect row_of(pattern, format, 1, height, 0) == [Int(format.encode(ramp.start))]
-  expect row_of(pattern, format, 1, height, height - 1) == [Int(format.encode(ramp.end))]
+  expect filled(pattern, format, resolution_of(1, height), 0) == [Int(format.encode(ramp.start))]
+  expect filled(pattern, format, resolution_of(1, height), height - 1)
+    == [Int(format.encode(ramp.end))]
 }
 
 // Marks
 
 const last_frame = 9_223_372_036_854_775_807
 
-fn size_of(width: i32, height: i32) -> Resolution { Resolution { width, height } }
-
-// Marks a line whose bytes are all A5, and reads it back as a number for each pixel.
-fn marked(marks: Marks, format: Format, resolution: Resolution, frame: Int, row: i32) -> List<Int> {
-  size = pixel_size(format)
-  var line = List.filled(Int(resolution.width) * size, u8(0xa5))
-  mark(edit line, row, resolution, format, frame, marks)
-  line.chunks(size).map(word)
-}
-
 test "a call with no marks changes nothing" (format: Format, width: Width, height: Width) {
-  line = marked(Marks {}, format, size_of(width, height), 0, height / 2)
+  line = marked(Marks {}, format, resolution_of(width, height), 0, height / 2)
   expect line.all(pixel => pixel == format.pixel_of_bytes(0xa5))
 }
 
@@ -306,22 +331,24 @@ fn stamp_text(cell_width: i32, resolution: Resolution, frame: Int, row: i32) -> 
 
 fn unspaced(text: Str) -> Text { text.replace(" ", "") }
 
-expect stamp_text(1, size_of(36, 8), 5, 6) == unspaced(". 10 0000000000000111 0000000000000110 .")
-expect stamp_text(1, size_of(36, 8), 65_535, 6)[3..19] == "1000000000000000"
-expect stamp_text(1, size_of(36, 8), 65_536, 6)[3..19] == "0000000000000000"
-expect stamp_text(1, size_of(36, 8), last_frame, 6)[3..19] == "1000000000000000"
+expect stamp_text(1, resolution_of(36, 8), 5, 6)
+  == unspaced(". 10 0000000000000111 0000000000000110 .")
 
-expect stamp_text(1, size_of(36, 70_000), 0, 65_541)
+expect stamp_text(1, resolution_of(36, 8), 65_535, 6)[3..19] == "1000000000000000"
+expect stamp_text(1, resolution_of(36, 8), 65_536, 6)[3..19] == "0000000000000000"
+expect stamp_text(1, resolution_of(36, 8), last_frame, 6)[3..19] == "1000000000000000"
+
+expect stamp_text(1, resolution_of(36, 70_000), 0, 65_541)
   == unspaced(". 10 0000000000000000 0000000000000101 .")
 
 test "the first and last rows have no stamp" {
-  expect stamp_text(1, size_of(36, 8), 5, i32(each(0, 7))) == ".".repeat(36)
+  expect stamp_text(1, resolution_of(36, 8), 5, i32(each(0, 7))) == ".".repeat(36)
 }
 
 test "a camera can read the frame and the row back" (format: Format, number: u32, above: u32) {
   cell_width = each(1, 2, 7, 16, 22, 33)
   (frame, row) = (Int(number) * 1_000_003, i32(1 + above % 0x7fff_fffd))
-  resolution = size_of(i32(34 * cell_width + 3), 0x7fff_ffff)
+  resolution = resolution_of(34 * cell_width + 3, 0x7fff_ffff)
   line = marked(stamp_of(i32(cell_width)), format, resolution, frame, row)
   expect [line[0]] + line.last_items(2) == List.filled(3, Int(format.pixel_of_bytes(0xa5)))
 
@@ -349,13 +376,13 @@ test "a stamp that doesn't fit is refused, even on a row that it doesn't cross" 
     (126_322_568, 36, 8),  // In 32 bits, 34 of these would come to 16.
   )
 
-  var buffer = List.filled(400, u8(0xa5))
-  (resolution, marks) = (size_of(i32(width), i32(height)), stamp_of(i32(cell_width)))
-  expect mark(edit buffer, i32(each(0, 1)), resolution, :rgb565, 0, marks) fails :bad_stamp
-  expect buffer.all(byte => byte == 0xa5)
+  (row, marks) = (i32(each(0, 1)), stamp_of(i32(cell_width)))
+  expect_refused(:bad_stamp, 400, buffer => {
+    mark(edit buffer, row, resolution_of(width, height), :rgb565, 0, marks)
+  })
 }
 
-expect marked(stamp_of(4), :rgb565, size_of(138, 3), 0, 1)[136..] == [0xffff, 0xa5a5]
+expect marked(stamp_of(4), :rgb565, resolution_of(138, 3), 0, 1)[136..] == [0xffff, 0xa5a5]
 
 // Boxes
 
@@ -380,38 +407,42 @@ fn corner(marks: Marks, resolution: Resolution, frame: Int) -> (Int, Int)? {
 
 test "the box turns round where a whole step doesn't fit" {
   corners = [(1, 1), (3, 2), (5, 1), (7, 2), (5, 1), (3, 2), (1, 1), (3, 2)]
-  for frame, expected in corners { expect corner(small_box, size_of(12, 5), frame) == expected }
+  for frame, expected in corners {
+    expect corner(small_box, resolution_of(12, 5), frame) == expected
+  }
 }
 
 test "the box changes only its own pixels" (format: Format) {
   row = i32(each(0..5))
   var expected = List.filled(12, Int(format.pixel_of_bytes(0xa5)))
   if row is 2 | 3 { expected[7..=9].fill(Int(format.encode(gray))) }
-  expect marked(small_box, format, size_of(12, 5), 3, row) == expected
+  expect marked(small_box, format, resolution_of(12, 5), 3, row) == expected
 }
 
 test "marking a line again doesn't erase the earlier box" {
   marks = Marks { box: MovingBox { ..box_of(3, 2, 2, 1), color: Color { ..black, red: 255 } } }
-  var line = List.filled(36, u8(0xa5))
-  for frame in [0, 3] { mark(edit line, 2, size_of(12, 5), :rgb888, frame, marks) }
+  line = pixels_after(:rgb888, 12, buffer => {
+    for frame in [0, 3] {
+      mark(edit buffer, 2, resolution_of(12, 5), :rgb888, frame, marks)
+    }
+  })
 
-  expect line.chunks(3).map(word)
-    == List.filled_by(12, x => if x is 1..=3 | 7..=9 { 0xff0000 } else { 0xa5a5a5 })
+  expect line == List.filled_by(12, x => if x is 1..=3 | 7..=9 { 0xff0000 } else { 0xa5a5a5 })
 }
 
 test "each direction turns by itself" {
   (frame, expected) =
     each((231, (1849, 925)), (232, (1841, 929)), (254, (1665, 1009)), (462, (1, 177)))
-  expect corner(Marks { box: box_of(64, 64, 8, 4) }, size_of(1920, 1080), frame) == expected
+  expect corner(Marks { box: box_of(64, 64, 8, 4) }, resolution_of(1920, 1080), frame) == expected
 }
 
 test "the box stays to the right of the stamp, up to the last frame" {
   marks = Marks { ..stamp_of(4), box: box_of(32, 766, 16, 0) }
   (frame, left) = each((0, 137), (74, 1321), (75, 1305), (last_frame, 1241))
-  expect corner(marks, size_of(1366, 768), frame) == (left, 1)
+  expect corner(marks, resolution_of(1366, 768), frame) == (left, 1)
 
-  line = marked(marks, :rgb565, size_of(1366, 768), frame, 766)
-  expect line[..137] == marked(stamp_of(4), :rgb565, size_of(1366, 768), frame, 766)[..137]
+  line = marked(marks, :rgb565, resolution_of(1366, 768), frame, 766)
+  expect line[..137] == marked(stamp_of(4), :rgb565, resolution_of(1366, 768), frame, 766)[..137]
   expect line[left..left + 32].all(pixel => pixel == 0x8410)
   expect line.count(pixel => pixel == 0xa5a5) == 1366 - 136 - 32
 }
@@ -443,7 +474,7 @@ test "the box is where a walk through every frame takes it" (
   left = walked(low, width - 2, box.width, box.step_across, frame)
   top = walked(1, height - 2, box.height, box.step_down, frame)
 
-  resolution = size_of(i32(width), height)
+  resolution = resolution_of(width, height)
   for row in 0..height {
     var expected = marked(Marks { ..marks, box: none }, :rgb565, resolution, frame, row)
     if top <= row < top + box.height { expected[left..left + box.width].fill(0x8410) }
@@ -459,28 +490,30 @@ test "the box can cross the tallest frame" {
     (0x7fff_fffc, last_frame, 0x7fff_fffd),
   )
 
-  (marks, resolution) = (Marks { box: box_of(1, 1, 0, i32(step)) }, size_of(3, 0x7fff_ffff))
+  (marks, resolution) = (Marks { box: box_of(1, 1, 0, i32(step)) }, resolution_of(3, 0x7fff_ffff))
   for row in top - 1..=top + 1 {
-    expect (marked(marks, :rgb565, resolution, frame, i32(row))[1] == 0x8410) == (row == top)
+    expect (marked(marks, :rgb565, resolution, frame, row)[1] == 0x8410) == (row == top)
   }
 }
 
-expect corner(Marks { box: box_of(3, 2, 7, 1) }, size_of(12, 5), 1) == (8, 2)
-expect corner(Marks { box: box_of(10, 3, 0, 0) }, size_of(12, 5), 9) == (1, 1)
+expect corner(Marks { box: box_of(3, 2, 7, 1) }, resolution_of(12, 5), 1) == (8, 2)
+expect corner(Marks { box: box_of(10, 3, 0, 0) }, resolution_of(12, 5), 9) == (1, 1)
 
 test "a box that can't take a step is refused, even on a row that it doesn't cross" {
   (marks, resolution) = each(
-    (Marks { ..stamp_of(1), box: box_of(1, 1, 0, 0) }, size_of(36, 8)),
-    (Marks { box: box_of(1, 1, 0, 0) }, each(size_of(1, 5), size_of(2, 5), size_of(12, 2))),
-    (Marks { box: box_of(3, 2, each(8, -1, 0x7fff_ffff), 1) }, size_of(12, 5)),
-    (Marks { box: box_of(3, 2, 2, each(2, -1, 0x7fff_ffff)) }, size_of(12, 5)),
-    (Marks { box: box_of(each(11, 0, -1), 2, 0, 1) }, size_of(12, 5)),
-    (Marks { box: box_of(3, each(4, 0, -1), 2, 0) }, size_of(12, 5)),
+    (Marks { ..stamp_of(1), box: box_of(1, 1, 0, 0) }, resolution_of(36, 8)),
+    (
+      Marks { box: box_of(1, 1, 0, 0) },
+      each(resolution_of(1, 5), resolution_of(2, 5), resolution_of(12, 2)),
+    ),
+    (Marks { box: box_of(3, 2, each(8, -1, 0x7fff_ffff), 1) }, resolution_of(12, 5)),
+    (Marks { box: box_of(3, 2, 2, each(2, -1, 0x7fff_ffff)) }, resolution_of(12, 5)),
+    (Marks { box: box_of(each(11, 0, -1), 2, 0, 1) }, resolution_of(12, 5)),
+    (Marks { box: box_of(3, each(4, 0, -1), 2, 0) }, resolution_of(12, 5)),
   )
 
-  var buffer = List.filled(72, u8(0xa5))
-  expect mark(edit buffer, i32(each(0, 1)), resolution, :rgb565, 0, marks) fails :bad_box
-  expect buffer.all(byte => byte == 0xa5)
+  row = i32(each(0, 1))
+  expect_refused(:bad_box, 72, buffer => mark(edit buffer, row, resolution, :rgb565, 0, marks))
 }
 
 // Outlines
@@ -499,7 +532,7 @@ fn marks_picture(marks: Marks, format: Format, resolution: Resolution, frame: In
   ])
 
   List.filled_by(Int(resolution.height), row => {
-    pixels = marked(marks, format, resolution, frame, i32(row))
+    pixels = marked(marks, format, resolution, frame, row)
     pixels.map(pixel => "{symbols.get(pixel) else '?'}").join("")
   })
 }
@@ -507,7 +540,7 @@ fn marks_picture(marks: Marks, format: Format, resolution: Resolution, frame: In
 fn blank_rows(count: Size) -> List<Text> { List.filled(count, ".".repeat(20)) }
 
 test "an outline goes round the outside of the box" (format: Format) {
-  expect marks_picture(outlined(1), format, size_of(20, 12), 3)
+  expect marks_picture(outlined(1), format, resolution_of(20, 12), 3)
     == blank_rows(3)
       + [
         "......ooooo.........",
@@ -519,7 +552,7 @@ test "an outline goes round the outside of the box" (format: Format) {
 }
 
 test "a thicker outline has square corners, and moves with the box" (format: Format) {
-  expect marks_picture(outlined(2), format, size_of(20, 12), 3)
+  expect marks_picture(outlined(2), format, resolution_of(20, 12), 3)
     == blank_rows(2)
       + [
         ".....ooooooo........",
@@ -531,7 +564,7 @@ test "a thicker outline has square corners, and moves with the box" (format: For
       ]
       + blank_rows(4)
 
-  expect marks_picture(outlined(2), format, size_of(20, 12), 4)
+  expect marks_picture(outlined(2), format, resolution_of(20, 12), 4)
     == blank_rows(3)
       + [
         ".......ooooooo......",
@@ -545,7 +578,7 @@ test "a thicker outline has square corners, and moves with the box" (format: For
 }
 
 test "a thickness of 0 gives no outline, whatever its color" (format: Format, color: Color) {
-  expect marks_picture(outlined(0, each(white, color)), format, size_of(20, 12), 3)
+  expect marks_picture(outlined(0, each(white, color)), format, resolution_of(20, 12), 3)
     == blank_rows(4)
       + [
         ".......###..........",
@@ -562,12 +595,12 @@ test "an outline has the format's nearest color" {
 
   row = i32(each(3..=6))
   middle = if row is 4 | 5 { Int(format.encode(gray)) } else { ink }
-  expect marked(outlined(1, color), format, size_of(20, 12), 3, row)[5..=11]
+  expect marked(outlined(1, color), format, resolution_of(20, 12), 3, row)[5..=11]
     == [untouched, ink, middle, middle, middle, ink, untouched]
 }
 
 test "an outline shows a red box on the red bar" {
-  (format, resolution) = (each(Format.all), size_of(1920, 1080))
+  (format, resolution) = (each(Format.all), resolution_of(1920, 1080))
   red = Color { red: 255, green: 0, blue: 0 }
   box = MovingBox {
     ..box_of(64, 64, 8, 4),
@@ -576,7 +609,7 @@ test "an outline shows a red box on the red bar" {
   }
 
   row = i32(each(636, 637, 641, 708, 709))
-  var expected = row_of(:bars, format, 1920, 1080, row)
+  var expected = filled(:bars, format, resolution, row)
   expect expected[1200..=1439].all(pixel => pixel == format.encode(red))
   if row is 637 | 708 { expected[1277..=1348].fill(0) }
   if row == 641 {
@@ -584,14 +617,14 @@ test "an outline shows a red box on the red bar" {
     expected[1345..=1348].fill(0)
   }
 
-  var line = List.filled(1920 * pixel_size(format), u8(0xa5))
-  fill(edit line, row, resolution, format, :bars)
-  mark(edit line, row, resolution, format, 160, Marks { box })
-  expect line.chunks(pixel_size(format)).map(word) == expected
+  expect expected == pixels_after(format, 1920, line => {
+    fill(edit line, row, resolution, format, :bars)
+    mark(edit line, row, resolution, format, 160, Marks { box })
+  })
 }
 
 test "an outline is cut off at the frame's edges" (format: Format) {
-  expect marks_picture(outlined(2), format, size_of(9, 7), 0) == [
+  expect marks_picture(outlined(2), format, resolution_of(9, 7), 0) == [
     ".........",
     ".###oo...",
     ".###oo...",
@@ -601,7 +634,7 @@ test "an outline is cut off at the frame's edges" (format: Format) {
     ".........",
   ]
 
-  expect marks_picture(outlined(2), format, size_of(9, 7), 2) == [
+  expect marks_picture(outlined(2), format, resolution_of(9, 7), 2) == [
     ".........",
     "...ooooo.",
     "...ooooo.",
@@ -613,11 +646,11 @@ test "an outline is cut off at the frame's edges" (format: Format) {
 }
 
 test "the thickest outline fills the box's area, and leaves the stamp alone" (format: Format) {
-  stamped = marks_picture(stamp_of(1), format, size_of(43, 6), 1)
+  stamped = marks_picture(stamp_of(1), format, resolution_of(43, 6), 1)
   beside_stamp = ["........", "ooooooo.", "oo###oo.", "oo###oo.", "ooooooo.", "........"]
 
   marks = Marks { ..stamp_of(1), box: outlined(0x7fff_ffff).box }
-  expect marks_picture(marks, format, size_of(43, 6), 1)
+  expect marks_picture(marks, format, resolution_of(43, 6), 1)
     == List.filled_by(6, row => stamped[row][..35] + beside_stamp[row])
 }
 
@@ -637,7 +670,7 @@ test "an outline is what's near the box, apart from the edges and the other mark
 
   blue = Color { red: 0, green: 0, blue: 255 }
   marks = Marks { ..plain, box: MovingBox { ..box, outline: Outline { thickness, color: blue } } }
-  resolution = size_of(i32(width), height)
+  resolution = resolution_of(width, height)
   for row in 0..height {
     var expected = marked(plain, :rgb565, resolution, frame, row)
     for x in 1..width - 1 {
@@ -652,28 +685,27 @@ test "an outline is what's near the box, apart from the edges and the other mark
 
 test "a negative thickness is a bad box, even on a row that it doesn't cross" {
   (marks, row) = (outlined(each(-1, i32.min_value())), i32(each(0, 4)))
-  var buffer = List.filled(each(40, 0), u8(0xa5))
+  (frame, stamp, problem) = each(
+    (3, marks.stamp, Problem.bad_box),
+    (-1, marks.stamp, Problem.bad_frame),
+    (3, stamp_of(0).stamp, Problem.bad_stamp),
+  )
 
-  expect mark(edit buffer, row, size_of(20, 12), :rgb565, 3, marks) fails :bad_box
-  expect mark(edit buffer, row, size_of(20, 12), :rgb565, -1, marks) fails :bad_frame
-  expect mark(edit buffer, row, size_of(20, 12), :rgb565, 3, Marks {
-    ..stamp_of(0),
-    box: marks.box,
-  }) fails :bad_stamp
-
-  expect buffer.all(byte => byte == 0xa5)
+  expect_refused(problem, each(40, 0), buffer => {
+    mark(edit buffer, row, resolution_of(20, 12), :rgb565, frame, Marks { ..marks, stamp })
+  })
 }
 
 // What marking does with the buffer
 
 test "marking needs the whole line, even where no mark reaches" {
-  var buffer = List.filled(35, u8(0xa5))
-  marks = each(small_box, Marks {})
-  expect mark(edit buffer, i32(each(0, 1)), size_of(12, 5), :rgb888, 0, marks) fails :short_buffer
-  expect buffer.all(byte => byte == 0xa5)
+  (marks, row) = (each(small_box, Marks {}), i32(each(0, 1)))
+  expect_refused(:short_buffer, 35, buffer => {
+    mark(edit buffer, row, resolution_of(12, 5), :rgb888, 0, marks)
+  })
 }
 
-expect marked(Marks {}, :rgb888, size_of(12, 5), 0, 1) == List.filled(12, 0xa5a5a5)
+expect marked(Marks {}, :rgb888, resolution_of(12, 5), 0, 1) == List.filled(12, 0xa5a5a5)
 
 test "a call to mark with several problems names the first" {
   (width, height) = each((40, 5), (0, 5), (40, 0))
@@ -688,13 +720,8 @@ test "a call to mark with several problems names the first" {
     (buffer_size < 80, Problem.short_buffer),
   ]
 
-  var buffer = List.filled(buffer_size, u8(0xa5))
-  resolution = size_of(i32(width), i32(height))
   marks = Marks { ..stamp_of(i32(cell_width)), box: box_of(i32(box_width), 1, 1, 1) }
-  if problems.first_where(((is_present, _)) => is_present) is some((_, problem)) {
-    expect mark(edit buffer, i32(row), resolution, :rgb565, frame, marks) fails (problem)
-    expect buffer.all(byte => byte == 0xa5)
-  } else {
-    expect mark(edit buffer, i32(row), resolution, :rgb565, frame, marks) succeeds
-  }
+  expect_first_problem(problems, buffer_size, buffer => {
+    mark(edit buffer, i32(row), resolution_of(width, height), :rgb565, frame, marks)
+  })
 }
