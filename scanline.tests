@@ -7,6 +7,8 @@ type Width = i32 where 1 <= it <= 300
 
 type ValidPattern = Pattern where not (it is :grid(grid) and not grid.is_valid())
 
+const gray = Color { red: 0x80, green: 0x80, blue: 0x80 }
+
 // Takes Ints, so that a test needn't convert the numbers that it works out.
 fn resolution_of(width: Int, height: Int) -> Resolution {
   Resolution { width: i32(width), height: i32(height) }
@@ -36,6 +38,23 @@ fn word(bytes: [u8]) -> Int {
   var value = 0
   for byte in reverse bytes { value = value * 256 + byte }
   value
+}
+
+// Pixels as text: # is white, . is black, o is gray and - is a pixel that's still all A5.
+table symbol(format: Format, pixel: Int) -> Str {
+  _                    | 0           => "."
+  :rgb565              | 0xffff      => "#"
+  :rgb888 or :xrgb8888 | 0xff_ffff   => "#"
+  :rgb565              | 0x8410      => "o"
+  :rgb888 or :xrgb8888 | 0x80_8080   => "o"
+  :rgb565              | 0xa5a5      => "-"
+  :rgb888              | 0xa5_a5a5   => "-"
+  :xrgb8888            | 0xa5a5_a5a5 => "-"
+  _                    | _           => "?"
+}
+
+fn text_of(format: Format, pixels: [Int]) -> Text {
+  pixels.map(pixel => symbol(format, pixel)).join("")
 }
 
 // Makes a call on a buffer of this many bytes, which has to refuse it and leave the buffer alone.
@@ -134,22 +153,13 @@ test "the bars come in order, and their widths differ by at most a pixel" (width
 
 // Grids
 
-// Draws a frame with # for white and . for black.
-fn picture(grid: Grid, width: i32, height: i32) -> List<Text> {
-  List.filled_by(Int(height), row => {
-    pixels = filled(:grid(grid), :rgb888, resolution_of(width, height), row)
-    pixels
-      .map(pixel => match pixel {
-        0xffffff => "#"
-        0 => "."
-        else => "?"
-      })
-      .join("")
-  })
+fn grid_picture(grid: Grid, width: Int, height: Int) -> List<Text> {
+  resolution = resolution_of(width, height)
+  List.filled_by(height, row => text_of(:rgb888, filled(:grid(grid), :rgb888, resolution, row)))
 }
 
 test "a spacing that lands on the last row and column gives even cells" {
-  expect picture(Grid { spacing: 3, line_width: 1 }, 10, 7) == [
+  expect grid_picture(Grid { spacing: 3, line_width: 1 }, 10, 7) == [
     "##########",
     "#..#..#..#",
     "#..#..#..#",
@@ -161,7 +171,7 @@ test "a spacing that lands on the last row and column gives even cells" {
 }
 
 test "any other spacing gets a whole line at the far edges" {
-  expect picture(Grid { spacing: 5, line_width: 2 }, 15, 8) == [
+  expect grid_picture(Grid { spacing: 5, line_width: 2 }, 15, 8) == [
     "###############",
     "###############",
     "##...##...##.##",
@@ -173,13 +183,13 @@ test "any other spacing gets a whole line at the far edges" {
   ]
 }
 
-expect picture(Grid { spacing: 0x7fff_ffff, line_width: 1 }, 4, 3) == ["####", "#..#", "####"]
-expect picture(Grid { spacing: 2, line_width: 2 }, 5, 5).all(row => row == "#####")
-expect picture(Grid { spacing: 9, line_width: 0x7fff_ffff }, 2, 3) == ["##", "##", "##"]
-expect picture(Grid { spacing: 9, line_width: 1 }, 1, 1) == ["#"]
+expect grid_picture(Grid { spacing: 0x7fff_ffff, line_width: 1 }, 4, 3) == ["####", "#..#", "####"]
+expect grid_picture(Grid { spacing: 2, line_width: 2 }, 5, 5).all(row => row == "#####")
+expect grid_picture(Grid { spacing: 9, line_width: 0x7fff_ffff }, 2, 3) == ["##", "##", "##"]
+expect grid_picture(Grid { spacing: 9, line_width: 1 }, 1, 1) == ["#"]
 
 test "the edges of the frame are lines" (spacing: Width, line_width: Width, width: Width) {
-  rows = picture(Grid { spacing, line_width }, width, 7)
+  rows = grid_picture(Grid { spacing, line_width }, width, 7)
 
   expect rows[0] == "#".repeat(Int(width)) and rows[6] == rows[0]
   expect rows.all(row => row.starts_with("#") and row.ends_with("#"))
@@ -316,33 +326,24 @@ test "a call with no marks changes nothing" (format: Format, width: Width, heigh
 
 fn stamp_of(cell_width: i32) -> Marks { Marks { stamp: Stamp { cell_width } } }
 
-// Reads a marked line in XRGB8888, with 1 for white, 0 for black and . for a pixel that's
-// untouched.
-fn stamp_text(cell_width: i32, resolution: Resolution, frame: Int, row: i32) -> Text {
-  marked(stamp_of(cell_width), :xrgb8888, resolution, frame, row)
-    .map(pixel => match pixel {
-      0x00ff_ffff => "1"
-      0 => "0"
-      0xa5a5_a5a5 => "."
-      else => "?"
-    })
-    .join("")
+fn stamp_text(resolution: Resolution, frame: Int, row: Int) -> Text {
+  text_of(:xrgb8888, marked(stamp_of(1), :xrgb8888, resolution, frame, row))
 }
 
 fn unspaced(text: Str) -> Text { text.replace(" ", "") }
 
-expect stamp_text(1, resolution_of(36, 8), 5, 6)
-  == unspaced(". 10 0000000000000111 0000000000000110 .")
+expect stamp_text(resolution_of(36, 8), 5, 6)
+  == unspaced("- #. .............### .............##. -")
 
-expect stamp_text(1, resolution_of(36, 8), 65_535, 6)[3..19] == "1000000000000000"
-expect stamp_text(1, resolution_of(36, 8), 65_536, 6)[3..19] == "0000000000000000"
-expect stamp_text(1, resolution_of(36, 8), last_frame, 6)[3..19] == "1000000000000000"
+expect stamp_text(resolution_of(36, 8), 65_535, 6)[3..19] == "#..............."
+expect stamp_text(resolution_of(36, 8), 65_536, 6)[3..19] == "................"
+expect stamp_text(resolution_of(36, 8), last_frame, 6)[3..19] == "#..............."
 
-expect stamp_text(1, resolution_of(36, 70_000), 0, 65_541)
-  == unspaced(". 10 0000000000000000 0000000000000101 .")
+expect stamp_text(resolution_of(36, 70_000), 0, 65_541)
+  == unspaced("- #. ................ .............#.# -")
 
 test "the first and last rows have no stamp" {
-  expect stamp_text(1, resolution_of(36, 8), 5, i32(each(0, 7))) == ".".repeat(36)
+  expect stamp_text(resolution_of(36, 8), 5, each(0, 7)) == "-".repeat(36)
 }
 
 test "a camera can read the frame and the row back" (format: Format, number: u32, above: u32) {
@@ -385,8 +386,6 @@ test "a stamp that doesn't fit is refused, even on a row that it doesn't cross" 
 expect marked(stamp_of(4), :rgb565, resolution_of(138, 3), 0, 1)[136..] == [0xffff, 0xa5a5]
 
 // Boxes
-
-const gray = Color { red: 0x80, green: 0x80, blue: 0x80 }
 
 fn box_of(width: i32, height: i32, step_across: i32, step_down: i32) -> MovingBox {
   MovingBox { width, height, step_across, step_down, color: gray }
@@ -461,21 +460,31 @@ fn walked(low: Int, high: Int, size: Int, step: Int, frame: Int) -> Int {
 
 type Small = i32 where 0 <= it <= 12
 
-test "the box is where a walk through every frame takes it" (
-  size: (Small, Small),
-  step: (Small, Small),
-  spare: (Small, Small),
-  frame: u8,
-) {
+// The numbers for a generated box, across and then down. `spare` gives it more room than it needs.
+data BoxNumbers { size: (Small, Small), step: (Small, Small), spare: (Small, Small) }
+
+// A box, the marks and the frame that it's in, and where a walk has taken it.
+data Scene { box: MovingBox, marks: Marks, resolution: Resolution, left: Int, top: Int }
+
+// A cell width of 0 gives no stamp.
+fn scene_of(numbers: BoxNumbers, cell_width: Small, frame: Int) -> Scene {
+  BoxNumbers { size, step, spare } = numbers
   box = box_of(size.0 + 1, size.1 + 1, step.0, step.1)
-  (marks, low) = each((Marks { box }, 1), (Marks { ..stamp_of(2), box }, 69))
+  low = 1 + 34 * cell_width
   width = low + box.width + box.step_across + 3 * spare.0 + 1
   height = 1 + box.height + box.step_down + 3 * spare.1 + 1
-  left = walked(low, width - 2, box.width, box.step_across, frame)
-  top = walked(1, height - 2, box.height, box.step_down, frame)
+  Scene {
+    box,
+    marks: if cell_width == 0 { Marks { box } } else { Marks { ..stamp_of(cell_width), box } },
+    resolution: resolution_of(width, height),
+    left: walked(low, width - 2, box.width, box.step_across, frame),
+    top: walked(1, height - 2, box.height, box.step_down, frame),
+  }
+}
 
-  resolution = resolution_of(width, height)
-  for row in 0..height {
+test "the box is where a walk through every frame takes it" (numbers: BoxNumbers, frame: u8) {
+  Scene { box, marks, resolution, left, top } = scene_of(numbers, each(0, 2), frame)
+  for row in 0..resolution.height {
     var expected = marked(Marks { ..marks, box: none }, :rgb565, resolution, frame, row)
     if top <= row < top + box.height { expected[left..left + box.width].fill(0x8410) }
     expect marked(marks, :rgb565, resolution, frame, row) == expected
@@ -523,30 +532,22 @@ fn outlined(thickness: i32, color: Color = white) -> Marks {
   Marks { box: MovingBox { ..box_of(3, 2, 2, 1), outline: Outline { thickness, color } } }
 }
 
-// Draws a marked frame with # for the box, o for white and . for a pixel that's untouched.
 fn marks_picture(marks: Marks, format: Format, resolution: Resolution, frame: Int) -> List<Text> {
-  symbols = Map.of_pairs([
-    (Int(format.encode(gray)), '#'),
-    (Int(format.encode(white)), 'o'),
-    (Int(format.pixel_of_bytes(0xa5)), '.'),
-  ])
-
   List.filled_by(Int(resolution.height), row => {
-    pixels = marked(marks, format, resolution, frame, row)
-    pixels.map(pixel => "{symbols.get(pixel) else '?'}").join("")
+    text_of(format, marked(marks, format, resolution, frame, row))
   })
 }
 
-fn blank_rows(count: Size) -> List<Text> { List.filled(count, ".".repeat(20)) }
+fn blank_rows(count: Size) -> List<Text> { List.filled(count, "-".repeat(20)) }
 
 test "an outline goes round the outside of the box" (format: Format) {
   expect marks_picture(outlined(1), format, resolution_of(20, 12), 3)
     == blank_rows(3)
       + [
-        "......ooooo.........",
-        "......o###o.........",
-        "......o###o.........",
-        "......ooooo.........",
+        "------#####---------",
+        "------#ooo#---------",
+        "------#ooo#---------",
+        "------#####---------",
       ]
       + blank_rows(5)
 }
@@ -555,24 +556,24 @@ test "a thicker outline has square corners, and moves with the box" (format: For
   expect marks_picture(outlined(2), format, resolution_of(20, 12), 3)
     == blank_rows(2)
       + [
-        ".....ooooooo........",
-        ".....ooooooo........",
-        ".....oo###oo........",
-        ".....oo###oo........",
-        ".....ooooooo........",
-        ".....ooooooo........",
+        "-----#######--------",
+        "-----#######--------",
+        "-----##ooo##--------",
+        "-----##ooo##--------",
+        "-----#######--------",
+        "-----#######--------",
       ]
       + blank_rows(4)
 
   expect marks_picture(outlined(2), format, resolution_of(20, 12), 4)
     == blank_rows(3)
       + [
-        ".......ooooooo......",
-        ".......ooooooo......",
-        ".......oo###oo......",
-        ".......oo###oo......",
-        ".......ooooooo......",
-        ".......ooooooo......",
+        "-------#######------",
+        "-------#######------",
+        "-------##ooo##------",
+        "-------##ooo##------",
+        "-------#######------",
+        "-------#######------",
       ]
       + blank_rows(3)
 }
@@ -581,8 +582,8 @@ test "a thickness of 0 gives no outline, whatever its color" (format: Format, co
   expect marks_picture(outlined(0, each(white, color)), format, resolution_of(20, 12), 3)
     == blank_rows(4)
       + [
-        ".......###..........",
-        ".......###..........",
+        "-------ooo----------",
+        "-------ooo----------",
       ]
       + blank_rows(6)
 }
@@ -625,29 +626,29 @@ test "an outline shows a red box on the red bar" {
 
 test "an outline is cut off at the frame's edges" (format: Format) {
   expect marks_picture(outlined(2), format, resolution_of(9, 7), 0) == [
-    ".........",
-    ".###oo...",
-    ".###oo...",
-    ".ooooo...",
-    ".ooooo...",
-    ".........",
-    ".........",
+    "---------",
+    "-ooo##---",
+    "-ooo##---",
+    "-#####---",
+    "-#####---",
+    "---------",
+    "---------",
   ]
 
   expect marks_picture(outlined(2), format, resolution_of(9, 7), 2) == [
-    ".........",
-    "...ooooo.",
-    "...ooooo.",
-    "...oo###.",
-    "...oo###.",
-    "...ooooo.",
-    ".........",
+    "---------",
+    "---#####-",
+    "---#####-",
+    "---##ooo-",
+    "---##ooo-",
+    "---#####-",
+    "---------",
   ]
 }
 
 test "the thickest outline fills the box's area, and leaves the stamp alone" (format: Format) {
   stamped = marks_picture(stamp_of(1), format, resolution_of(43, 6), 1)
-  beside_stamp = ["........", "ooooooo.", "oo###oo.", "oo###oo.", "ooooooo.", "........"]
+  beside_stamp = ["--------", "#######-", "##ooo##-", "##ooo##-", "#######-", "--------"]
 
   marks = Marks { ..stamp_of(1), box: outlined(0x7fff_ffff).box }
   expect marks_picture(marks, format, resolution_of(43, 6), 1)
@@ -655,22 +656,14 @@ test "the thickest outline fills the box's area, and leaves the stamp alone" (fo
 }
 
 test "an outline is what's near the box, apart from the edges and the other marks" (
-  size: (Small, Small),
-  step: (Small, Small),
-  spare: (Small, Small),
+  numbers: BoxNumbers,
   thickness: Small,
   frame: u8,
 ) {
-  box = box_of(size.0 + 1, size.1 + 1, step.0, step.1)
-  (plain, low) = each((Marks { box }, 1), (Marks { ..stamp_of(1), box }, 35))
-  width = low + box.width + box.step_across + 3 * spare.0 + 1
-  height = 1 + box.height + box.step_down + 3 * spare.1 + 1
-  left = walked(low, width - 2, box.width, box.step_across, frame)
-  top = walked(1, height - 2, box.height, box.step_down, frame)
-
+  Scene { box, marks: plain, resolution, left, top } = scene_of(numbers, each(0, 1), frame)
+  Resolution { width, height } = resolution
   blue = Color { red: 0, green: 0, blue: 255 }
   marks = Marks { ..plain, box: MovingBox { ..box, outline: Outline { thickness, color: blue } } }
-  resolution = resolution_of(width, height)
   for row in 0..height {
     var expected = marked(plain, :rgb565, resolution, frame, row)
     for x in 1..width - 1 {
