@@ -1,6 +1,11 @@
 // The rules of NOTES.md for each pattern and mark. `fill` and `mark` claim that a line holds what
 // `Pattern.pixel_for` and `Marks.pixel_for` give, and these say what that is. They spell out colors
 // and formats for themselves, so that a slip in the library's own tables can't make them true.
+//
+// Each `pub proof fn` is a rule, which its `require` and `claim` lines state. Any calls after those
+// only prove it, by the steps in proofs/steps.stet.
+
+part proofs/steps
 
 import ./scanline { Pattern }
 import ./src/grid { Grid }
@@ -11,7 +16,7 @@ import ./src/ramp { Ramp }
 import ./src/ramp/exact
 import ./src/stamp { cells_for }
 
-// Reading a pixel
+// Terms that the rules share
 
 pub type Channel = red | green | blue
 
@@ -39,6 +44,15 @@ spec fn part_of(color: Color, channel: Channel) -> Int {
 spec fn shows(format: Format, pixel: Int, color: Color, channel: Channel) -> Bool {
   error = level(format, pixel, channel) * 255 - part_of(color, channel) * max_level(format, channel)
   -127 <= error <= 127
+}
+
+// The format's level that's nearest to one of a color's channels.
+spec fn nearest(format: Format, color: Color, channel: Channel) -> u8 {
+  u8((part_of(color, channel) * max_level(format, channel) + 127) / 255)
+}
+
+spec fn white(format: Format) -> Int {
+  if format is :rgb565 { 0xffff } else { 0xffffff }
 }
 
 // Bars
@@ -73,10 +87,6 @@ pub proof fn bars_cover_the_line_evenly(
 }
 
 // Grids
-
-spec fn white(format: Format) -> Int {
-  if format is :rgb565 { 0xffff } else { 0xffffff }
-}
 
 pub proof fn grid_lines_fall_on_every_edge(
   grid: Grid,
@@ -126,7 +136,7 @@ spec fn along(ramp: Ramp, format: Format, length: Length, at: Position) -> Int {
   Pattern.horizontal_ramp(ramp).pixel_for(format, length, 1, at, 0)
 }
 
-pub proof fn ramps_change_in_one_direction(
+pub proof fn ramps_across_and_down_agree(
   ramp: Ramp,
   format: Format,
   width: Length,
@@ -233,41 +243,6 @@ pub proof fn swapping_the_colors_mirrors_a_ramp(
     == along(ramp, format, length, at)
 }
 
-spec fn nearest(format: Format, color: Color, channel: Channel) -> u8 {
-  u8((part_of(color, channel) * max_level(format, channel) + 127) / 255)
-}
-
-proof fn is_one_channel(
-  ramp: Ramp,
-  format: Format,
-  length: Length,
-  at: Position,
-  channel: Channel,
-) {
-  require at < length
-
-  claim level(format, along(ramp, format, length, at), channel) == exact.level_for(
-    nearest(format, ramp.start, channel),
-    nearest(format, ramp.end, channel),
-    length,
-    at,
-  )
-
-  spec (start, end) = (format.levels(ramp.start), format.levels(ramp.end))
-  unpacking_undoes_packing(format, Levels {
-    red: exact.level_for(start.red, end.red, length, at),
-    green: exact.level_for(start.green, end.green, length, at),
-    blue: exact.level_for(start.blue, end.blue, length, at),
-  })
-}
-
-proof fn unpacking_undoes_packing(format: Format, levels: Levels) {
-  require format.has_levels(levels)
-  claim level(format, format.pack(levels), :red) == levels.red
-  claim level(format, format.pack(levels), :green) == levels.green
-  claim level(format, format.pack(levels), :blue) == levels.blue
-}
-
 // Gray ramps
 
 spec fn gray(shade: u8) -> Color { Color { red: shade, green: shade, blue: shade } }
@@ -317,40 +292,6 @@ pub proof fn gray_ramps_keep_to_their_tints(
       red_keeps_pace_with_green(ramp, length, at, 63, 31, 0, 0)
     }
   }
-}
-
-// If a weighted difference of red and green in RGB565 is within some bounds at both ends of a ramp,
-// it stays within them, but for the half level that each channel is rounded by.
-proof fn red_keeps_pace_with_green(
-  ramp: Ramp,
-  length: Length,
-  at: Position,
-  red_weight: Length,
-  green_weight: Length,
-  low: Int,
-  high: Int,
-) {
-  require at < length
-
-  spec (red_start, red_end) = (nearest(:rgb565, ramp.start, :red), nearest(:rgb565, ramp.end, :red))
-  spec (green_start, green_end) =
-    (nearest(:rgb565, ramp.start, :green), nearest(:rgb565, ramp.end, :green))
-
-  require low <= red_weight * red_start - green_weight * green_start <= high
-  require low <= red_weight * red_end - green_weight * green_end <= high
-
-  spec red = exact.level_for(red_start, red_end, length, at)
-  spec green = exact.level_for(green_start, green_end, length, at)
-  spec here = red_weight * red - green_weight * green
-  claim 2 * (here - high) < red_weight + green_weight
-  claim 2 * (low - here) < red_weight + green_weight
-
-  // The straight lines keep within the bounds. They're multiplied by `steps`, to stay whole.
-  spec steps = exact.steps_in(length)
-  spec red_line = red_start * (steps - at) + red_end * at
-  spec green_line = green_start * (steps - at) + green_end * at
-  prove low * steps <= red_weight * red_line - green_weight * green_line <= high * steps
-  prove 2 * (here - high) * steps < (red_weight + green_weight) * steps
 }
 
 // Marks
@@ -421,12 +362,6 @@ pub proof fn a_stamp_shows_its_frame_and_row(
   cells_have_their_bits(u16(frame % 65_536), u16(row % 65_536), cell)
 }
 
-proof fn cells_have_their_bits(frame: u16, row: u16, cell: Int) {
-  require 0 <= cell < 34
-  claim (cells_for(frame, row) >> (33 - cell)) % 2
-    == if is_white_cell(frame, row, cell) { 1 } else { 0 } by bits
-}
-
 pub proof fn no_two_stamps_look_alike(frame: u16, row: u16, other_frame: u16, other_row: u16) {
   claim if every cell in 0..34 {
     is_white_cell(frame, row, cell) == is_white_cell(other_frame, other_row, cell)
@@ -469,8 +404,8 @@ spec fn top_of(box: MovingBox, height: Length, frame: Int) -> Int {
   walk(1, height - 2, box.height, box.step_down, frame).at
 }
 
-// Apart from the stamp's columns, the marks have the box's color in its rectangle. Without an
-// outline, they have nothing else.
+// The marks have the box's color in its rectangle. `the_outline_goes_round_the_box` says what they
+// have outside it.
 pub proof fn the_box_is_where_its_walk_takes_it(
   marks: Marks,
   box: MovingBox,
@@ -486,12 +421,9 @@ pub proof fn the_box_is_where_its_walk_takes_it(
 
   spec (left, top) = (left_of(box, marks, width, frame), top_of(box, height, frame))
   spec shown = marks.pixel_for(format, width, height, x, row, frame)
-  spec is_in_box = left <= x < left + box.width and top <= row < top + box.height
-  claim if is_in_box {
+  claim if left <= x < left + box.width and top <= row < top + box.height {
     shown is some(pixel) and shows(format, pixel, box.color, channel)
   }
-
-  claim if not is_in_box and box.outline.thickness == 0 { shown is none }
 
   offset_follows_the_walk(1 + marks.stamp_width(), width - 2, box.width, box.step_across, frame)
   offset_follows_the_walk(1, height - 2, box.height, box.step_down, frame)
@@ -530,41 +462,11 @@ pub proof fn the_box_is_whole_and_moves_by_its_steps(
   offset_follows_the_walk(1, height - 2, box.height, box.step_down, frame)
 }
 
-proof fn offset_follows_the_walk(
-  first: Position,
-  last: Position,
-  size: Length,
-  step: Position,
-  frame: Frame,
-) {
-  require size + step <= last - first + 1
-
-  spec room = last - first + 1 - size
-  spec motion = walk(first, last, size, step, frame)
-  claim motion.at == first + offset(step, room, frame)
-
-  // It heads out until the frame after it has taken its last whole step.
-  claim motion.step
-    == if step == 0 or frame == 0 or 1 <= frame % (2 * (room / step)) <= room / step {
-      step
-    } else {
-      -step
-    }
-
-  if frame > 0 {
-    offset_follows_the_walk(first, last, size, step, frame - 1)
-    if step > 0 {
-      spec period = 2 * (room / step)
-      spec phase = (frame - 1) % period
-      prove frame % period == if phase + 1 == period { 0 } else { phase + 1 }
-    }
-  }
-}
-
 // Outlines
 
 // Apart from the stamp's columns and the box, the marks have the outline's color on each pixel
-// that's near enough to the box and isn't on the frame's edge, and nothing else.
+// that's near enough to the box and isn't on the frame's edge, and nothing else. So with a
+// thickness of 0, they have nothing there.
 pub proof fn the_outline_goes_round_the_box(
   marks: Marks,
   box: MovingBox,
