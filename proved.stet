@@ -3,7 +3,7 @@
 // and formats for themselves, so that a slip in the library's own tables can't make them true.
 //
 // Each `pub proof fn` is a rule, which its `require` and `claim` lines state. Any calls after those
-// only prove it, by the steps in proofs/steps.stet.
+// only prove it, from other rules or by the steps in proofs/steps.stet.
 
 part proofs/steps
 
@@ -282,16 +282,7 @@ pub proof fn gray_ramps_keep_to_their_tints(
   is_one_channel(ramp, format, length, at, :red)
   is_one_channel(ramp, format, length, at, :green)
   is_one_channel(ramp, format, length, at, :blue)
-
-  if format is :rgb565 {
-    // The first two pairs of weights fence in every gray closely enough to give 11. Black and white
-    // both lie exactly on the third.
-    red_keeps_pace_with_green(ramp, length, at, 2, 1, -2, 1)
-    red_keeps_pace_with_green(ramp, length, at, 37, 18, -18, 31)
-    if min(start, end) == 0 and max(start, end) == 255 {
-      red_keeps_pace_with_green(ramp, length, at, 63, 31, 0, 0)
-    }
-  }
+  if format is :rgb565 { grays_keep_red_near_green(start, end, length, at) }
 }
 
 // Marks
@@ -354,11 +345,7 @@ pub proof fn a_stamp_shows_its_frame_and_row(
       == if is_white { white(format) } else { 0 }
   }
 
-  prove if marks.stamp is some(stamp)
-      and cell * stamp.cell_width < x <= (cell + 1) * stamp.cell_width {
-    (x - 1) / stamp.cell_width == cell
-  }
-
+  if marks.stamp is some(stamp) { column_is_in_cell(stamp.cell_width, x, cell) }
   cells_have_their_bits(u16(frame % 65_536), u16(row % 65_536), cell)
 }
 

@@ -41,6 +41,39 @@ proof fn is_one_channel(
 
 // Gray ramps
 
+// Take a pixel's red and green levels in RGB565 as a point. The 256 grays give points in a thin
+// polygon, and a ramp between two of them stays in that polygon, apart from its own rounding. Each
+// call below gives a pair of the polygon's sides, as two weights and the least and the greatest
+// that `red_weight * red - green_weight * green` comes to over all the grays.
+proof fn grays_keep_red_near_green(start: u8, end: u8, length: Length, at: Position) {
+  require at < length
+
+  spec ramp = Ramp { start: gray(start), end: gray(end) }
+  spec red = level(:rgb565, along(ramp, :rgb565, length, at), :red)
+  spec green = level(:rgb565, along(ramp, :rgb565, length, at), :green)
+
+  // These are the bounds below, widened by half of the weights' sum for the rounding.
+  claim -3 <= 2 * red - green <= 2
+  claim -45 <= 37 * red - 18 * green <= 58
+  claim if min(start, end) == 0 and max(start, end) == 255 { -46 <= 63 * red - 31 * green <= 46 }
+
+  is_one_channel(ramp, :rgb565, length, at, :red)
+  is_one_channel(ramp, :rgb565, length, at, :green)
+
+  // These sides run from (1, 1) to (13, 25), and from (18, 38) to (30, 62). By themselves, they
+  // would allow a tint of 12.
+  red_keeps_pace_with_green(ramp, length, at, 2, 1, -2, 1)
+
+  // These run from (0, 1) to (18, 38), and from (13, 25) to (31, 62). So each rises by 37 in green
+  // over 18 in red. The first is where the difference is -18, and the second is where it's 31.
+  red_keeps_pace_with_green(ramp, length, at, 37, 18, -18, 31)
+
+  // Black and white need no polygon, since the line from (0, 0) to (31, 63) joins them.
+  if min(start, end) == 0 and max(start, end) == 255 {
+    red_keeps_pace_with_green(ramp, length, at, 63, 31, 0, 0)
+  }
+}
+
 // If a weighted difference of red and green in RGB565 is within some bounds at both ends of a ramp,
 // it stays within them, but for the half level that each channel is rounded by.
 proof fn red_keeps_pace_with_green(
@@ -77,6 +110,10 @@ proof fn red_keeps_pace_with_green(
 
 // Stamps
 
+proof fn column_is_in_cell(cell_width: Length, x: Position, cell: Position) {
+  claim if cell * cell_width < x <= (cell + 1) * cell_width { (x - 1) / cell_width == cell }
+}
+
 proof fn cells_have_their_bits(frame: u16, row: u16, cell: Int) {
   require 0 <= cell < 34
   claim (cells_for(frame, row) >> (33 - cell)) % 2
@@ -85,6 +122,7 @@ proof fn cells_have_their_bits(frame: u16, row: u16, cell: Int) {
 
 // Boxes
 
+// Working out any frame directly gives what walking through the frames before it would.
 proof fn offset_follows_the_walk(
   first: Position,
   last: Position,
