@@ -70,7 +70,7 @@ proof fn pixel_has_levels(target: EvenTarget, x: Position) {
 
   // The same holds of each channel.
   level_is_exact(start.red, end.red, width, x)
-  level_is_exact(start.green, end.green, width, x)
+  level_is_exact(start.green, end.green, width, x)  // The prover would find this one by itself.
   level_is_exact(start.blue, end.blue, width, x)
 }
 
