@@ -5,7 +5,8 @@
 
 enum { rounds = 101, lines_per_round = 200 };
 
-static const int32_t widths[] = {1366, 1920, 3840, max_timed_width};
+// A horizontal ramp takes a slower method at an odd width.
+static const int32_t widths[] = {1366, 1920, 1921, 3839, 3840, max_timed_width};
 
 #define RAMP {.start = {255, 0, 10}, .end = {0, 255, 250}}
 
