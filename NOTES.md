@@ -20,6 +20,5 @@ The rules of bars, grids and ramps are about the line before it's marked.
 - Bar number `n`, counting from 0, starts in column `n * width / 8`, rounded up.
 - The line at a grid's far edge has its full width wherever the spacing falls. So the last cell may be smaller than the others, and the last two lines may touch.
 - A grid whose lines are at least as wide as its spacing is solid white, and isn't refused.
-- A call to fill that has several problems names the first of `bad_resolution`, `bad_row`, `bad_grid` and `short_buffer`.
 - A problem keeps its code in C when others are added.
 - To dump.c, a size below 1, a negative frame, step or thickness, or an outline without a box, is bad usage, and it exits with 2. Marks that don't fit the frame are a refusal: it prints the reason, writes no picture and exits with 1.

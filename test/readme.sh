@@ -49,6 +49,14 @@ block '// Takes the buffers' | add_before 'int main'
 block 'if (!warm_up' | add_before 'for (int32_t row = 0'
 run_example
 
+# So it does with the marks moved above the warm-up, and passed to it.
+block '#include' > "$work/example.c"
+block '// Takes the buffers' | add_before 'int main'
+block 'int64_t frame' | sed '/^$/,$d' | add_before 'for (int32_t row = 0'
+block 'if (!warm_up' | sed 's/NULL/\&marks/' | add_before 'for (int32_t row = 0'
+block 'int64_t frame' | sed '1,/^$/d' | add_before '// Hand the line'
+run_example
+
 # The warm-up that README.md gives to copy is the one that first_frame.c times.
 test "$(warm_up_in README.md)" = "$(warm_up_in hosts/c/warm_up.h)" ||
   fail "README.md's warm_up isn't the one in hosts/c/warm_up.h"
